@@ -1,0 +1,14 @@
+# Notes
+
+## Open questions
+- **Is a line that begins with `>` quoted text?** Such a quote ends at a line break, so moving the break would change the fingerprint, and SPEC.md says that spacing never does. So by default only quotation marks make a quote. A site that shows `>` lines as quotes can opt in, and there the breaks around those lines are markup and not spacing.
+- **Should a comment that's all one quote be watched?** SPEC.md says to ignore quoted text, so it counts as too short. Someone who knows this can hide a flood by putting it in quotation marks.
+
+## Rules that must always hold
+1. No close copy is missed: every retained comment within the chosen bit distance is found, and nothing further away.
+2. A comment below the minimum length never starts a flood warning, or adds to one.
+3. An expired comment never counts toward a warning, not even as the link between two others.
+4. Changing only capitalization or spacing never changes a fingerprint.
+5. What a comment quotes has no effect on its fingerprint or its length.
+6. The detector never holds more comments than its capacity, however many arrive.
+7. A flood's example is one of its own comments, and is still in the window.
