@@ -1,0 +1,54 @@
+import random
+import splitmix
+
+fn plain_majority(votes: [u64]) -> u64 {
+  var winners: u64 = 0
+  for bit in 0..64 {
+    ayes = votes.count(vote => ((vote >> bit) & 1) == 1)
+    if ayes > votes.size - ayes { winners |= u64(1) << bit }
+  }
+
+  winners
+}
+
+fn plain_simhash(letters: [Letter]) -> u64 {
+  var hashes = Set<u64>()
+  for start in 0..letters.size - 4 {
+    var phrase: u64 = 0
+    for k in 0..5 {
+      phrase = phrase +% (u64(letters[start + k]) <<% (13 * (4 - k)))
+    }
+
+    hashes.add(splitmix.mix(phrase))
+  }
+
+  plain_majority(hashes.keys())
+}
+
+test "the vote agrees with counting each bit" (votes: List<u64>) {
+  expect majority(votes) == plain_majority(votes)
+}
+
+test "a long run of ayes doesn't overflow a tally" {
+  ayes = each(254, 255, 256, 511, 1000)
+  votes = List.filled(ayes, u64.max_value()) + List.filled(ayes, u64(0))
+  expect majority(votes) == 0
+  expect majority(votes[..votes.size - 1]) == u64.max_value()
+}
+
+test "the fingerprint agrees with a plain version" (letters: List<Letter>) {
+  expect simhash(letters) == plain_simhash(letters)
+}
+
+// A small alphabet makes phrases repeat.
+test "so does that of a long text" (seed: u64, size: u16, alphabet: u8) {
+  var rng = random.new(seed)
+  letters = List.filled_by(Int(size) % 2000, _ => u32(97 + rng.below(1 + Int(alphabet) % 8)))
+  expect simhash(letters) == plain_simhash(letters)
+}
+
+test "hashes that were chosen to collide lose their repeats, in less than quadratic time" {
+  var hashes = List.filled_by(200_000, n => u64(n / 2) << 32)
+  drop_repeats(edit hashes)
+  expect hashes.sorted() == List.filled_by(100_000, n => u64(n) << 32)
+}
