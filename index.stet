@@ -100,11 +100,6 @@ proof fn parts_add_up(a: u64, b: u64) {
 
 pub fn Index.size(self) -> Size { @entries.size - @dropped }
 
-// Positions count from the oldest fingerprint, which is at 0.
-pub fn Index.fingerprint_at(self, position: Size) -> u64 {
-  @entries[@dropped + position].fingerprint
-}
-
 pub fn Index.push(edit self, fingerprint: u64) {
   require @size() < max_size
 
@@ -139,6 +134,7 @@ simd fn Index.sweep(edit self) {
 }
 
 // Returns the position of each fingerprint within the index's distance, once, in no set order.
+// Positions count from the oldest fingerprint, which is at 0.
 pub simd fn Index.near(self, fingerprint: u64) -> List<Size> {
   var found = List<Size>()
 

@@ -76,7 +76,6 @@ test "sweeping loses nothing, revives nothing, and keeps memory bounded" {
     if step % 97 == 0 or index.dropped == 0 and step >= window {
       live = all.last_items(window)
       expect index.near(fingerprint).sorted() == scan(live, fingerprint, 6)
-      expect index.fingerprint_at(0) == live[0]
     }
   }
 }

@@ -7,7 +7,7 @@ import ./letters { Letter }
 
 // A phrase is a run of this many letters. It can't be a run of words, since where a word ends is a
 // matter of spacing.
-const phrase_size = 5
+pub const phrase_size = 5
 
 // Each new letter moves the earlier ones up by this many bits, so a letter has left the 64 bits
 // exactly when it has left the phrase.

@@ -1,0 +1,104 @@
+import unicode
+
+const paragraph = """
+  The council's plan to close the Mill Street library is a disgrace. Hundreds of families rely on it
+  every week, and the savings would not even pay for the consultants who recommended it. Write to
+  your councillor before Thursday's vote and tell them that we will remember this at the election.
+  """
+
+const other_paragraph = """
+  I have cycled over that bridge every morning for eleven years, and the new lane is the first thing
+  that has ever made me feel safe there. Drivers lose perhaps a minute, and my children can finally
+  ride to school beside me. Credit where it is due, for once, to the highways department.
+  """
+
+fn minute(n: Int) -> Moment { Moment.epoch() + n * 1m }
+
+// The nth copy has another word changed, and its own signature.
+fn altered(text: Str, n: Int) -> Text {
+  var words = text.words().map(word => "{word}")
+  words[n * 7 % words.size] = "really"
+  "{words.join(" ")} #{n}"
+}
+
+test "capitalization, spacing and quotes leave a fingerprint as it was" {
+  variant = each(
+    unicode.upper(paragraph),
+    paragraph.replace(" ", ""),
+    paragraph.replace("e", " e\n\t"),
+    "“{other_paragraph}” {paragraph}",
+  )
+
+  expect fingerprint(variant) == fingerprint(paragraph)
+}
+
+test "a light edit moves a fingerprint a little, and other words move it a lot" {
+  expect distance(fingerprint(altered(paragraph, each(0..10))), fingerprint(paragraph)) <= 10
+  expect distance(fingerprint(other_paragraph), fingerprint(paragraph)) >= 20
+}
+
+test "padding a copy with a repeated word doesn't hide it" {
+  expect distance(fingerprint(paragraph + " ha".repeat(1000)), fingerprint(paragraph)) <= 10
+}
+
+test "the fifth altered copy starts a flood, and later ones join it" {
+  var detector = Detector<Int>.new()
+  for n in 0..4 {
+    expect detector.add(n, altered(paragraph, n), minute(n)) == :no_flood
+  }
+
+  expect detector.add(100, other_paragraph, minute(4)) == :no_flood
+  expect detector.add(4, altered(paragraph, 4), minute(4)) == :starts_flood(5)
+  expect detector.add(5, altered(paragraph, 5), minute(5)) == :joins_flood(6)
+  expect detector.neighbors(fingerprint(other_paragraph), minute(5))
+    == [Neighbor { id: 100, distance: 0 }]
+}
+
+test "short comments never warn, however they're padded" {
+  text = each(
+    "",
+    "Great article, thanks!",
+    "x".repeat(59),
+    "n o ! ".repeat(29),
+    "“{paragraph}” Exactly.",
+    "> {paragraph.replace("\n", "\n> ")}\nExactly.",
+    "ﷺ".repeat(59),
+  )
+
+  var detector = Detector<Int>.new(Settings { quoting: :marks_and_lines })
+  for n in 0..10 { expect detector.add(n, text, minute(0)) == :too_short }
+  expect detector.size() == 0
+}
+
+test "a comment of exactly the minimum length counts" {
+  var detector = Detector<Text>.new(Settings { min_length: 5, min_flood_size: 2 })
+  expect detector.add("first", "Hello", minute(0)) == :no_flood
+  expect detector.add("second", "HEL LO!", minute(0)) == :starts_flood(2)
+}
+
+test "a comment expires exactly when it's as old as the window" {
+  var detector = Detector<Int>.new(Settings { min_flood_size: 2 })
+  _ = detector.add(0, paragraph, minute(0))
+  expect detector.neighbors(fingerprint(paragraph), minute(60) - 1us).size == 1
+  expect detector.neighbors(fingerprint(paragraph), minute(60)).is_empty()
+  expect detector.add(1, paragraph, minute(60)) == :no_flood
+  expect detector.add(2, paragraph, minute(120) - 1us) == :starts_flood(2)
+}
+
+test "a full detector evicts its oldest comment, and says so" {
+  var detector = Detector<Int>.new(Settings { capacity: 3 })
+  for n in 0..10 { expect detector.add(n, paragraph, minute(0)) == :no_flood }
+  expect detector.neighbors(fingerprint(paragraph), minute(0)).map(found => found.id) == [7, 8, 9]
+  expect detector.size() == 3 and detector.evicted == 7
+}
+
+test "a date far in the future blocks comments loudly, until it's expired" {
+  var detector = Detector<Int>.new()
+  future = minute(1_000_000_000)
+  _ = detector.add(0, paragraph, future)
+  expect detector.add(1, paragraph, minute(1)) fails OutOfOrder { at: minute(1), newest: future }
+  expect detector.size() == 1
+
+  detector.expire(future + 1h)
+  expect detector.add(1, paragraph, minute(1)) == :no_flood
+}
