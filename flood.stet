@@ -54,6 +54,15 @@ pub data Comment<Id: Owned + Copy> { id: Id, at: Moment, fingerprint: u64, excer
 
 pub data Neighbor<Id: Owned + Copy> { id: Id, distance: Int }
 
+// A group of comments, each of which is close to another. `ids` has them all, oldest first.
+// `example` is the most typical one, and `last_at` shows whether the flood is still growing.
+pub data Flood<Id: Owned + Copy> {
+  example: Comment<Id>,
+  ids: List<Id>,
+  first_at: Moment,
+  last_at: Moment,
+}
+
 // A comment was dated before one that's already held. It couldn't have been expired on time.
 pub data OutOfOrder { at: Moment, newest: Moment }
 
@@ -126,6 +135,28 @@ fn Detector.admit(edit self, take comment: Comment<Id>) -> Verdict {
   } else {
     :joins_flood(merge.size)
   }
+}
+
+// Returns the floods among the unexpired comments, largest first, and then oldest first.
+pub fn Detector.floods(self, now: Moment) -> List<Flood<Id>> {
+  var found = @groups.list(@expired_count(now), @settings.min_flood_size)
+  found.sort_by_int(members => -members.size)
+  found.map(members => Flood {
+    example: @most_typical(members),
+    ids: members.map(position => @comments[position].id),
+    first_at: @comments[members[0]].at,
+    last_at: @comments[members[members.size - 1]].at,
+  })
+}
+
+// Each copy's edits flip different bits, so a vote among the copies comes close to the fingerprint
+// of the text that they were all made from. Of the members nearest to that, this picks the oldest.
+fn Detector.most_typical(self, members: [Size]) -> Comment<Id> {
+  fingerprints = members.map(position => @comments[position].fingerprint)
+  consensus = hashing.majority(fingerprints)
+  nearest =
+    fingerprints.find_min_by(each => distance(each, consensus)) else panic("no group is empty")
+  @comments[members[nearest]]
 }
 
 // Returns every unexpired comment within `max_distance` bits of `fingerprint`, oldest first.

@@ -102,3 +102,46 @@ test "a date far in the future blocks comments loudly, until it's expired" {
   detector.expire(future + 1h)
   expect detector.add(1, paragraph, minute(1)) == :no_flood
 }
+
+test "a flood's example is the text that the others were made from" {
+  var detector = Detector<Int>.new()
+  for n in 0..20 {
+    _ = detector.add(n, if n == 12 { paragraph } else { altered(paragraph, n) }, minute(n))
+  }
+
+  example = Comment {
+    id: 12,
+    at: minute(12),
+    fingerprint: fingerprint(paragraph),
+    excerpt: paragraph,
+  }
+
+  ids = List.filled_by(20, n => n)
+  expect detector.floods(minute(20))
+    == [Flood { example, ids, first_at: minute(0), last_at: minute(19) }]
+
+  // The flood shrinks as it expires, and takes a new example.
+  expect detector.floods(minute(74)).map(flood => flood.ids) == [[15, 16, 17, 18, 19]]
+  expect detector.floods(minute(74))[0].example.id >= 15
+  expect detector.floods(minute(75)).is_empty()
+}
+
+test "an excerpt stops short of a character that doesn't fit" {
+  var detector = Detector<Int>.new(Settings { min_flood_size: 2, excerpt_bytes: 5 })
+  for n in 0..2 { _ = detector.add(n, "Ça été dit. {paragraph}", minute(0)) }
+  expect detector.floods(minute(0))[0].example.excerpt == "Ça "
+}
+
+// Fingerprints are chosen directly here, so that the test decides which comments are close.
+fn Detector.add_fingerprint(edit self, take id: Id, fingerprint: u64, at: Moment) -> Verdict {
+  @admit(Comment { id, at, fingerprint, excerpt: "" })
+}
+
+test "an expired comment doesn't link two others" {
+  var detector = Detector<Text>.new(Settings { max_distance: 2, min_flood_size: 3 })
+  _ = detector.add_fingerprint("link", 0b0000, minute(0))
+  _ = detector.add_fingerprint("left", 0b1100, minute(30))
+  expect detector.add_fingerprint("right", 0b0011, minute(30)) == :starts_flood(3)
+  expect detector.add_fingerprint("left again", 0b1100, minute(60)) == :no_flood
+  expect detector.floods(minute(60)).is_empty()
+}

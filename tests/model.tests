@@ -1,0 +1,107 @@
+// Compares the detector with a plain list of every comment, which is searched from scratch.
+
+import flood { Detector, Neighbor, Settings, Verdict }
+import random
+
+data Posted { id: Int, at: Moment, fingerprint: u64 }
+
+fn are_close(a: u64, b: u64, settings: Settings) -> Bool {
+  (a ^ b).count_ones() <= settings.max_distance
+}
+
+fn retained(history: [Posted], now: Moment, settings: Settings) -> List<Posted> {
+  history.last_items(settings.capacity).filter(posted => now < posted.at + settings.window)
+}
+
+// Returns the comments that can be reached from `start` by steps between close ones.
+fn group_of(start: Posted, comments: [Posted], settings: Settings) -> List<Posted> {
+  var group: List<Posted> = [start], done = 0
+  while done < group.size {
+    for other in comments {
+      if are_close(group[done].fingerprint, other.fingerprint, settings) {
+        group.push_unique(other)
+      }
+    }
+
+    done += 1
+  }
+
+  group.sorted_by(posted => posted.id)
+}
+
+fn plain_floods(comments: [Posted], settings: Settings) -> List<List<Posted>> {
+  var floods = List<List<Posted>>()
+  for posted in comments {
+    if floods.any(group => group.has(posted)) { continue }
+    group = group_of(posted, comments, settings)
+    if group.size >= settings.min_flood_size { floods.push(group) }
+  }
+
+  floods.sorted_by(group => -group.size)
+}
+
+// The last of `comments` is the new one.
+fn plain_verdict(comments: [Posted], settings: Settings) -> Verdict {
+  group = group_of(comments[comments.size - 1], comments, settings)
+  if group.size < settings.min_flood_size { return :no_flood }
+  was_flood = not plain_floods(group[..group.size - 1], settings).is_empty()
+  if was_flood { :joins_flood(group.size) } else { :starts_flood(group.size) }
+}
+
+test "the detector agrees with a plain list" (seed: u64) {
+  var rng = random.new(seed)
+  settings = Settings {
+    window: (1 + rng.below(30)) * 1s,
+    capacity: 1 + rng.below(30),
+    max_distance: rng.below(16),
+    min_length: 30,
+    min_flood_size: 2 + rng.below(4),
+  }
+
+  // The texts drift, so that chains form in which only the neighbors are close.
+  var texts = List.filled_by(3, _ => List.filled_by(60, _ => u8('a' + rng.below(26))))
+  var detector = Detector<Int>.new(settings), history = List<Posted>(), now = Moment.epoch()
+  for id in 0..80 {
+    now += rng.below(3) * 1s
+    edit letters = texts[rng.below(3)]
+    if rng.chance(0.6) { letters[rng.below(60)] = u8('a' + rng.below(26)) }
+    text = letters.utf8_lossy()
+    fingerprint = flood.fingerprint(text)
+
+    match rng.below(10) {
+      0 => expect detector.add(id, text.first_bytes(29), now) == :too_short
+      1 => detector.expire(now)
+      else => {
+        history.push(Posted { id, at: now, fingerprint })
+        expect detector.add(id, text, now)
+          == plain_verdict(retained(history, now, settings), settings)
+        expect detector.size() == retained(history, now, settings).size
+      }
+    }
+
+    later = now + rng.below(10) * 1s
+    live = retained(history, later, settings)
+    expect detector.neighbors(fingerprint, later)
+      == live
+        .filter(posted => are_close(posted.fingerprint, fingerprint, settings))
+        .map(posted => Neighbor {
+          id: posted.id,
+          distance: (posted.fingerprint ^ fingerprint).count_ones(),
+        })
+
+    floods = detector.floods(later)
+    expected = plain_floods(live, settings)
+    expect floods.map(found => found.ids) == expected.map(group => group.map(posted => posted.id))
+    for at, found in floods {
+      example = found.example
+      expect expected[at].has(Posted {
+        id: example.id,
+        at: example.at,
+        fingerprint: example.fingerprint,
+      })
+
+      expect flood.fingerprint(example.excerpt) == example.fingerprint
+      expect found.first_at == expected[at][0].at and found.last_at == expected[at].last()?.at
+    }
+  }
+}
