@@ -1,0 +1,84 @@
+// Runs the built package at full size, checks its answers, and prints how long each load takes.
+
+import flood { Detector, Settings }
+import random { Rng }
+
+data Wrong { what: Text }
+
+fn check(is_right: Bool, what: Str) {
+  if not is_right { fail Wrong { what } }
+}
+
+fn any_word(edit rng: Rng) -> Text {
+  List.filled_by(2 + rng.below(6), _ => u8('a' + rng.below(26))).utf8_lossy()
+}
+
+// Sixty words come to about 330 bytes.
+fn any_paragraph(edit rng: Rng) -> List<Text> { List.filled_by(60, _ => any_word(edit rng)) }
+
+fn with_one_edit(edit rng: Rng, take words: List<Text>) -> Text {
+  words[rng.below(words.size)] = any_word(edit rng)
+  words.join(" ")
+}
+
+// The comments are a millisecond apart, so all of them fall within the window.
+fn add_all(title: Str, texts: [Text]) -> Detector<Int> {
+  var detector = Detector<Int>.new()
+  start = Clock.monotonic()
+  for id, text in texts { _ = detector.add(id, text, Moment.from_ms(id)) }
+  elapsed = Clock.monotonic() - start
+  Console.print("{title}: {texts.size} in {elapsed}, or {elapsed / texts.size} each")
+  detector
+}
+
+// Every 200th comment is an altered copy, and the window turns over three times.
+fn busy_site(edit rng: Rng) {
+  pasted = any_paragraph(edit rng)
+  texts = List.filled_by(300_000, id => {
+    if id % 200 == 0 { with_one_edit(edit rng, pasted) } else { any_paragraph(edit rng).join(" ") }
+  })
+
+  detector = add_all("a busy site", texts)
+  check(detector.size() == 100_000 and detector.evicted == 200_000, "the window is bounded")
+
+  now = Moment.from_ms(texts.size)
+  start = Clock.monotonic()
+  floods = detector.floods(now)
+  Console.print("listing its floods: {Clock.monotonic() - start}")
+  [found] = floods else fail Wrong { what: "there's one flood" }
+  check(found.ids.all(id => id >= 200_000), "evicted comments are left out")
+  check(found.ids.count(id => id % 200 == 0) == 500, "the flood has all the copies")
+
+  fingerprints = texts.map(text => flood.fingerprint(text))
+  for wanted in fingerprints[..1000] {
+    var scanned = List<Int>()
+    for id in 200_000..texts.size {
+      if flood.distance(fingerprints[id], wanted) <= 10 { scanned.push(id) }
+    }
+
+    check(detector.neighbors(wanted, now).map(near => near.id) == scanned, "a search equals a scan")
+  }
+}
+
+// This is the slowest load, since each comment is close to most of the others.
+fn nothing_but_copies(edit rng: Rng, count: Size) {
+  pasted = any_paragraph(edit rng)
+  detector = add_all("one flood", List.filled_by(count, _ => with_one_edit(edit rng, pasted)))
+  sizes = detector.floods(Moment.from_ms(count)).map(found => found.ids.size)
+  check(sizes == [count], "the copies make one flood")
+}
+
+fn long_comments(edit rng: Rng) {
+  text = List.filled_by(2_000_000, _ => any_word(edit rng)).join(" ")
+  detector = add_all("comments of {text.size} bytes", List.filled(5, text))
+  examples = detector.floods(Moment.epoch()).map(found => found.example.excerpt.size)
+  check(examples == [Settings {}.excerpt_bytes], "only an excerpt is kept")
+}
+
+fn main() {
+  var rng = random.new(1)
+  busy_site(edit rng)
+  nothing_but_copies(edit rng, 500)
+  nothing_but_copies(edit rng, 10_000)
+  long_comments(edit rng)
+}
