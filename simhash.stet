@@ -17,8 +17,9 @@ const letter_shift = 13
 pub fn simhash(letters: [Letter]) -> u64 {
   var hashes = phrase_hashes(letters)
 
-  // Without this, a long "hahahaha" would outvote the paragraph that it was added to.
-  drop_repeats(edit hashes)
+  // Each phrase votes once, or a long "hahahaha" would outvote the paragraph that it was added to.
+  numbers.sort_u64s(edit hashes)
+  hashes.dedup()
   majority(hashes)
 }
 
@@ -39,38 +40,6 @@ fn phrase_hashes(letters: [Letter]) -> List<u64> {
   }
 
   hashes
-}
-
-// Leaves one of each hash, in no particular order.
-fn drop_repeats(edit hashes: List<u64>) {
-  // This table is at most a quarter full. A slot holds 1 more than the position of a hash.
-  var slots = List.filled(4 << hashes.size.bit_width(), 0)
-  mask = slots.size - 1
-  var kept: Size = 0, collisions = 0
-  for at in 0..hashes.size {
-    hash = hashes[at]
-    var slot = Int.wrap(hash) & mask
-    while slots[slot] != 0 and hashes[slots[slot] - 1] != hash {
-      slot = (slot + 1) & mask
-      collisions += 1
-
-      // The hash is no secret, so someone could choose phrases that all collide. The list still
-      // has every hash at least once, so sorting can take over from here.
-      if collisions > hashes.size {
-        numbers.sort_u64s(edit hashes)
-        hashes.dedup()
-        return
-      }
-    }
-
-    if slots[slot] == 0 {
-      hashes[kept] = hash
-      kept += 1
-      slots[slot] = kept
-    }
-  }
-
-  hashes.truncate(kept)
 }
 
 // Returns the bits that are set in more than half of `votes`.

@@ -46,9 +46,3 @@ test "so does that of a long text" (seed: u64, size: u16, alphabet: u8) {
   letters = List.filled_by(Int(size) % 2000, _ => u32(97 + rng.below(1 + Int(alphabet) % 8)))
   expect simhash(letters) == plain_simhash(letters)
 }
-
-test "hashes that were chosen to collide lose their repeats, in less than quadratic time" {
-  var hashes = List.filled_by(200_000, n => u64(n / 2) << 32)
-  drop_repeats(edit hashes)
-  expect hashes.sorted() == List.filled_by(100_000, n => u64(n) << 32)
-}
