@@ -25,6 +25,21 @@ pub inline fn fold(c: Char, edit letters: List<Letter>) {
   }
 }
 
+// Does what `fold` does for each byte of `ascii`, none of which has more than one letter.
+pub fn fold_ascii(ascii: [u8], edit letters: List<Letter>) {
+  var size = letters.size
+  letters.grow_by(ascii.size, 0)
+
+  // Where a word ends can't be predicted, so this stores every entry and has no branch.
+  for byte in ascii {
+    entry = common_letters[byte]
+    letters[size] = entry
+    size += Int(entry != no_letter)
+  }
+
+  letters.truncate(size)
+}
+
 fn fold_uncommon(c: Char, edit letters: List<Letter>) {
   match c {
     '\u{4e00}'..='\u{9fff}' => letters.push(u32(Int(c)))  // Chinese characters have no other form.

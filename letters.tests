@@ -51,3 +51,11 @@ test "the table and the other shortcuts agree with folding slowly" {
     expect letters == fold_slowly(c)
   }
 }
+
+test "folding a run of ASCII agrees with folding each character" {
+  ascii = List.filled_by(128, code => u8(code))
+  var together: List<Letter> = [7], singly: List<Letter> = [7]
+  fold_ascii(ascii, edit together)
+  for byte in ascii { fold(Char(byte), edit singly) }
+  expect together == singly
+}

@@ -1,6 +1,6 @@
 // Reduces a comment to the letters of its author's own words.
 
-import ./letters { Letter, fold }
+import ./letters { Letter, fold, fold_ascii }
 
 // How a site's readers mark what they quote.
 // - `marks`: with quotation marks, such as "…", “…”, „…“, «…» and 「…」.
@@ -44,6 +44,8 @@ table closers(opener: Char) -> Str? {
   else => none
 }
 
+const ordinary_ascii = ascii_set_where(byte => closers(Char(byte)) is none)
+
 fn outside_marks(text: Str) -> Normalized {
   var kept = List<Letter>(), length: Size = 0, at: Size = 0
   kept.reserve(text.size)
@@ -54,9 +56,17 @@ fn outside_marks(text: Str) -> Normalized {
   while at < text.size {
     decreases text.size - at
 
+    size_before = kept.size
+    if ordinary_ascii.has(text[at]) {
+      end = text.bytes.skip(at, ordinary_ascii)
+      fold_ascii(text.bytes[at..end], edit kept)
+      length += kept.size - size_before
+      at = end
+      continue
+    }
+
     (c, size) = char_at(text, at)
     at += size
-    size_before = kept.size
     fold(c, edit kept)
     if kept.size > size_before {
       length += 1
