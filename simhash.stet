@@ -18,8 +18,11 @@ pub fn simhash(letters: [Letter]) -> u64 {
   var hashes = phrase_hashes(letters)
 
   // Each phrase votes once, or a long "hahahaha" would outvote the paragraph that it was added to.
-  numbers.sort_u64s(edit hashes)
-  hashes.dedup()
+  if not drop_repeats_by_table(edit hashes) {
+    numbers.sort_u64s(edit hashes)
+    hashes.dedup()
+  }
+
   majority(hashes)
 }
 
@@ -40,6 +43,35 @@ fn phrase_hashes(letters: [Letter]) -> List<u64> {
   }
 
   hashes
+}
+
+// Leaves one of each hash. It gives up and returns false if there are too many for its table, or if
+// someone has chosen phrases that collide. The list then still has every hash at least once.
+fn drop_repeats_by_table(edit hashes: List<u64>) -> Bool {
+  if hashes.size > u16.max_value() { return false }
+
+  // A slot holds 1 more than the position of a hash. With so many empty, few lookups collide.
+  var slots = List.filled(16 << hashes.size.bit_width(), u16(0))
+  mask = slots.size - 1
+  var kept: Size = 0, collisions = 0
+  for at in 0..hashes.size {
+    hash = hashes[at]
+    var slot = Int.wrap(hash) & mask
+    while slots[slot] != 0 and hashes[slots[slot] - 1] != hash {
+      if collisions == hashes.size { return false }
+      collisions += 1
+      slot = (slot + 1) & mask
+    }
+
+    if slots[slot] == 0 {
+      hashes[kept] = hash
+      kept += 1
+      slots[slot] = u16(kept)
+    }
+  }
+
+  hashes.truncate(kept)
+  true
 }
 
 // Returns the bits that are set in more than half of `votes`.

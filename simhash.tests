@@ -46,3 +46,17 @@ test "so does that of a long text" (seed: u64, size: u16, alphabet: u8) {
   letters = List.filled_by(Int(size) % 2000, _ => u32(97 + rng.below(1 + Int(alphabet) % 8)))
   expect simhash(letters) == plain_simhash(letters)
 }
+
+test "so does that of a text at the limit of the table of phrases" {
+  var rng = random.new(1)
+  alphabet = each(8, 1000)
+  letters = List.filled_by(each(65_539, 65_540), _ => u32(rng.below(alphabet)))
+  expect simhash(letters) == plain_simhash(letters)
+}
+
+test "the table gives up on hashes that were chosen to collide, and loses none of them" {
+  chosen = List.filled_by(60_000, n => u64(n / 2) << 32)
+  var hashes = copy chosen
+  expect not drop_repeats_by_table(edit hashes)
+  expect Set.of(hashes) == Set.of(chosen)
+}
