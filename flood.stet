@@ -83,6 +83,10 @@ pub type Detector<Id: Owned + Copy> {
   index: Index,
   groups: Groups,
 }
+  claim @comments.size <= @settings.capacity
+  claim every later in 0..@comments.size {
+    every earlier in 0..later { @comments[earlier].at <= @comments[later].at }
+  }
 
 // Returns the 64-bit SimHash of a text's letters and digits, outside its quotes.
 pub fn fingerprint(text: Str, quoting: Quoting = :marks) -> u64 {
@@ -107,6 +111,14 @@ pub fn Detector.size(self) -> Size { @comments.size }
 
 // Adds a comment that arrived at `at`. Comments have to be added in order of time.
 pub fn Detector.add(edit self, take id: Id, text: Str, at: Moment) -> Verdict fails OutOfOrder {
+  spec is_short = normalize(text, (old @settings).quoting).length < (old @settings).min_length
+
+  // A short comment leaves no trace, so it can't add to a later warning either.
+  claim is_short == (succeeds and result is :too_short)
+  claim if is_short or fails { identical(self, old self) }
+  claim fails == (not is_short and (old @comments).last() is some(newest) and at < newest.at)
+  claim if succeeds and not is_short { @holds_nothing_expired(at) and @comments.last()?.at == at }
+
   normalized = normalize(text, @settings.quoting)
   if normalized.length < @settings.min_length { return :too_short }
   if @comments.last() is some(newest) and at < newest.at {
@@ -118,6 +130,8 @@ pub fn Detector.add(edit self, take id: Id, text: Str, at: Moment) -> Verdict fa
 }
 
 fn Detector.admit(edit self, take comment: Comment<Id>) -> Verdict {
+  require if @comments.last() is some(newest) { newest.at <= comment.at }
+
   @expire(comment.at)
   if @comments.size == @settings.capacity {
     @drop_oldest(1)
@@ -170,18 +184,55 @@ pub fn Detector.neighbors(self, fingerprint: u64, now: Moment) -> List<Neighbor<
 
 // Forgets the comments that have expired. `add` does this too, so it's only needed to let go of
 // their text while the site is quiet.
-pub fn Detector.expire(edit self, now: Moment) { @drop_oldest(@expired_count(now)) }
+pub fn Detector.expire(edit self, now: Moment) {
+  claim @holds_nothing_expired(now)
 
+  @drop_oldest(@expired_count(now))
+}
+
+// The expired comments come first, so this is also the position of the oldest live one.
 fn Detector.expired_count(self, now: Moment) -> Size {
-  var count: Size = 0
-  while count < @comments.size and now - @comments[count].at >= @settings.window { count += 1 }
-  count
+  claim result <= @comments.size
+  claim every position in 0..@comments.size { (position < result) == @has_expired(position, now) }
+
+  var low: Size = 0, high: Size = @comments.size
+  while low < high {
+    invariant low <= high <= @comments.size
+    invariant every position in 0..low { @has_expired(position, now) }
+    invariant every position in high..@comments.size { not @has_expired(position, now) }
+
+    middle = (low + high) / 2
+    if now - @comments[middle].at >= @settings.window { low = middle + 1 } else { high = middle }
+  }
+
+  low
 }
 
 fn Detector.drop_oldest(edit self, count: Size) {
   require count <= @comments.size
 
-  for _ in 0..count { @comments.pop_front() }
+  claim @comments.size == old @comments.size - count
+  claim every position in 0..@comments.size {
+    identical(@comments[position], (old @comments)[position + count])
+  }
+
+  for done in 0..count {
+    invariant @comments.size == old @comments.size - done
+    invariant every position in 0..@comments.size {
+      identical(@comments[position], (old @comments)[position + done])
+    }
+
+    @comments.pop_front()
+  }
+
   @index.drop_oldest(count)
   @groups.drop_oldest(count)
+}
+
+spec fn Detector.has_expired(self, position: Int, now: Moment) -> Bool {
+  @comments[position].at.micros() + @settings.window.micros() <= now.micros()
+}
+
+spec fn Detector.holds_nothing_expired(self, now: Moment) -> Bool {
+  every position in 0..@comments.size { not @has_expired(position, now) }
 }
