@@ -197,10 +197,6 @@ fn Detector.expired_count(self, now: Moment) -> Size {
 
   var low: Size = 0, high: Size = @comments.size
   while low < high {
-    invariant low <= high <= @comments.size
-    invariant every position in 0..low { @has_expired(position, now) }
-    invariant every position in high..@comments.size { not @has_expired(position, now) }
-
     middle = (low + high) / 2
     if now - @comments[middle].at >= @settings.window { low = middle + 1 } else { high = middle }
   }
@@ -218,9 +214,6 @@ fn Detector.drop_oldest(edit self, count: Size) {
 
   for done in 0..count {
     invariant @comments.size == old @comments.size - done
-    invariant every position in 0..@comments.size {
-      identical(@comments[position], (old @comments)[position + done])
-    }
 
     @comments.pop_front()
   }

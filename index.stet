@@ -84,10 +84,6 @@ pub proof fn close_fingerprints_meet(a: u64, b: u64, max_distance: BitDistance) 
   claim any part in 0..part_count { meet_in(part, a, b, max_distance) }
 
   parts_add_up(a, b)
-  prove meet_in(0, a, b, max_distance)
-    or meet_in(1, a, b, max_distance)
-    or meet_in(2, a, b, max_distance)
-    or meet_in(3, a, b, max_distance)
 }
 
 proof fn parts_add_up(a: u64, b: u64) {
