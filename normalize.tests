@@ -80,3 +80,10 @@ test "what's quoted has no effect" (quoted: List<Piece>, own: List<Piece>) {
 test "quotes that are never closed don't take quadratic time" {
   expect normalize("“a«b「c".repeat(50_000), :marks).length == 150_000
 }
+
+test "where > quotes a line, only line breaks matter" (pieces: List<Piece>, space: u8) {
+  text = text_of(pieces)
+  gap = [" ", "\t", "\r", "\u{a0}"][space % 4]
+  respaced = text.char_list().map(c => if c.is_space() and c != '\n' { "" } else { "{gap}{c}" })
+  expect normalize(respaced.join(""), :marks_and_lines) == normalize(text, :marks_and_lines)
+}
