@@ -4,7 +4,6 @@
 // fingerprints are close, then one of their parts must be about four times as close. So a search
 // only has to look under the keys that are that close to its own parts.
 
-import arrays
 import ./simhash { distance }
 
 pub type BitDistance = Int where 0 <= it <= 64
@@ -38,7 +37,13 @@ pub type Index {
 } where dropped <= entries.size
 
 pub fn Index.new(max_distance: BitDistance) -> Index {
-  tables = arrays.map([0, 1, 2, 3], part => Table.new(radius(max_distance, part)))
+  tables = [
+    Table.new(radius(max_distance, 0)),
+    Table.new(radius(max_distance, 1)),
+    Table.new(radius(max_distance, 2)),
+    Table.new(radius(max_distance, 3)),
+  ]
+
   Index { max_distance, tables }
 }
 
