@@ -40,6 +40,19 @@ fn plain_floods(comments: [Posted], settings: Settings) -> List<List<Posted>> {
   floods.sorted_by(group => -group.size)
 }
 
+// Returns the oldest of the members that disagree with the majority on the fewest bits.
+fn plain_example(group: [Posted]) -> Posted {
+  var ranked = group.map(posted => (0, posted))
+  for bit in 0..64 {
+    is_set = 2 * group.count(posted => ((posted.fingerprint >> bit) & 1) == 1) > group.size
+    for edit entry in ranked {
+      if (((entry.1.fingerprint >> bit) & 1) == 1) != is_set { entry.0 += 1 }
+    }
+  }
+
+  ranked.sorted_by(((disagreements, posted)) => (disagreements, posted.id))[0].1
+}
+
 // The last of `comments` is the new one.
 fn plain_verdict(comments: [Posted], settings: Settings) -> Verdict {
   group = group_of(comments[comments.size - 1], comments, settings)
@@ -94,12 +107,8 @@ test "the detector agrees with a plain list" (seed: u64) {
     expect floods.map(found => found.ids) == expected.map(group => group.map(posted => posted.id))
     for at, found in floods {
       example = found.example
-      expect expected[at].has(Posted {
-        id: example.id,
-        at: example.at,
-        fingerprint: example.fingerprint,
-      })
-
+      expect plain_example(expected[at])
+        == Posted { id: example.id, at: example.at, fingerprint: example.fingerprint }
       expect flood.fingerprint(example.excerpt) == example.fingerprint
       expect found.first_at == expected[at][0].at and found.last_at == expected[at].last()?.at
     }
