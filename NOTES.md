@@ -12,3 +12,14 @@
 5. What a comment quotes has no effect on its fingerprint or its length.
 6. The detector never holds more comments than its capacity, however many arrive.
 7. A flood's example is one of its own comments, and is still in the window.
+
+## Other rules
+- Accents, punctuation, emoji and invisible characters are ignored, and styled letters such as 𝐟 or ｆ count as plain ones. Look-alikes from other scripts, such as a Cyrillic о, are different letters.
+- A quotation mark that's never closed quotes nothing, and nor do single quotation marks.
+- A phrase votes once, however often a comment repeats it.
+- A text with fewer than five letters has the fingerprint 0, so `min_length` can't be below 5.
+- A flood's example is the member nearest to the bitwise majority of its fingerprints, and the oldest wins a tie.
+- A flood that shrinks below `min_flood_size` and grows again starts again.
+- Ids are only handed back, so a comment that's added twice counts twice.
+- A comment that's too short is ignored whatever its time. One dated far in the future makes later ones fail as out of order, until `expire` is called with a time past its window.
+- Fingerprints depend on the toolchain's Unicode tables, so those of rare characters can change with an upgrade.
