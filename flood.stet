@@ -10,7 +10,7 @@ pub module
 import ./groups { Groups }
 import ./index { Index }
 import ./normalize as normalizer { normalize }
-import ./simhash as hashing { simhash }
+import ./simhash as hashing { Hasher }
 
 pub type Quoting = normalizer.Quoting
 pub type BitDistance = index.BitDistance
@@ -82,6 +82,7 @@ pub type Detector<Id: Owned + Copy> {
   comments: Deque<Comment<Id>>,
   index: Index,
   groups: Groups,
+  hasher: Hasher,
 }
   claim @comments.size <= @settings.capacity
   claim every later in 0..@comments.size {
@@ -90,7 +91,8 @@ pub type Detector<Id: Owned + Copy> {
 
 // Returns the 64-bit SimHash of a text's letters and digits, outside its quotes.
 pub fn fingerprint(text: Str, quoting: Quoting = :marks) -> u64 {
-  simhash(normalize(text, quoting).letters)
+  var hasher = Hasher.new()
+  hasher.simhash(normalize(text, quoting).letters)
 }
 
 // Returns the number of bits in which two fingerprints differ. For unrelated texts it's about 32.
@@ -102,6 +104,7 @@ pub fn Detector.new(settings: Settings = Settings {}) -> Detector<Id> {
     comments: Deque(),
     index: Index.new(settings.max_distance),
     groups: Groups.new(),
+    hasher: Hasher.new(),
   }
 }
 
@@ -126,7 +129,7 @@ pub fn Detector.add(edit self, take id: Id, text: Str, at: Moment) -> Verdict fa
   }
 
   excerpt = text.first_bytes(@settings.excerpt_bytes)
-  @admit(Comment { id, at, fingerprint: simhash(normalized.letters), excerpt })
+  @admit(Comment { id, at, fingerprint: @hasher.simhash(normalized.letters), excerpt })
 }
 
 fn Detector.admit(edit self, take comment: Comment<Id>) -> Verdict {

@@ -1,6 +1,7 @@
 // SimHash: each distinct phrase of a text is hashed, and the hashes vote on each bit. A small edit
 // changes few phrases, so it only flips the bits on which the vote was close.
 
+import masks
 import splitmix
 import sorted/numbers
 import ./letters { Letter }
@@ -13,89 +14,207 @@ pub const phrase_size = 5
 // exactly when it has left the phrase.
 const letter_shift = 13
 
-// Returns 0 if the letters don't make a whole phrase.
-pub fn simhash(letters: [Letter]) -> u64 {
-  var hashes = phrase_hashes(letters)
+// Hashes are made a row at a time, and are checked and counted a block at a time.
+const row_size = 8
+const block_size = 64
 
-  // Each phrase votes once, or a long "hahahaha" would outvote the paragraph that it was added to.
-  if not drop_repeats_by_table(edit hashes) {
-    numbers.sort_u64s(edit hashes)
-    hashes.dedup()
+// A phrase's number. They count up from one text to the next, so that a table of them needn't be
+// cleared in between.
+type Stamp = u16
+
+// Scratch space, which makes a series of texts quicker to hash.
+pub type Hasher {
+  hashes: List<u64> = [],
+
+  // Hashes that share a slot form a chain. `latest` has the last phrase in each slot, and `earlier`
+  // has the one before each phrase. Stamps below `next_stamp` are from previous texts.
+  latest: List<Stamp> = [],
+  earlier: List<Stamp> = [],
+  next_stamp: Stamp = 1,
+}
+
+pub fn Hasher.new() -> Hasher { Hasher {} }
+
+// Returns 0 if the letters don't make a whole phrase.
+pub fn Hasher.simhash(edit self, letters: [Letter]) -> u64 {
+  count = letters.size - phrase_size + 1
+  if not (row_size <= count < Stamp.max_value()) { return simhash_by_sorting(letters) }
+
+  padded = count.round_up(block_size)
+  slots = 16 << count.bit_width()
+  @hashes.grow_to(padded, 0)
+  @earlier.grow_to(padded, 0)
+  @latest.grow_to(slots, 0)
+  if count > Stamp.max_value() - @next_stamp {
+    @latest.fill(0)
+    @next_stamp = 1
   }
 
+  first = @next_stamp
+  @next_stamp += Stamp(count)
+  edit hashes = @hashes[..padded]
+  edit earlier = @earlier[..padded]
+  hash_phrases(letters, first, edit hashes, edit earlier, edit @latest[..slots])
+
+  // Each phrase votes once, or a long "hahahaha" would outvote the paragraph that it was added to.
+  repeats = blank_repeats(edit hashes, earlier, first) else return simhash_by_sorting(letters)
+  bits_with_more_votes_than((count - repeats) / 2, hashes)
+}
+
+fn simhash_by_sorting(letters: [Letter]) -> u64 {
+  var hashes = List.filled_by(max(letters.size - phrase_size + 1, 0), at => hash_at(letters, at))
+  numbers.sort_u64s(edit hashes)
+  hashes.dedup()
   majority(hashes)
 }
 
 // The number of bits in which two fingerprints differ.
 pub inline fn distance(a: u64, b: u64) -> Int { (a ^ b).count_ones() }
 
-fn phrase_hashes(letters: [Letter]) -> List<u64> {
-  if letters.size < phrase_size { return [] }
-
+inline fn hash_at(letters: [Letter], start: Size) -> u64 {
   var phrase: u64 = 0
-  for letter in letters[..phrase_size - 1] { phrase = (phrase <<% letter_shift) +% u64(letter) }
-
-  ends = letters[phrase_size - 1..]
-  var hashes = List.filled(ends.size, u64(0))
-  for at, letter in ends {
-    phrase = (phrase <<% letter_shift) +% u64(letter)
-    hashes[at] = splitmix.mix(phrase)
+  for k in 0..phrase_size {
+    phrase = (phrase <<% letter_shift) +% u64(letters[start + k])
   }
 
-  hashes
+  splitmix.mix(phrase)
 }
 
-// Leaves one of each hash. It gives up and returns false if there are too many for its table, or if
-// someone has chosen phrases that collide. The list then still has every hash at least once.
-fn drop_repeats_by_table(edit hashes: List<u64>) -> Bool {
-  if hashes.size > u16.max_value() { return false }
+inline fn hash_row(letters: [Letter], at: Size, edit hashes: [u64]) {
+  source = letters[at..at + row_size + phrase_size - 1]
+  var row = [u64(0); row_size]
+  for k in 0..row_size { row[k] = hash_at(source, k) }
+  for k in 0..row_size { hashes[at + k] = row[k] }
+}
 
-  // A slot holds 1 more than the position of a hash. With so many empty, few lookups collide.
-  var slots = List.filled(16 << hashes.size.bit_width(), u16(0))
-  mask = slots.size - 1
-  var kept: Size = 0, collisions = 0
-  for at in 0..hashes.size {
-    hash = hashes[at]
-    var slot = Int.wrap(hash) & mask
-    while slots[slot] != 0 and hashes[slots[slot] - 1] != hash {
-      if collisions == hashes.size { return false }
-      collisions += 1
-      slot = (slot + 1) & mask
+inline fn chain(hash: u64, stamp: Stamp, edit latest: [Stamp]) -> Stamp {
+  replace(edit latest[Int(u32.wrap(hash)) & (latest.size - 1)], stamp)
+}
+
+// Fills in each phrase's hash and its link, and pads the last block with zeros.
+simd fn hash_phrases(
+  letters: [Letter],
+  first: Stamp,
+  edit hashes: [u64],
+  edit earlier: [Stamp],
+  edit latest: [Stamp],
+) {
+  require letters.size >= row_size + phrase_size - 1, latest.size.is_power_of_two()
+  require letters.size - phrase_size + 1 <= hashes.size == earlier.size
+  require letters.size - phrase_size + 1 + first <= Stamp.max_value(), hashes.size >= block_size
+
+  count = letters.size - phrase_size + 1
+  for k in 0..block_size { hashes[hashes.size - block_size + k] = 0 }
+  for k in 0..block_size { earlier[earlier.size - block_size + k] = 0 }
+
+  // Hashing keeps the vector units busy, and chaining the others, so they share a loop. Hashing
+  // stays some rows ahead, and its last row overlaps the one before.
+  lead = 3 * row_size
+  for at in 0..lead by row_size { hash_row(letters, min(at, count - row_size), edit hashes) }
+
+  var at: Size = 0
+  while at + row_size <= count {
+    hash_row(letters, min(at + lead, count - row_size), edit hashes)
+    for k in 0..row_size {
+      earlier[at + k] = chain(hashes[at + k], Stamp(first + at + k), edit latest)
     }
 
-    if slots[slot] == 0 {
-      hashes[kept] = hash
-      kept += 1
-      slots[slot] = u16(kept)
+    at += row_size
+  }
+
+  for last in at..count {
+    earlier[last] = chain(hashes[last], Stamp(first + last), edit latest)
+  }
+}
+
+// Sets each hash that repeats an earlier one to 0, which votes for no bit, and returns how many
+// there were. It gives up if someone has chosen phrases that collide.
+simd fn blank_repeats(edit hashes: [u64], earlier: [Stamp], first: Stamp) -> Size? {
+  require hashes.size == earlier.size
+
+  // This goes backward, so that a hash is only compared with ones that haven't been blanked.
+  var repeats: Size = 0, detours = 0
+  for block in reverse 0..earlier.size / block_size {
+    start = block * block_size
+    var suspects = masks.bitmask_x64(k => earlier[start + k] >= first)
+    while suspects != 0 {
+      k = suspects.bit_width() - 1
+      suspects ^= u64(1) << k
+      hash = hashes[start + k]
+      var other = Int(earlier[start + k]) - first
+      while (hashes[other] != hash) & (earlier[other] >= first) {
+        decreases hashes.size - detours
+
+        if detours >= hashes.size { return none }
+        detours += 1
+        other = Int(earlier[other]) - first
+      }
+
+      is_repeat = hashes[other] == hash
+      hashes[start + k] = hash * u64(not is_repeat)
+      repeats += Int(is_repeat)
     }
   }
 
-  hashes.truncate(kept)
-  true
+  repeats
 }
 
 // Returns the bits that are set in more than half of `votes`.
-pub simd fn majority(votes: [u64]) -> u64 {
+pub fn majority(votes: [u64]) -> u64 { bits_with_more_votes_than(votes.size / 2, votes) }
+
+// One binary digit of 512 counts: each of 64 bits is counted in each of 8 lanes.
+type Digit = [u64; 8]
+
+// A count for each bit.
+type Tally = [u8; 64]
+
+simd fn bits_with_more_votes_than(limit: Size, votes: [u64]) -> u64 {
   var totals = [0; 64]
 
-  // Byte b of tallies[k] counts bit 8 * b + k, so it has room for 255 votes.
-  for batch in votes.chunks(255) {
-    var tallies = [u64(0); 8]
-    for vote in batch {
-      for k in 0..8 {
-        tallies[k] = tallies[k] +% ((vote >> k) & 0x0101_0101_0101_0101)
-      }
+  // A block adds at most 8 to `eights`, so that has room for 31 of them.
+  for batch in votes.chunks(31 * block_size) {
+    var ones = [u64(0); 8], twos = [u64(0); 8], fours = [u64(0); 8], eights = [u8(0); 64]
+    for block in 0..batch.size / block_size {
+      rows = batch[block * block_size..(block + 1) * block_size]
+      first = add_digits(edit twos, add_rows(edit ones, rows, 0), add_rows(edit ones, rows, 16))
+      second = add_digits(edit twos, add_rows(edit ones, rows, 32), add_rows(edit ones, rows, 48))
+      count_bits(edit eights, add_digits(edit fours, first, second))
     }
 
-    for b in 0..8 {
-      for k in 0..8 { totals[8 * b + k] += Int((tallies[k] >> (8 * b)) & 0xff) }
-    }
+    // These come to at most 7 in each lane, and 63 for the votes that don't fill a block.
+    var rest = [u8(0); 64]
+    count_bits(edit rest, fours)
+    for bit in 0..64 { rest[bit] = rest[bit] +% rest[bit] }
+    count_bits(edit rest, twos)
+    for bit in 0..64 { rest[bit] = rest[bit] +% rest[bit] }
+    count_bits(edit rest, ones)
+    count_bits(edit rest, batch[batch.size.round_down(block_size)..])
+    for bit in 0..64 { totals[bit] += 8 * Int(eights[bit]) + Int(rest[bit]) }
   }
 
-  var winners: u64 = 0
-  for bit in 0..64 {
-    winners |= if totals[bit] > votes.size / 2 { u64(1) << bit } else { 0 }
+  masks.bitmask_x64(bit => totals[bit] > limit)
+}
+
+// Adds `a` and `b` to `sum`, and returns the carries.
+inline fn add_digits(edit sum: Digit, a: Digit, b: Digit) -> Digit {
+  var carries = [u64(0); 8]
+  for k in 0..8 {
+    carries[k] = (a[k] & b[k]) | (sum[k] & (a[k] ^ b[k]))
+    sum[k] = sum[k] ^ a[k] ^ b[k]
   }
 
-  winners
+  carries
+}
+
+// Does that with the 16 votes from `at` on.
+inline fn add_rows(edit sum: Digit, votes: [u64], at: Size) -> Digit {
+  var a = [u64(0); 8], b = [u64(0); 8]
+  for k in 0..8 { (a[k], b[k]) = (votes[at + k], votes[at + 8 + k]) }
+  add_digits(edit sum, a, b)
+}
+
+inline fn count_bits(edit tally: Tally, words: [u64]) {
+  for word in words {
+    for bit in 0..64 { tally[bit] = tally[bit] +% u8(((word >> bit) & 1) != 0) }
+  }
 }

@@ -25,12 +25,23 @@ fn plain_simhash(letters: [Letter]) -> u64 {
   plain_majority(hashes.keys())
 }
 
+fn simhash(letters: [Letter]) -> u64 {
+  var hasher = Hasher.new()
+  hasher.simhash(letters)
+}
+
 test "the vote agrees with counting each bit" (votes: List<u64>) {
   expect majority(votes) == plain_majority(votes)
 }
 
+test "so does a vote of many blocks" (seed: u64, size: u16) {
+  var rng = random.new(seed)
+  votes = List.filled_by(Int(size) % 4500, _ => rng.next())
+  expect majority(votes) == plain_majority(votes)
+}
+
 test "a long run of ayes doesn't overflow a tally" {
-  ayes = each(254, 255, 256, 511, 1000)
+  ayes = each(63, 254, 255, 256, 511, 1000, 1983, 1984, 1985, 2048, 5000)
   votes = List.filled(ayes, u64.max_value()) + List.filled(ayes, u64(0))
   expect majority(votes) == 0
   expect majority(votes[..votes.size - 1]) == u64.max_value()
@@ -50,13 +61,39 @@ test "so does that of a long text" (seed: u64, size: u16, alphabet: u8) {
 test "so does that of a text at the limit of the table of phrases" {
   var rng = random.new(1)
   alphabet = each(8, 1000)
-  letters = List.filled_by(each(65_539, 65_540), _ => u32(rng.below(alphabet)))
+  letters = List.filled_by(each(65_538, 65_539, 65_540), _ => u32(rng.below(alphabet)))
   expect simhash(letters) == plain_simhash(letters)
 }
 
-test "the table gives up on hashes that were chosen to collide, and loses none of them" {
-  chosen = List.filled_by(60_000, n => u64(n / 2) << 32)
-  var hashes = copy chosen
-  expect not drop_repeats_by_table(edit hashes)
-  expect Set.of(hashes) == Set.of(chosen)
+test "a hasher forgets its previous texts, even when its stamps start again" (seed: u64) {
+  var rng = random.new(seed), hasher = Hasher.new()
+  for n in 0..12 {
+    if n == 4 {
+      hasher.next_stamp = Stamp.max_value() - Stamp(rng.below(400))
+    }
+
+    letters = List.filled_by(rng.below(200), _ => u32(rng.below(3)))
+    expect hasher.simhash(letters) == plain_simhash(letters)
+  }
+}
+
+// Whatever a phrase's first four letters are, some fifth one sends it to the first slot.
+test "phrases that were chosen to collide are given up on, and none of them is lost" {
+  colliding = each(8, 60)
+  var letters: List<Letter> = [1, 2, 3, 4]
+  for _ in 0..colliding {
+    letters.push(0)
+    while hash_at(letters, letters.size - phrase_size) % 2048 != 0 {
+      letters[letters.size - 1] += 1
+    }
+  }
+
+  letters.extend(copy letters[..6])
+  var hasher = Hasher.new()
+  expect hasher.simhash(letters) == plain_simhash(letters)
+
+  hasher.latest.fill(0)
+  hash_phrases(letters, 1, edit hasher.hashes, edit hasher.earlier, edit hasher.latest)
+  expect blank_repeats(edit hasher.hashes, hasher.earlier, 1)
+    == if colliding == 8 { 2 } else { none }
 }
