@@ -8,67 +8,60 @@ import unicode
 // The code point of a letter, digit or vowel sign, after folding.
 pub type Letter = u32
 
-// In `common_letters`, these mark a character that has no letters, or that needs `fold_slowly`.
-const no_letter: u16 = 0
-const uncommon: u16 = 1
+// `only_letter` returns these for a character that has no letters, or that needs `fold`.
+pub const no_letter: u16 = 0
+pub const uncommon: u16 = 1
 
-// The scripts of Europe, the Middle East and South Asia, typographic punctuation, and kana.
-const common_letters: List<u16> = List.filled_by(0x3100, code => table_entry(code))
+// Folding slowly takes about a microsecond, and these are everyday characters in German, Arabic,
+// Japanese and the languages of South Asia.
+const two_letters: Map<Char, [Letter; 2]> = pairs_below(0x3100)
 
-// Appends the letters that `c` stands for. Spaces, punctuation, symbols and accents have none.
-pub inline fn fold(c: Char, edit letters: List<Letter>) {
-  entry = common_letters.get(Int(c)) else uncommon
-  if entry == uncommon {
-    fold_uncommon(c, edit letters)
-  } else if entry != no_letter {
-    letters.push(entry)
-  }
-}
-
-// Does what `fold` does for each byte of `ascii`, none of which has more than one letter.
-pub fn fold_ascii(ascii: [u8], edit letters: List<Letter>) {
-  var size = letters.size
-  letters.grow_by(ascii.size, 0)
-
-  // Where a word ends can't be predicted, so this stores every entry and has no branch.
-  for byte in ascii {
-    entry = common_letters[byte]
-    letters[size] = entry
-    size += Int(entry != no_letter)
-  }
-
-  letters.truncate(size)
-}
-
-fn fold_uncommon(c: Char, edit letters: List<Letter>) {
+// Gives each letter that `c` stands for to `emit`. Spaces, punctuation, symbols and accents have
+// none.
+pub inline fn fold(c: Char, emit: fn(Letter)) {
   match c {
-    '\u{4e00}'..='\u{9fff}' => letters.push(u32(Int(c)))  // Chinese characters have no other form.
-    '\u{ac00}'..='\u{d7a3}' => split_hangul(Int(c) - 0xac00, edit letters)
-    '\u{1f300}'..='\u{1faff}' | '\u{fe0f}' => {}  // These are emoji.
-    else => letters.extend(fold_slowly(c))
+    '\u{4e00}'..='\u{9fff}' => emit(u32(Int(c)))  // Chinese characters have no other form.
+    '\u{ac00}'..='\u{d7a3}' => split_hangul(Int(c) - 0xac00, emit)
+    '\u{1f1e6}'..='\u{1f1ff}' | '\u{1f300}'..='\u{1faff}' => {}  // These are flags and emoji.
+    else => if two_letters.get(c) is some(pair) {
+      for letter in pair { emit(letter) }
+    } else {
+      for letter in fold_slowly(c) { emit(letter) }
+    }
   }
+}
+
+// Returns the letter that `c` stands for, in the form that a table of them holds.
+pub fn only_letter(c: Char) -> u16 {
+  var entry = no_letter
+  fold(c, letter => {
+    entry = if entry == no_letter { u16.of(letter) else uncommon } else { uncommon }
+  })
+
+  entry
 }
 
 // Spells out a Korean syllable, by the formula in section 3.12 of the Unicode standard.
-fn split_hangul(syllable: Int, edit letters: List<Letter>) {
+inline fn split_hangul(syllable: Int, emit: fn(Letter)) {
   require 0 <= syllable < 19 * 21 * 28
 
-  letters.push(u32(0x1100 + syllable / (21 * 28)))
-  letters.push(u32(0x1161 + syllable / 28 % 21))
-  if syllable % 28 != 0 { letters.push(u32(0x11a7 + syllable % 28)) }
+  emit(u32(0x1100 + syllable / (21 * 28)))
+  emit(u32(0x1161 + syllable / 28 % 21))
+  if syllable % 28 != 0 { emit(u32(0x11a7 + syllable % 28)) }
 }
 
-fn table_entry(code: Int) -> u16 {
-  c = Char.of(u32(code)) else panic("the table ends before the surrogates")
-  match fold_slowly(c) {
-    [] => no_letter
-    [letter] => u16.of(letter) else uncommon
-    else => uncommon
+fn pairs_below(limit: Int) -> Map<Char, [Letter; 2]> {
+  var pairs = Map<Char, [Letter; 2]>()
+  for code in 0..limit {
+    c = Char.of(u32(code)) else continue
+    if fold_slowly(c) is [first, second] { pairs[c] = [first, second] }
   }
+
+  pairs
 }
 
 // Going through upper case joins the Turkish ı to i, as they share the capital I.
-fn fold_slowly(c: Char) -> List<Letter> {
+pub fn fold_slowly(c: Char) -> List<Letter> {
   folded = unicode.nfkd(unicode.fold_full(unicode.upper(unicode.nfkd("{c}"))))
   folded.char_list().filter(is_kept).map(kept => u32(Int(kept)))
 }

@@ -2,7 +2,7 @@ import unicode
 
 fn folded(text: Str) -> Text {
   var letters = List<Letter>(), spelled = ""
-  for c in text.chars { fold(c, edit letters) }
+  for c in text.chars { fold(c, letter => letters.push(letter)) }
   for letter in letters {
     spelled.push_char(Char.of(letter) else panic("not a character"))
   }
@@ -43,19 +43,11 @@ test "no kind of space has a letter" {
 }
 
 // There are no shortcuts past U+1FFFF.
-test "the table and the other shortcuts agree with folding slowly" {
+test "the shortcuts agree with folding slowly" {
   for code in 0..=0x1ffff {
     c = Char.of(u32(code)) else continue
     var letters = List<Letter>()
-    fold(c, edit letters)
+    fold(c, letter => letters.push(letter))
     expect letters == fold_slowly(c)
   }
-}
-
-test "folding a run of ASCII agrees with folding each character" {
-  ascii = List.filled_by(128, code => u8(code))
-  var together: List<Letter> = [7], singly: List<Letter> = [7]
-  fold_ascii(ascii, edit together)
-  for byte in ascii { fold(Char(byte), edit singly) }
-  expect together == singly
 }

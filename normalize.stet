@@ -1,6 +1,7 @@
 // Reduces a comment to the letters of its author's own words.
 
-import ./letters { Letter, fold, fold_ascii }
+import masks
+import ./letters { Letter, fold, no_letter, only_letter, uncommon }
 
 // How a site's readers mark what they quote.
 // - `marks`: with quotation marks, such as "…", “…”, „…“, «…» and 「…」.
@@ -44,46 +45,170 @@ table closers(opener: Char) -> Str? {
   else => none
 }
 
-const ordinary_ascii = ascii_set_where(byte => closers(Char(byte)) is none)
+// A text is read a block of bytes at a time, and a character belongs to the block that it begins
+// in. So decoding may look at two more bytes.
+const block_size = 64
+const view_size = block_size + 2
 
-fn outside_marks(text: Str) -> Normalized {
-  var kept = List<Letter>(), length: Size = 0, at: Size = 0
-  kept.reserve(text.size)
+// The letter for each code point up to U+FFFF. A mark that opens a quote counts as uncommon.
+const letter_table: List<u16> = List.filled_by(1 << 16, code => {
+  if Char.of(u32(code)) is some(c) and closers(c) is none { only_letter(c) } else { uncommon }
+})
+
+// No character has this code, so it stands for those that are past the end of the table.
+const past_table: u16 = 0xd800
+
+// For each byte, the positions of the bits that are set in it.
+const set_bits: List<[u8; 8]> = List.filled_by(256, byte => {
+  var positions = [u8(0); 8], count = 0
+  for bit in 0..8 {
+    if ((byte >> bit) & 1) == 1 {
+      positions[count] = u8(bit)
+      count += 1
+    }
+  }
+
+  positions
+})
+
+simd fn outside_marks(text: Str) -> Normalized {
+  // There's always room for a letter for each byte that's left, and for a block that's stored
+  // whole.
+  var kept = List.filled(text.size + block_size, Letter(0)), size: Size = 0
+
+  // How many letters came after the first of their character.
+  var extra: Size = 0
 
   // Searching again for a closer that isn't there would take quadratic time.
   var never_closed = List<Char>()
 
-  while at < text.size {
-    decreases text.size - at
+  // The last block is read from this copy, which has zeros after it.
+  tail_start = max(text.size - view_size, 0)
+  var tail = [u8(0); 2 * view_size]
+  tail[..text.size - tail_start].copy_from(text.bytes[tail_start..])
 
-    size_before = kept.size
-    if ordinary_ascii.has(text[at]) {
-      end = text.bytes.skip(at, ordinary_ascii)
-      fold_ascii(text.bytes[at..end], edit kept)
-      length += kept.size - size_before
-      at = end
+  var next: Size = 0
+  while next < text.size {
+    decreases text.size - next
+
+    at = next
+    next += block_size
+    view = if at < tail_start {
+      text.bytes[at..][..view_size]
+    } else {
+      tail[at - tail_start..][..view_size]
+    }
+
+    plain = ascii_letters_and_digits(view)
+    unusual = unusual_characters(view)
+    if unusual == 0 {
+      size += pack_ascii(view, plain, edit kept[size..][..block_size])
       continue
     }
 
-    (c, size) = char_at(text, at)
-    at += size
-    fold(c, edit kept)
-    if kept.size > size_before {
-      length += 1
-    } else if closers(c) is some(marks) and not never_closed.has(c) {
-      if end_of_quote(text, at, marks) is some(end) { at = end } else { never_closed.push(c) }
+    codes = codes_in(view)
+    var starts = plain | unusual
+    while starts != 0 {
+      k = masks.first_set_bit(starts)
+      starts = masks.clear_first_set_bit(starts)
+      entry = letter_table[codes[k]]
+      if entry != uncommon {
+        kept[size] = entry
+        size += Int(entry != no_letter)
+        continue
+      }
+
+      (c, width) = char_at(text, at + k)
+      if closers(c) is some(marks) {
+        if never_closed.has(c) { continue }
+        if end_of_quote(text, at + k + width, marks) is some(end) {
+          next = end
+          break
+        }
+
+        never_closed.push(c)
+      } else {
+        size_before = size
+        fold(c, letter => {
+          if size - size_before >= width { kept.push(0) }
+          kept[size] = letter
+          size += 1
+        })
+
+        extra += max(size - size_before - 1, 0)
+      }
     }
   }
 
-  Normalized { letters: kept, length }
+  kept.truncate(size)
+  Normalized { letters: kept, length: size - extra }
 }
 
-// Returns the offset just past the first of `marks` at or after `from`.
+inline fn ascii_letters_and_digits(view: [u8]) -> u64 {
+  require view.size == view_size
+
+  masks.bitmask_x64(k => ((view[k] | 0x20) -% 'a' < 26) | (view[k] -% '0' < 10))
+}
+
+// Marks the first byte of each character that may open a quote, or have a letter outside ASCII. The
+// spaces, dashes and apostrophes from U+2000 to U+201B don't, and are common in English.
+inline fn unusual_characters(view: [u8]) -> u64 {
+  require view.size == view_size
+
+  blank = masks.bitmask_x64(k => (view[k] == 0xe2) & (view[k + 1] == 0x80) & (view[k + 2] <= 0x9b))
+  masks.bitmask_x64(k => (view[k] >= 0xc0) | (view[k] == '"')) & ~blank
+}
+
+// Stores the letters and digits that `wanted` marks, in lower case, and returns how many there are.
+inline fn pack_ascii(view: [u8], wanted: u64, edit out: [Letter]) -> Size {
+  require view.size == view_size, out.size == block_size
+
+  var size: Size = 0
+  for eighth in 0..8 {
+    chosen = u8.wrap(wanted >> (8 * eighth))
+    positions = set_bits[chosen]
+    var lowered = [Letter(0); 8], packed = [Letter(0); 8]
+    for k in 0..8 { lowered[k] = Letter(view[8 * eighth + k]) | 0x20 }
+    for k in 0..8 { packed[k] = lowered[Int(u32(positions[k]) & 7)] }
+    edit target = out[size..size + 8]
+    for k in 0..8 { target[k] = packed[k] }
+    size += chosen.count_ones()
+  }
+
+  size
+}
+
+// Decodes UTF-8 at every byte of a block, as if a character began there.
+inline fn codes_in(view: [u8]) -> [u16; block_size] {
+  require view.size == view_size
+
+  var codes = [u16(0); block_size]
+  for k in 0..block_size {
+    lead = u16(view[k])
+    of_two = ((lead & 0x1f) << 6) | (u16(view[k + 1]) & 0x3f)
+    of_three = (of_two <<% 6) | (u16(view[k + 2]) & 0x3f)
+    codes[k] = if lead < 0x80 {
+      lead
+    } else if lead < 0xe0 {
+      of_two
+    } else if lead < 0xf0 {
+      of_three
+    } else {
+      past_table
+    }
+  }
+
+  codes
+}
+
+// Returns the offset just past the first of `marks` at or after `from`. The marks that close one
+// kind of quote all begin with the same byte.
 fn end_of_quote(text: Str, from: Size, marks: Str) -> Size? {
   claim if result is some(end) { from < end <= text.size }
 
   var at = from
   while at < text.size {
+    at += try text.bytes[at..].find(marks[0])
     (c, size) = char_at(text, at)
     at += size
     for mark in marks.chars {

@@ -1,4 +1,6 @@
+import random
 import unicode
+import ./letters { fold_slowly }
 
 fn own_words(text: Str, quoting: Quoting = :marks) -> Text {
   var spelled = ""
@@ -86,4 +88,75 @@ test "where > quotes a line, only line breaks matter" (pieces: List<Piece>, spac
   gap = [" ", "\t", "\r", "\u{a0}"][space % 4]
   respaced = text.char_list().map(c => if c.is_space() and c != '\n' { "" } else { "{gap}{c}" })
   expect normalize(respaced.join(""), :marks_and_lines) == normalize(text, :marks_and_lines)
+}
+
+fn plain_normalize(text: Str) -> Normalized {
+  chars = text.char_list()
+  var kept = List<Letter>(), length: Size = 0, at: Size = 0
+  while at < chars.size {
+    c = chars[at]
+    at += 1
+    spelled = fold_slowly(c)
+    kept.extend(spelled)
+    if not spelled.is_empty() {
+      length += 1
+    } else if closers(c) is some(ends) {
+      if chars[at..].find_where(other => ends.contains("{other}")) is some(gap) { at += gap + 1 }
+    }
+  }
+
+  Normalized { letters: kept, length }
+}
+
+// There are no shortcuts past U+1FFFF. Each character has a block to itself, so that none of its
+// neighbors decides which way it's read.
+test "each character is read as a plain version reads it" {
+  set_time_limit(120s)
+  for code in 0..=0x1ffff {
+    c = Char.of(u32(code)) else continue
+    expect normalize("{c}", :marks) == plain_normalize("{c}")
+  }
+}
+
+test "so is a character or a quote that crosses the end of a block" {
+  odd = each(
+    "é",
+    "’",
+    "中",
+    "한",
+    "😂",
+    "𝐟",
+    "ß",
+    "ﷺﷺ",
+    `"a"`,
+    "“a’b”",
+    "„a“",
+    "»a«",
+    "「あ」",
+    "“",
+  )
+  for before in 58..=66 {
+    for after in [0, 1, 2, 3, 61, 62, 63, 64, 65, 66, 67] {
+      text = "{"x".repeat(before)}{odd}{"Y".repeat(after)}"
+      expect normalize(text, :marks) == plain_normalize(text)
+    }
+  }
+}
+
+test "so is generated text" (pieces: List<Piece>) {
+  text = text_of(pieces)
+  expect normalize(text, :marks) == plain_normalize(text)
+}
+
+test "so is long text, whether it's all ASCII or hardly any" (seed: u64) {
+  var rng = random.new(seed), text = ""
+  odd = marks + awkward_letters + "’–…жأが中，😂𝐟ﷺ".char_list()
+  odd_share = [0.0, 0.01, 0.1, 0.9][rng.below(4)]
+  for _ in 0..rng.below(400) {
+    text.push_char(
+      if rng.chance(odd_share) { odd[rng.below(odd.size)] } else { Char(u8(rng.below(128))) }
+    )
+  }
+
+  expect normalize(text, :marks) == plain_normalize(text)
 }
