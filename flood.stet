@@ -10,6 +10,7 @@ pub module
 import ./groups { Groups }
 import ./index { Index }
 import ./normalize as normalizer { normalize }
+import ./roster { Member }
 import ./simhash as hashing { Hasher }
 
 pub type Quoting = normalizer.Quoting
@@ -80,6 +81,7 @@ pub type Detector<Id: Owned + Copy> {
   // How many comments were dropped before they expired, because the detector was full.
   pub readonly evicted: Size = 0,
   comments: Deque<Comment<Id>>,
+  first_serial: Size = 0,
   index: Index,
   groups: Groups,
   hasher: Hasher,
@@ -141,7 +143,12 @@ fn Detector.admit(edit self, take comment: Comment<Id>) -> Verdict {
     @evicted += 1
   }
 
-  merge = @groups.push(@index.near(comment.fingerprint))
+  neighbors = @index.near(comment.fingerprint).sorted().map(position => Member {
+    serial: @first_serial + position,
+    fingerprint: @comments[position].fingerprint,
+  })
+
+  merge = @groups.push(comment.fingerprint, neighbors)
   @index.push(comment.fingerprint)
   @comments.push_back(comment)
 
@@ -156,24 +163,39 @@ fn Detector.admit(edit self, take comment: Comment<Id>) -> Verdict {
 
 // Returns the floods among the unexpired comments, largest first, and then oldest first.
 pub fn Detector.floods(self, now: Moment) -> List<Flood<Id>> {
-  var found = @groups.list(@expired_count(now), @settings.min_flood_size)
-  found.sort_by_int(members => -members.size)
-  found.map(members => Flood {
-    example: @most_typical(members),
-    ids: members.map(position => @comments[position].id),
-    first_at: @comments[members[0]].at,
-    last_at: @comments[members[members.size - 1]].at,
+  var found = List<(Size, Flood<Id>)>()
+  @groups.each(@expired_count(now), @settings.min_flood_size, (serials, fingerprints) => {
+    found.push(
+      (
+        serials[0],
+        Flood {
+          example: @comments[serials[most_typical(fingerprints)] - @first_serial],
+          ids: serials.map(serial => @comments[serial - @first_serial].id),
+          first_at: @comments[serials[0] - @first_serial].at,
+          last_at: @comments[serials[serials.size - 1] - @first_serial].at,
+        },
+      )
+    )
   })
+
+  found.sort_by(((oldest, flood)) => (-flood.ids.size, oldest))
+  var floods = List<Flood<Id>>()
+  for (_, flood) in take found { floods.push(flood) }
+  floods
 }
 
 // Each copy's edits flip different bits, so a vote among the copies comes close to the fingerprint
 // of the text that they were all made from. Of the members nearest to that, this picks the oldest.
-fn Detector.most_typical(self, members: [Size]) -> Comment<Id> {
-  fingerprints = members.map(position => @comments[position].fingerprint)
+fn most_typical(fingerprints: [u64]) -> Size {
   consensus = hashing.majority(fingerprints)
-  nearest =
-    fingerprints.find_min_by(each => distance(each, consensus)) else panic("no group is empty")
-  @comments[members[nearest]]
+  var best: Size = 0, best_distance = 65
+  for at, fingerprint in fingerprints {
+    apart = distance(fingerprint, consensus)
+    if apart == 0 { return at }
+    if apart < best_distance { (best, best_distance) = (at, apart) }
+  }
+
+  best
 }
 
 // Returns every unexpired comment within `max_distance` bits of `fingerprint`, oldest first.
@@ -221,6 +243,7 @@ fn Detector.drop_oldest(edit self, count: Size) {
     @comments.pop_front()
   }
 
+  @first_serial += count
   @index.drop_oldest(count)
   @groups.drop_oldest(count)
 }

@@ -22,16 +22,38 @@ fn plain_groups(links: [List<Size>], first: Size) -> List<List<Size>> {
   groups.values()
 }
 
+// These two work in positions, and make up a fingerprint from each serial number.
+fn Groups.join(edit self, neighbors: [Size]) -> Merge {
+  serials = neighbors.sorted().map(position => Size(@first_serial + position))
+  newest = @first_serial + @nodes.size
+  @push(~u64(newest), serials.map(serial => Member { serial, fingerprint: ~u64(serial) }))
+}
+
+// Comments that are by themselves count as groups too, if `min_size` is 1.
+fn Groups.list(self, first: Size, min_size: Size) -> List<List<Size>> {
+  var groups = List<List<Size>>()
+  @each(first, max(min_size, 2), (serials, fingerprints) => {
+    expect fingerprints == serials.map(serial => ~u64(serial))
+    groups.push(serials.map(serial => Size(serial - @first_serial)))
+  })
+
+  for position in first..@nodes.size {
+    if min_size == 1 and not groups.any(group => group.has(position)) { groups.push([position]) }
+  }
+
+  groups.sorted()
+}
+
 test "a group falls apart when the comment that held it together is dropped" {
   var groups = Groups.new()
-  _ = groups.push([])
-  _ = groups.push([0])
-  expect groups.push([0]) == Merge { size: 3, largest_before: 2 }
+  _ = groups.join([])
+  _ = groups.join([0])
+  expect groups.join([0]) == Merge { size: 3, largest_before: 2 }
   expect groups.list(1, 1) == [[1], [2]]
 
   groups.drop_oldest(1)
-  expect groups.push([0]) == Merge { size: 2, largest_before: 1 }
-  expect groups.push([1, 2]) == Merge { size: 4, largest_before: 2 }
+  expect groups.join([0]) == Merge { size: 2, largest_before: 1 }
+  expect groups.join([1, 2]) == Merge { size: 4, largest_before: 2 }
 }
 
 test "every way of linking six comments gives the right groups, now and later" {
@@ -44,7 +66,7 @@ test "every way of linking six comments gives the right groups, now and later" {
         bits >>= 1
       }
 
-      _ = groups.push(neighbors)
+      _ = groups.join(neighbors)
       links.push(neighbors)
     }
 
@@ -70,11 +92,15 @@ test "a moving window agrees with grouping from scratch" (seed: u64, density: u8
 
     rng.shuffle(edit neighbors)
     merged = plain_groups(links, first).filter(group => neighbors.any(other => group.has(other)))
-    merge = groups.push(neighbors.map(other => Size(other - first)))
+    merge = groups.join(neighbors.map(other => Size(other - first)))
     links.push(neighbors)
     expect merge.size == 1 + merged.sum(group => group.size)
     expect merge.largest_before == (merged.map(group => group.size).max() else 0)
     expect groups.list(0, 1).map(group => group.map(at => Size(at + first)))
       == plain_groups(links, first)
+
+    ahead = rng.below(n + 2 - first)
+    expect groups.list(ahead, 3).map(group => group.map(at => Size(at + first)))
+      == plain_groups(links, first + ahead).filter(group => group.size >= 3)
   }
 }
