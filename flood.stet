@@ -10,13 +10,13 @@ pub module
 import ./groups { Groups }
 import ./index { Index }
 import ./normalize as normalizer { normalize }
-import ./roster { Member }
 import ./simhash as hashing { Hasher }
+import ./tables
 
 pub type Quoting = normalizer.Quoting
-pub type BitDistance = index.BitDistance
+pub type BitDistance = tables.BitDistance
 pub type WindowLength = Duration where it > 0s
-pub type Capacity = Int where 1 <= it <= index.max_size
+pub type Capacity = Int where 1 <= it <= tables.max_size
 pub type FloodSize = Int where it >= 2
 
 // Comments too short for even one phrase would all look alike.
@@ -143,13 +143,7 @@ fn Detector.admit(edit self, take comment: Comment<Id>) -> Verdict {
     @evicted += 1
   }
 
-  neighbors = @index.near(comment.fingerprint).sorted().map(position => Member {
-    serial: @first_serial + position,
-    fingerprint: @comments[position].fingerprint,
-  })
-
-  merge = @groups.push(comment.fingerprint, neighbors)
-  @index.push(comment.fingerprint)
+  merge = @groups.push(comment.fingerprint, @index.push(comment.fingerprint))
   @comments.push_back(comment)
 
   if merge.size < @settings.min_flood_size {
@@ -200,10 +194,11 @@ fn most_typical(fingerprints: [u64]) -> Size {
 
 // Returns every unexpired comment within `max_distance` bits of `fingerprint`, oldest first.
 pub fn Detector.neighbors(self, fingerprint: u64, now: Moment) -> List<Neighbor<Id>> {
-  first = @expired_count(now)
-  @index.near(fingerprint).filter(position => position >= first).sorted().map(position => {
-    comment = @comments[position]
-    Neighbor { id: comment.id, distance: distance(comment.fingerprint, fingerprint) }
+  found = @index.near(fingerprint)
+  first_live = @first_serial + @expired_count(now)
+  found[found.partition_point(member => member.serial < first_live)..].map(member => Neighbor {
+    id: @comments[member.serial - @first_serial].id,
+    distance: distance(member.fingerprint, fingerprint),
   })
 }
 

@@ -1,13 +1,5 @@
 import random { Rng }
-
-fn scan(fingerprints: [u64], wanted: u64, max_distance: Int) -> List<Size> {
-  var found = List<Size>()
-  for position, fingerprint in fingerprints {
-    if (fingerprint ^ wanted).count_ones() <= max_distance { found.push(position) }
-  }
-
-  found
-}
+import ./groups { Groups }
 
 fn with_noise(edit rng: Rng, fingerprint: u64, flips: Int) -> u64 {
   var noisy = fingerprint
@@ -15,67 +7,92 @@ fn with_noise(edit rng: Rng, fingerprint: u64, flips: Int) -> u64 {
   noisy
 }
 
-test "a table looks under exactly the keys within its radius" {
-  radius = each(-1..=16)
-  expect flips_within(radius).sorted()
-    == List.filled_by(key_count, n => u16(n)).filter(mask => mask.count_ones() <= radius)
+fn scan(members: [Member], wanted: u64, limit: Int) -> List<Member> {
+  members.filter(member => (member.fingerprint ^ wanted).count_ones() <= limit)
 }
 
-test "a fingerprint at the limit is found, however its bits are spread over the parts" {
-  limit = each(0..=12)
-  center: u64 = 0x0123_4567_89ab_cdef
-  var index = Index.new(limit), all = List<u64>()
-  for total in [limit, limit + 1] {
-    for a in 0..=total {
-      for b in 0..=total - a {
-        for c in 0..=total - a - b {
-          var other = center
-          for part, bits in [a, b, c, total - a - b - c] {
-            other ^= ((u64(1) << bits) - 1) << (16 * part)
-          }
-
-          index.push(other)
-          all.push(other)
-        }
-      }
+fn Index.expect_rules_hold(self) {
+  for number, crowd in @crowds {
+    members = crowd.fingerprints()
+    expect members.all(member => distance(member, @centers[number]) <= @reach())
+    expect 2 * distance(members[members.size - 1], @centers[number]) <= @max_distance
+    for at in 0..members.size - 1 {
+      expect members[at + 1..].any(newer => distance(newer, members[at]) <= @max_distance)
     }
-  }
-
-  expect index.near(center).sorted() == scan(all, center, limit)
-}
-
-test "a search agrees with a scan, at any distance" (seed: u64, limit: BitDistance) {
-  var rng = random.new(seed), index = Index.new(limit), model = List<u64>()
-  center = rng.next()
-  for _ in 0..100 {
-    fingerprint = with_noise(edit rng, center, rng.below(limit + 2))
-    index.push(fingerprint)
-    model.push(fingerprint)
-    if rng.chance(0.3) {
-      index.drop_oldest(1)
-      model.remove(0)
-    }
-  }
-
-  for wanted in [center, ~center, with_noise(edit rng, center, limit)] {
-    expect index.near(wanted).sorted() == scan(model, wanted, limit)
   }
 }
 
-test "sweeping loses nothing, revives nothing, and keeps memory bounded" {
-  window = each(50, min_sweep + 500)
-  var rng = random.new(1), index = Index.new(6), all = List<u64>()
-  centers = List.filled_by(40, _ => rng.next())
-  for step in 0..4 * min_sweep {
-    fingerprint = with_noise(edit rng, centers[rng.below(centers.size)], rng.below(8))
-    index.push(fingerprint)
-    all.push(fingerprint)
-    if index.size() > window { index.drop_oldest(1) }
-    expect index.entries.size <= window + max(window, min_sweep)
+fn listed(groups: Groups, expired: Size) -> List<List<Size>> {
+  var all = List<List<Size>>()
+  groups.each(expired, 2, (serials, _) => all.push(copy serials))
+  all.sorted()
+}
 
-    if step % 97 == 0 or index.dropped == 0 and step >= window {
-      live = all.last_items(window)
-      expect index.near(fingerprint).sorted() == scan(live, fingerprint, 6)
+// Three floods overlap and drift. One Groups is told of every neighbor, and the other only of
+// those that `push` returns. This returns the most crowds that there were at once.
+fn expect_crowds_hide_nothing(seed: u64, limit: BitDistance, steps: Size) -> Size {
+  var rng = random.new(seed), index = Index.new(limit), model = List<Member>(), most: Size = 0
+  var told_all = Groups.new(), told_some = Groups.new()
+  origin = rng.next()
+  var centers = List.filled_by(3, _ => with_noise(edit rng, origin, limit))
+  for serial in 0..steps {
+    edit center = centers[rng.below(1 + rng.below(3))]
+    if rng.chance(0.02) { center = with_noise(edit rng, center, 1) }
+    fingerprint = with_noise(edit rng, center, rng.below(1 + rng.below(2 * limit + 2)))
+    neighbors = scan(model, fingerprint, limit)
+    expect index.near(fingerprint) == neighbors
+    expect told_some.push(fingerprint, index.push(fingerprint))
+      == told_all.push(fingerprint, neighbors)
+
+    model.push(Member { serial, fingerprint })
+    most = max(most, index.crowds.size)
+    if serial % 25 == 24 {
+      index.expect_rules_hold()
+      expired = rng.below(model.size + 1)
+      expect listed(told_some, expired) == listed(told_all, expired)
     }
+
+    count = if rng.chance(0.005) { rng.below(model.size + 1) } else { Int(model.size > 200) }
+    index.drop_oldest(count)
+    told_some.drop_oldest(count)
+    told_all.drop_oldest(count)
+    model.remove_range(0, count)
   }
+
+  index.drop_oldest(model.size)
+  expect index.crowds.is_empty() and index.near(origin).is_empty()
+  most
+}
+
+test "crowds change no search and no group" (seed: u64, limit: u8) {
+  _ = expect_crowds_hide_nothing(seed, limit % 14, 300)
+}
+
+test "nor do several crowds at once, at any distance" {
+  limit = each(0, 1, 3, 10, 11, 16)
+  expect expect_crowds_hide_nothing(1, limit, 1500) >= if limit <= 1 { 1 } else { 2 }
+}
+
+test "nor does a crowd at a distance that makes nearly everything close" {
+  set_time_limit(120s)
+  expect expect_crowds_hide_nothing(1, each(32, 64), 60) >= 1
+}
+
+test "a crowd's furthest member is found from the far side" {
+  var index = Index.new(10)
+  for _ in 0..=crowd_size { _ = index.push(0) }
+  furthest = (u64(1) << index.reach()) - 1
+  _ = index.push(furthest)
+  _ = index.push(0b11111)
+  expect index.crowds.map(crowd => crowd.size()) == [crowd_size + 3]
+
+  beyond = (u64(1) << (index.reach() + 10)) - 1
+  expected = [Member { serial: crowd_size + 1, fingerprint: furthest }]
+  expect index.near(beyond) == expected
+  expect index.push(beyond) == expected
+}
+
+test "the last close fingerprint is found, wherever it is" (fingerprints: List<u64>, limit: u8) {
+  expect last_within(fingerprints, 0, limit % 40)
+    == fingerprints.find_last_where(other => other.count_ones() <= limit % 40)
 }

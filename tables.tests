@@ -1,0 +1,104 @@
+import random { Rng }
+
+fn scan(fingerprints: [u64], wanted: u64, max_distance: Int) -> List<Size> {
+  var found = List<Size>()
+  for position, fingerprint in fingerprints {
+    if (fingerprint ^ wanted).count_ones() <= max_distance { found.push(position) }
+  }
+
+  found
+}
+
+fn with_noise(edit rng: Rng, fingerprint: u64, flips: Int) -> u64 {
+  var noisy = fingerprint
+  for _ in 0..flips { noisy ^= u64(1) << rng.below(64) }
+  noisy
+}
+
+fn Tables.add(edit self, fingerprint: u64) { @file(@push(fingerprint)) }
+
+fn Tables.positions_near(self, wanted: u64) -> List<Size> {
+  @near(wanted).map(member => Size(member.serial - @first_serial))
+}
+
+test "a table looks under exactly the keys within its radius" {
+  radius = each(-1..=16)
+  expect flips_within(radius).sorted()
+    == List.filled_by(key_count, n => u16(n)).filter(mask => mask.count_ones() <= radius)
+}
+
+test "a fingerprint at the limit is found, however its bits are spread over the parts" {
+  limit = each(0..=12)
+  center: u64 = 0x0123_4567_89ab_cdef
+  var tables = Tables.new(limit), all = List<u64>()
+  for total in [limit, limit + 1] {
+    for a in 0..=total {
+      for b in 0..=total - a {
+        for c in 0..=total - a - b {
+          var other = center
+          for part, bits in [a, b, c, total - a - b - c] {
+            other ^= ((u64(1) << bits) - 1) << (16 * part)
+          }
+
+          tables.add(other)
+          all.push(other)
+        }
+      }
+    }
+  }
+
+  expect tables.positions_near(center) == scan(all, center, limit)
+}
+
+test "a search agrees with a scan, at any distance" (seed: u64, limit: BitDistance) {
+  var rng = random.new(seed), tables = Tables.new(limit), model = List<u64>()
+  center = rng.next()
+  for _ in 0..100 {
+    fingerprint = with_noise(edit rng, center, rng.below(limit + 2))
+    tables.add(fingerprint)
+    model.push(fingerprint)
+    if rng.chance(0.3) {
+      expect tables.drop_oldest()
+      model.remove(0)
+    }
+  }
+
+  for wanted in [center, ~center, with_noise(edit rng, center, limit)] {
+    expect tables.positions_near(wanted) == scan(model, wanted, limit)
+  }
+}
+
+test "renumbering loses nothing and revives nothing, and memory stays bounded" {
+  window = each(50, 4596)
+  var rng = random.new(1), tables = Tables.new(6), all = List<u64>()
+  tables.dropped = max_size - 5000
+  centers = List.filled_by(40, _ => rng.next())
+  for step in 0..16_384 {
+    fingerprint = with_noise(edit rng, centers[rng.below(centers.size)], rng.below(8))
+    tables.add(fingerprint)
+    all.push(fingerprint)
+    if tables.size() > window { expect tables.drop_oldest() }
+    expect tables.entries.size <= window
+
+    if step % 97 == 0 or tables.dropped == 0 and step >= window {
+      live = all.last_items(window)
+      expect tables.positions_near(fingerprint) == scan(live, fingerprint, 6)
+    }
+  }
+}
+
+test "only what's filed is found, whatever order it's filed and unfiled in" (seed: u64) {
+  var rng = random.new(seed), tables = Tables.new(10), model = List<(Member, Bool)>()
+  tables.dropped = max_size - Link(1 + rng.below(30))
+  center = rng.next()
+  for _ in 0..100 {
+    model.push((tables.push(with_noise(edit rng, center, rng.below(12))), false))
+    edit chosen = model[rng.below(model.size)]
+    if chosen.1 { tables.unfile(chosen.0) } else { tables.file(chosen.0) }
+    chosen.1 = not chosen.1
+    if rng.chance(0.4) { expect tables.drop_oldest() == model.remove(0).1 }
+
+    filed = model.filter(entry => entry.1).map(entry => entry.0)
+    expect tables.near(center) == filed.filter(member => distance(member.fingerprint, center) <= 10)
+  }
+}
