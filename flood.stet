@@ -10,11 +10,12 @@ pub module
 import ./groups { Groups }
 import ./index { Index }
 import ./normalize as normalizer { normalize }
+import ./sieve
 import ./simhash as hashing { Hasher }
 import ./tables
 
 pub type Quoting = normalizer.Quoting
-pub type BitDistance = tables.BitDistance
+pub type BitDistance = sieve.BitDistance
 pub type WindowLength = Duration where it > 0s
 pub type Capacity = Int where 1 <= it <= tables.max_size
 pub type FloodSize = Int where it >= 2

@@ -5,8 +5,9 @@
 // only looks into if it's near the crowd's center.
 
 import ./roster { Member, Roster }
+import ./sieve { BitDistance }
 import ./simhash { distance, majority }
-import ./tables { BitDistance, Tables }
+import ./tables { Tables }
 
 // A fingerprint with this many neighbors in the tables starts a crowd.
 const crowd_size = 32

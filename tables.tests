@@ -21,33 +21,40 @@ fn Tables.positions_near(self, wanted: u64) -> List<Size> {
   @near(wanted).map(member => Size(member.serial - @first_serial))
 }
 
-test "a table looks under exactly the keys within its radius" {
-  radius = each(-1..=16)
-  expect flips_within(radius).sorted()
-    == List.filled_by(key_count, n => u16(n)).filter(mask => mask.count_ones() <= radius)
-}
-
-test "a fingerprint at the limit is found, however its bits are spread over the parts" {
-  limit = each(0..=12)
-  center: u64 = 0x0123_4567_89ab_cdef
-  var tables = Tables.new(limit), all = List<u64>()
-  for total in [limit, limit + 1] {
-    for a in 0..=total {
-      for b in 0..=total - a {
-        for c in 0..=total - a - b {
-          var other = center
-          for part, bits in [a, b, c, total - a - b - c] {
-            other ^= ((u64(1) << bits) - 1) << (16 * part)
-          }
-
-          tables.add(other)
-          all.push(other)
-        }
-      }
-    }
+// Calls `visit` with each way to change `left` more bits, in the parts from `part` on. It changes
+// either the lowest bits of each part or the highest.
+fn every_spread(left: Int, part: Int, changed: u64, is_high: Bool, visit: fn(u64)) {
+  if part == 6 {
+    if left == 0 { visit(changed) }
+    return
   }
 
-  expect tables.positions_near(center) == scan(all, center, limit)
+  width = if part == 5 { 9 } else { 11 }
+  for bits in 0..=min(left, width) {
+    shift = 11 * part + if is_high { width - bits } else { 0 }
+    every_spread(
+      left - bits,
+      part + 1,
+      changed | ((u64(1) << bits) - 1).rotate_left(shift),
+      is_high,
+      visit,
+    )
+  }
+}
+
+// Each is filed by itself, or another's clue could lead to it.
+test "a fingerprint at the limit is found, however its bits are spread over the parts" {
+  limit = each(0..=12)
+  is_high = each(false, true)
+  center: u64 = 0x0123_4567_89ab_cdef
+  var tables = Tables.new(limit)
+  for total in [limit, limit + 1] {
+    every_spread(total, 0, 0, is_high, changed => {
+      tables.add(center ^ changed)
+      expect tables.near(center).size == Int(total == limit)
+      _ = tables.drop_oldest()
+    })
+  }
 }
 
 test "a search agrees with a scan, at any distance" (seed: u64, limit: BitDistance) {

@@ -1,0 +1,281 @@
+// Narrows a search for near fingerprints down to a few clues, and usually to none.
+//
+// A fingerprint is cut into six parts, and the bits by which two may differ are shared out among
+// the parts as quotas, with one to spare. Read the parts as a ring. For any close pair, some part
+// then leads: from there on, the bits that differ stay below the quotas so far.
+//
+// Each part has a table that's keyed by it, and holds a tag of the three parts that follow. A
+// search looks under the keys that are within the part's quota, and compares 16 tags at a time.
+// Tags are all that the tables hold, so that they fit in the processor's cache.
+
+import hint
+import masks
+import ./simhash { distance }
+
+pub type BitDistance = Int where 0 <= it <= 64
+
+const part_count = 6
+const part_size = 11
+const tag_parts = 3
+
+type Part = Int where 0 <= it < part_count
+
+// The last part is what's left of the 64 bits.
+inline fn width(part: Part) -> Int {
+  if part == part_count - 1 { 9 } else { part_size }
+}
+
+inline fn after(part: Part, steps: Size) -> Part { (part + steps) % part_count }
+
+inline fn key(fingerprint: u64, part: Part) -> u16 {
+  u16.wrap(fingerprint >> (part_size * part)) & ((u16(1) << width(part)) - 1)
+}
+
+// Three parts have 31 bits if the last is among them. Otherwise one of their 33 is left out.
+inline fn tag_mask(part: Part) -> u32 {
+  if 2 <= part <= 4 { 0x7fff_ffff } else { 0xffff_ffff }
+}
+
+inline fn tag(fingerprint: u64, part: Part) -> u32 {
+  u32.wrap(fingerprint.rotate_right(part_size * part + width(part))) & tag_mask(part)
+}
+
+// Puts a key and a tag back where they came from.
+inline fn in_place(part: Part, its_key: u16, its_tag: u32) -> u64 {
+  (u64(its_key) | (u64(its_tag) << width(part))).rotate_left(part_size * part)
+}
+
+// The quotas add up to max_distance + 1.
+inline fn quota(max_distance: BitDistance, part: Part) -> Int {
+  (max_distance + part_count - part) / part_count
+}
+
+// The most bits that can differ in a leading part and its tag.
+inline fn allowance(max_distance: BitDistance, part: Part) -> Int {
+  var total = -1
+  for step in 0..=tag_parts { total += quota(max_distance, after(part, step)) }
+  total
+}
+
+// Whether `part` leads, as far as its tag goes, for a pair that differs in the bits of `changed`.
+inline fn leads(part: Part, changed: u64, max_distance: BitDistance) -> Bool {
+  var spare = 0, does_lead = true
+  for step in 0..=tag_parts {
+    next = after(part, step)
+    spare += quota(max_distance, next) - key(changed, next).count_ones()
+    does_lead = does_lead & (spare > 0)
+  }
+
+  does_lead
+}
+
+// A fingerprint has two clues, each made of 16 of its bits. The first three tables know the bits of
+// one, and the other three those of the other.
+pub const clue_count = 2 << 16
+pub type Clue = Int where 0 <= it < clue_count
+pub type Side = Int where 0 <= it < 2
+
+pub inline fn clue(fingerprint: u64, side: Side) -> Clue {
+  (side << 16) + Int(u16.wrap(fingerprint.rotate_right(24 + 32 * side)))
+}
+
+pub inline fn side_of(of: Clue) -> Side { of >> 16 }
+
+const line_size = 16
+type Line = [u32; line_size]
+
+// The tags under one key, in no set order. They fill lines from `first_line` on.
+type Bucket { first_line: u32 = 0, size: u32 = 0 }
+
+const bucket_count = ((part_count - 1) << part_size) + (1 << width(part_count - 1))
+
+inline fn bucket_number(part: Part, its_key: u16) -> Size { (part << part_size) + Int(its_key) }
+
+inline fn lines_for(tags: u32) -> Size { (Int(tags) + line_size - 1) / line_size }
+
+// A search looks under its own key with `flip` applied, for tags within `limit` bits of its own.
+type Probe { flip: u16, limit: u16 }
+
+pub type Sieve {
+  max_distance: BitDistance,
+  probes: List<List<Probe>>,
+  buckets: List<Bucket>,
+  lines: List<Line> = [],
+
+  // The bucket that each line was given to. It may not need the line yet, or may have moved on.
+  owners: List<u16> = [],
+  size: Size = 0,
+} where probes.size == part_count and buckets.size == bucket_count
+
+pub fn Sieve.new(max_distance: BitDistance) -> Sieve {
+  probes = List.filled_by(part_count, part => {
+    flips_within(width(part), quota(max_distance, part) - 1)
+      .map(flip => Probe { flip, limit: u16(allowance(max_distance, part) - flip.count_ones()) })
+  })
+
+  Sieve { max_distance, probes, buckets: List.filled(bucket_count, Bucket {}) }
+}
+
+// Returns every mask of `bits` bits that has at most `radius` of them set.
+fn flips_within(bits: Int, radius: Int) -> List<u16> {
+  if radius < 0 { return [] }
+
+  var flips: List<u16> = [0]
+  for bit in 0..bits {
+    for at in 0..flips.size {
+      if flips[at].count_ones() < radius { flips.push(flips[at] | (u16(1) << bit)) }
+    }
+  }
+
+  flips
+}
+
+pub fn Sieve.add(edit self, fingerprint: u64) {
+  @size += 1
+  for part in [0, 1, 2, 3, 4, 5] {
+    number = bucket_number(part, key(fingerprint, part))
+    if @buckets[number].size % line_size == 0 { @make_room(number) }
+    Bucket { first_line, size } = @buckets[number]
+    @lines[first_line + size / line_size][size % line_size] = tag(fingerprint, part)
+    @buckets[number].size += 1
+  }
+}
+
+// Removes a fingerprint that was added.
+pub simd fn Sieve.remove(edit self, fingerprint: u64) {
+  @size -= 1
+  for part in [0, 1, 2, 3, 4, 5] {
+    edit bucket = @buckets[bucket_number(part, key(fingerprint, part))]
+    bucket.size -= 1
+    last = @lines[bucket.first_line + bucket.size / line_size][bucket.size % line_size]
+    var line = bucket.first_line
+    while within(@lines[line], tag(fingerprint, part), 0) == 0 { line += 1 }
+    @lines[line][within(@lines[line], tag(fingerprint, part), 0).trailing_zeros()] = last
+  }
+}
+
+// A bucket whose lines are full moves to the end, unless it already has a spare one.
+fn Sieve.make_room(edit self, number: Size) {
+  var bucket = @buckets[number]
+  used = lines_for(bucket.size)
+  if @owners.get(bucket.first_line + used) == u16(number) { return }
+
+  // Packed, the tables take about one line for each bucket, on top of those that their tags fill.
+  if @lines.size > bucket_count + @size * part_count / line_size * 3 / 2 {
+    @pack()
+    bucket = @buckets[number]
+    if @owners.get(bucket.first_line + used) == u16(number) { return }
+  }
+
+  first_line = @lines.size
+  @lines.grow_by(used + 1 + used / 8, [u32(0); line_size])
+  @owners.grow_to(@lines.size, u16(number))
+  @lines.copy_items(bucket.first_line, first_line, used)
+  @buckets[number].first_line = u32(first_line)
+}
+
+// Closes the gaps that buckets have left by moving or shrinking.
+fn Sieve.pack(edit self) {
+  var packed: Size = 0
+  for line in 0..@lines.size {
+    owner = @owners[line]
+    edit bucket = @buckets[owner]
+    if bucket.first_line > line { continue }
+    if bucket.first_line == line { bucket.first_line = u32(packed) }
+
+    // One that's nearly full keeps a spare line, if it has one.
+    if packed - bucket.first_line < lines_for(bucket.size + line_size / 4) {
+      @lines[packed] = @lines[line]
+      @owners[packed] = owner
+      packed += 1
+    }
+  }
+
+  @lines.truncate(packed)
+  @owners.truncate(packed)
+}
+
+// Marks the tags in a line that are within `limit` bits of `wanted`.
+inline fn within(line: Line, wanted: u32, limit: u32) -> u16 {
+  masks.bitmask_x16(k => u32((line[k] ^ wanted).count_ones()) <= limit)
+}
+
+const queue_size = 64
+const queue_step = 8
+
+// Returns a clue of each fingerprint within `max_distance` bits. It may repeat some, and may add a
+// few others.
+pub simd fn Sieve.clues(self, fingerprint: u64) -> List<Clue> {
+  var found = List<Clue>()
+
+  // How many lines a bucket has can't be predicted, so they're first queued up without branching.
+  var queue = [u32(0); queue_size + queue_step], limits = [u32(0); queue_size + queue_step]
+  for part, probes in @probes {
+    own_key = key(fingerprint, part)
+    own_tag = tag(fingerprint, part)
+    var done: Size = 0, skip: Size = 0
+    while done < probes.size {
+      var queued: Size = 0
+      while done < probes.size and queued <= queue_size {
+        probe = probes[done]
+        bucket = @buckets[bucket_number(part, own_key ^ probe.flip)]
+        from = u32.wrap(bucket.first_line + skip)
+        for k in 0..queue_step { queue[queued + k] = from +% u32(k) }
+        for k in 0..queue_step { limits[queued + k] = probe.limit }
+        left = lines_for(bucket.size) - skip
+        if left > queue_step {
+          hint.cold_path()
+          queued += queue_step
+          skip += queue_step
+        } else {
+          queued += left
+          skip = 0
+          done += 1
+        }
+      }
+
+      for at in 0..queued {
+        hits = within(@lines[queue[at]], own_tag, limits[at])
+        if hits != 0 {
+          hint.cold_path()
+          @follow(fingerprint, part, queue[at], hits, edit found)
+        }
+      }
+    }
+  }
+
+  found
+}
+
+// Adds a clue for each tag that `hits` marks in a line, if it's in use and `part` leads for it.
+simd fn Sieve.follow(
+  self,
+  fingerprint: u64,
+  part: Part,
+  line: u32,
+  hits: u16,
+  edit found: List<Clue>,
+) {
+  hint.no_inline()
+
+  bucket = @buckets[@owners[line]]
+  its_key = @owners[line] % (1 << part_size)
+  known = in_place(part, key(u64.max_value(), part), tag_mask(part))
+  var left = u64(hits)
+  while left != 0 {
+    k = masks.first_set_bit(left)
+    left = masks.clear_first_set_bit(left)
+    other = in_place(part, its_key, @lines[line][k])
+    if Int(line - bucket.first_line) * line_size + k < bucket.size
+        and leads(part, (other ^ fingerprint) & known, @max_distance) {
+      found.push(clue(other, part / 3))
+    }
+  }
+}
+
+// No close pair slips between the tables.
+pub proof fn close_fingerprints_meet(a: u64, b: u64, max_distance: BitDistance) {
+  require distance(a, b) <= max_distance
+
+  claim any part in 0..part_count { leads(part, a ^ b, max_distance) }
+}
