@@ -7,6 +7,7 @@
 
 pub module
 
+import ./excerpts { Excerpts }
 import ./groups { Groups }
 import ./index { Index }
 import ./normalize as normalizer { normalize }
@@ -72,17 +73,20 @@ OutOfOrder is Shown {
   fn text(self) -> Text { "a comment dated {@at} was added after one dated {@newest}" }
 }
 
+type Posted<Id: Owned + Copy> { id: Id, at: Moment }
+
 // An Id is whatever the caller knows a comment by. It's only handed back.
 //
-// `comments`, `index` and `groups` are three queues that move in step, so a position means the same
-// comment in each.
+// `comments`, `excerpts`, `index` and `groups` are four queues that move in step, so a position
+// means the same comment in each. Its serial number is that position plus `first_serial`.
 pub type Detector<Id: Owned + Copy> {
   pub readonly settings: Settings,
 
   // How many comments were dropped before they expired, because the detector was full.
   pub readonly evicted: Size = 0,
-  comments: Deque<Comment<Id>>,
   first_serial: Size = 0,
+  comments: Deque<Posted<Id>>,
+  excerpts: Excerpts,
   index: Index,
   groups: Groups,
   hasher: Hasher,
@@ -105,6 +109,7 @@ pub fn Detector.new(settings: Settings = Settings {}) -> Detector<Id> {
   Detector {
     settings,
     comments: Deque(),
+    excerpts: Excerpts.new(),
     index: Index.new(settings.max_distance),
     groups: Groups.new(),
     hasher: Hasher.new(),
@@ -131,11 +136,11 @@ pub fn Detector.add(edit self, take id: Id, text: Str, at: Moment) -> Verdict fa
     fail OutOfOrder { at, newest: newest.at }
   }
 
-  excerpt = text.first_bytes(@settings.excerpt_bytes)
-  @admit(Comment { id, at, fingerprint: @hasher.simhash(normalized.letters), excerpt })
+  hash = @hasher.simhash(normalized.letters)
+  @admit(Posted { id, at }, hash, text.first_bytes(@settings.excerpt_bytes))
 }
 
-fn Detector.admit(edit self, take comment: Comment<Id>) -> Verdict {
+fn Detector.admit(edit self, take comment: Posted<Id>, fingerprint: u64, excerpt: Str) -> Verdict {
   require if @comments.last() is some(newest) { newest.at <= comment.at }
 
   @expire(comment.at)
@@ -144,7 +149,8 @@ fn Detector.admit(edit self, take comment: Comment<Id>) -> Verdict {
     @evicted += 1
   }
 
-  merge = @groups.push(comment.fingerprint, @index.push(comment.fingerprint))
+  merge = @groups.push(fingerprint, @index.push(fingerprint))
+  @excerpts.push(excerpt)
   @comments.push_back(comment)
 
   if merge.size < @settings.min_flood_size {
@@ -164,7 +170,7 @@ pub fn Detector.floods(self, now: Moment) -> List<Flood<Id>> {
       (
         serials[0],
         Flood {
-          example: @comments[serials[most_typical(fingerprints)] - @first_serial],
+          example: @comment_at(serials[most_typical(fingerprints)] - @first_serial),
           ids: serials.map(serial => @comments[serial - @first_serial].id),
           first_at: @comments[serials[0] - @first_serial].at,
           last_at: @comments[serials[serials.size - 1] - @first_serial].at,
@@ -177,6 +183,15 @@ pub fn Detector.floods(self, now: Moment) -> List<Flood<Id>> {
   var floods = List<Flood<Id>>()
   for (_, flood) in take found { floods.push(flood) }
   floods
+}
+
+fn Detector.comment_at(self, position: Size) -> Comment<Id> {
+  Comment {
+    id: @comments[position].id,
+    at: @comments[position].at,
+    fingerprint: @index.fingerprint(position),
+    excerpt: @excerpts.text(position),
+  }
 }
 
 // Each copy's edits flip different bits, so a vote among the copies comes close to the fingerprint
@@ -208,7 +223,8 @@ pub fn Detector.neighbors(self, fingerprint: u64, now: Moment) -> List<Neighbor<
 pub fn Detector.expire(edit self, now: Moment) {
   claim @holds_nothing_expired(now)
 
-  @drop_oldest(@expired_count(now))
+  count = @expired_count(now)
+  if count > 0 { @drop_oldest(count) }
 }
 
 // The expired comments come first, so this is also the position of the oldest live one.
@@ -216,9 +232,10 @@ fn Detector.expired_count(self, now: Moment) -> Size {
   claim result <= @comments.size
   claim every position in 0..@comments.size { (position < result) == @has_expired(position, now) }
 
+  // Usually few have expired, so this works up from the oldest in steps that double.
   var low: Size = 0, high: Size = @comments.size
   while low < high {
-    middle = (low + high) / 2
+    middle = min(2 * low, (low + high) / 2)
     if now - @comments[middle].at >= @settings.window { low = middle + 1 } else { high = middle }
   }
 
@@ -240,6 +257,7 @@ fn Detector.drop_oldest(edit self, count: Size) {
   }
 
   @first_serial += count
+  @excerpts.drop_oldest(count)
   @index.drop_oldest(count)
   @groups.drop_oldest(count)
 }

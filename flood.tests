@@ -134,7 +134,7 @@ test "an excerpt stops short of a character that doesn't fit" {
 
 // Fingerprints are chosen directly here, so that the test decides which comments are close.
 fn Detector.add_fingerprint(edit self, take id: Id, fingerprint: u64, at: Moment) -> Verdict {
-  @admit(Comment { id, at, fingerprint, excerpt: "" })
+  @admit(Posted { id, at }, fingerprint, "")
 }
 
 test "an expired comment doesn't link two others" {

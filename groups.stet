@@ -11,6 +11,7 @@
 //
 // Most links are supported by the comment that they start from, so dropping it splits nothing.
 
+import ./ring { Ring }
 import ./roster { Member, Roster }
 
 // The `support_gap` of a comment with no link. It reaches back past the oldest comment, as that of
@@ -32,7 +33,7 @@ type Node {
 
 // Positions in `nodes` count from the oldest comment, whose serial number is `first_serial`.
 pub type Groups {
-  nodes: Deque<Node> = Deque(),
+  nodes: Ring<Node> = Ring.new(),
   first_serial: Size = 0,
 
   // Each group's members. The rosters that `vacant` lists are empty, and will be used again.
@@ -48,12 +49,12 @@ pub data Merge { size: Size, largest_before: Size }
 
 pub fn Groups.new() -> Groups { Groups {} }
 
-inline fn Groups.node(self, serial: Size) -> edit Node { @nodes[serial - @first_serial] }
+inline fn Groups.node(self, serial: Size) -> edit Node { @nodes.at(serial - @first_serial) }
 
 // Adds a comment that's close to `neighbors`, which have to be given oldest first.
 pub fn Groups.push(edit self, fingerprint: u64, neighbors: [Member]) -> Merge {
   newest = Member { serial: @first_serial + @nodes.size, fingerprint }
-  @nodes.push_back(Node {})
+  @nodes.push(Node {})
   if neighbors.is_empty() { return Merge { size: 1, largest_before: 0 } }
 
   var group = alone, largest_before: Size = 1
@@ -97,23 +98,23 @@ fn Groups.link_to_newest(edit self, neighbor: Size) {
   newest = @nodes.size - 1
   var at = neighbor, support = neighbor
   while at < newest {
-    node = @nodes[at]
+    node = @nodes.at(at)
     target = at + node.target_gap
     old_support = at - node.support_gap
     if old_support >= support {
       // A link can skip one that outlasts it, which keeps paths short.
-      onward = @nodes[target]
+      onward = @nodes.at(target)
       skip = if target - onward.support_gap >= old_support { onward.target_gap } else { 0 }
-      @nodes[at].target_gap += skip
+      @nodes.at(at).target_gap += skip
       at = target + skip
       continue
     }
 
-    @nodes[at] = Node { ..node, target_gap: u32(newest - at), support_gap: u32(at - support) }
-    if support != at { @nodes[support].supported += 1 }
+    @nodes.at(at) = Node { ..node, target_gap: u32(newest - at), support_gap: u32(at - support) }
+    if support != at { @nodes.at(support).supported += 1 }
     if old_support < 0 { return }
 
-    @nodes[old_support].supported -= 1
+    @nodes.at(old_support).supported -= 1
     (at, support) = (target, old_support)
   }
 }
@@ -132,7 +133,7 @@ fn Groups.close_group(edit self, group: u32) -> Roster {
 pub fn Groups.drop_oldest(edit self, count: Size) {
   var broken = List<u32>()
   for _ in 0..count {
-    node = @nodes.pop_front() else panic("only comments that are held are dropped")
+    node = @nodes.pop()
     @first_serial += 1
     if node.group == alone { continue }
 

@@ -3,6 +3,7 @@
 // The sieve gives a few clues, each of which is 16 bits of a fingerprint that may be close. Entries
 // are chained under both of their clues, so a search only has to follow those chains.
 
+import ./ring { Ring }
 import ./roster { Member }
 import ./sieve { BitDistance, Side, Sieve, clue, clue_count, side_of }
 import ./simhash { distance }
@@ -26,7 +27,7 @@ pub type Tables {
 
   // A link for each clue.
   newest: List<Link>,
-  entries: Deque<Entry> = Deque(),
+  entries: Ring<Entry> = Ring.new(),
 
   // The serial number of the oldest entry.
   pub readonly first_serial: Size = 0,
@@ -41,9 +42,9 @@ pub fn Tables.new(max_distance: BitDistance) -> Tables {
 
 pub fn Tables.size(self) -> Size { @entries.size }
 
-pub fn Tables.fingerprint(self, position: Size) -> u64 { @entries[position].fingerprint }
+pub fn Tables.fingerprint(self, position: Size) -> u64 { @entries.at(position).fingerprint }
 
-inline fn Tables.entry(self, link: Link) -> edit Entry { @entries[Int(link) - @dropped - 1] }
+inline fn Tables.entry(self, link: Link) -> edit Entry { @entries.at(Int(link) - @dropped - 1) }
 
 fn Tables.link_to(self, serial: Size) -> Link { Link(serial - @first_serial + @dropped + 1) }
 
@@ -51,7 +52,7 @@ fn Tables.link_to(self, serial: Size) -> Link { Link(serial - @first_serial + @d
 pub fn Tables.push(edit self, fingerprint: u64) -> Member {
   require @size() < max_size
 
-  @entries.push_back(Entry { fingerprint, older: [unfiled; 2] })
+  @entries.push(Entry { fingerprint, older: [unfiled; 2] })
   Member { serial: @first_serial + @entries.size - 1, fingerprint }
 }
 
@@ -90,7 +91,7 @@ inline fn Tables.redirect(
 
 // Drops the oldest entry, and returns whether it was filed.
 pub fn Tables.drop_oldest(edit self) -> Bool {
-  entry = @entries.pop_front() else panic("only entries that are held are dropped")
+  entry = @entries.pop()
   @first_serial += 1
   @dropped += 1
   if @dropped == max_size { @renumber() }
@@ -103,7 +104,7 @@ pub fn Tables.drop_oldest(edit self) -> Bool {
 fn Tables.renumber(edit self) {
   dropped = replace(edit @dropped, 0)
   for position in 0..@entries.size {
-    for edit link in @entries[position].older {
+    for edit link in @entries.at(position).older {
       if link != unfiled { link = link.saturating_sub(dropped) }
     }
   }
