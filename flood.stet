@@ -10,12 +10,12 @@ pub module
 import ./excerpts { Excerpts }
 import ./groups { Groups }
 import ./index { Index }
-import ./normalize as normalizer { normalize }
+import ./normalize { Normalizer }
 import ./sieve
 import ./simhash as hashing { Hasher }
 import ./tables
 
-pub type Quoting = normalizer.Quoting
+pub type Quoting = normalize.Quoting
 pub type BitDistance = sieve.BitDistance
 pub type WindowLength = Duration where it > 0s
 pub type Capacity = Int where 1 <= it <= tables.max_size
@@ -89,6 +89,9 @@ pub type Detector<Id: Owned + Copy> {
   excerpts: Excerpts,
   index: Index,
   groups: Groups,
+
+  // These are only scratch space.
+  normalizer: Normalizer,
   hasher: Hasher,
 }
   claim @comments.size <= @settings.capacity
@@ -98,8 +101,9 @@ pub type Detector<Id: Owned + Copy> {
 
 // Returns the 64-bit SimHash of a text's letters and digits, outside its quotes.
 pub fn fingerprint(text: Str, quoting: Quoting = :marks) -> u64 {
-  var hasher = Hasher.new()
-  hasher.simhash(normalize(text, quoting).letters)
+  var normalizer = Normalizer.new(), hasher = Hasher.new()
+  _ = normalizer.read(text, quoting)
+  hasher.simhash(normalizer.letters())
 }
 
 // Returns the number of bits in which two fingerprints differ. For unrelated texts it's about 32.
@@ -112,6 +116,7 @@ pub fn Detector.new(settings: Settings = Settings {}) -> Detector<Id> {
     excerpts: Excerpts.new(),
     index: Index.new(settings.max_distance),
     groups: Groups.new(),
+    normalizer: Normalizer.new(),
     hasher: Hasher.new(),
   }
 }
@@ -122,21 +127,23 @@ pub fn Detector.size(self) -> Size { @comments.size }
 
 // Adds a comment that arrived at `at`. Comments have to be added in order of time.
 pub fn Detector.add(edit self, take id: Id, text: Str, at: Moment) -> Verdict fails OutOfOrder {
-  spec is_short = normalize(text, (old @settings).quoting).length < (old @settings).min_length
+  spec is_short = (old self).length_of(text) < (old @settings).min_length
 
   // A short comment leaves no trace, so it can't add to a later warning either.
   claim is_short == (succeeds and result is :too_short)
-  claim if is_short or fails { identical(self, old self) }
+  claim if is_short or fails {
+    identical(self, Detector { ..old self, normalizer: @normalizer })
+  }
+
   claim fails == (not is_short and (old @comments).last() is some(newest) and at < newest.at)
   claim if succeeds and not is_short { @holds_nothing_expired(at) and @comments.last()?.at == at }
 
-  normalized = normalize(text, @settings.quoting)
-  if normalized.length < @settings.min_length { return :too_short }
+  if @normalizer.read(text, @settings.quoting) < @settings.min_length { return :too_short }
   if @comments.last() is some(newest) and at < newest.at {
     fail OutOfOrder { at, newest: newest.at }
   }
 
-  hash = @hasher.simhash(normalized.letters)
+  hash = @hasher.simhash(@normalizer.letters())
   @admit(Posted { id, at }, hash, text.first_bytes(@settings.excerpt_bytes))
 }
 
@@ -260,6 +267,11 @@ fn Detector.drop_oldest(edit self, count: Size) {
   @excerpts.drop_oldest(count)
   @index.drop_oldest(count)
   @groups.drop_oldest(count)
+}
+
+spec fn Detector.length_of(self, text: Str) -> Size {
+  var normalizer = copy @normalizer
+  normalizer.read(text, @settings.quoting)
 }
 
 spec fn Detector.has_expired(self, position: Int, now: Moment) -> Bool {

@@ -8,14 +8,22 @@ import ./letters { Letter, fold, no_letter, only_letter, uncommon }
 // - `marks_and_lines`: with those, or by beginning a line with >.
 pub type Quoting = marks | marks_and_lines
 
-// `length` counts the typed characters that gave the letters. One character can give several, so
-// counting the letters would make a short comment seem long.
-pub data Normalized { letters: List<Letter>, length: Size }
+// After a text that needed more room than this, the next one starts afresh.
+const max_spare_letters = 1 << 16
 
-pub fn normalize(text: Str, quoting: Quoting) -> Normalized {
+// Holds the letters of the last text that it read, at the start of `buffer`.
+pub type Normalizer { buffer: List<Letter> = [], size: Size = 0 } where size <= buffer.size
+
+pub fn Normalizer.new() -> Normalizer { Normalizer {} }
+
+pub fn Normalizer.letters(self) -> [Letter] { @buffer[..@size] }
+
+// Returns the text's length, which counts the typed characters that gave its letters. One character
+// can give several, so counting the letters would make a short comment seem long.
+pub fn Normalizer.read(edit self, text: Str, quoting: Quoting) -> Size {
   match quoting {
-    :marks => outside_marks(text)
-    :marks_and_lines => outside_marks(without_quoted_lines(text))
+    :marks => @read_outside_marks(text)
+    :marks_and_lines => @read_outside_marks(without_quoted_lines(text))
   }
 }
 
@@ -71,10 +79,13 @@ const set_bits: List<[u8; 8]> = List.filled_by(256, byte => {
   positions
 })
 
-simd fn outside_marks(text: Str) -> Normalized {
+simd fn Normalizer.read_outside_marks(edit self, text: Str) -> Size {
   // There's always room for a letter for each byte that's left, and for a block that's stored
   // whole.
-  var kept = List.filled(text.size + block_size, Letter(0)), size: Size = 0
+  @size = 0
+  var kept = @buffer.take(), size: Size = 0
+  if kept.size > max_spare_letters { kept = [] }
+  kept.grow_to(text.size + block_size, 0)
 
   // How many letters came after the first of their character.
   var extra: Size = 0
@@ -140,8 +151,8 @@ simd fn outside_marks(text: Str) -> Normalized {
     }
   }
 
-  kept.truncate(size)
-  Normalized { letters: kept, length: size - extra }
+  self = Normalizer { buffer: kept, size }
+  size - extra
 }
 
 inline fn ascii_letters_and_digits(view: [u8]) -> u64 {

@@ -2,6 +2,18 @@ import random
 import unicode
 import ./letters { fold_slowly }
 
+data Normalized { letters: List<Letter>, length: Size }
+
+fn Normalizer.normalize(edit self, text: Str, quoting: Quoting) -> Normalized {
+  length = @read(text, quoting)
+  Normalized { letters: copy @letters(), length }
+}
+
+fn normalize(text: Str, quoting: Quoting) -> Normalized {
+  var normalizer = Normalizer.new()
+  normalizer.normalize(text, quoting)
+}
+
 fn own_words(text: Str, quoting: Quoting = :marks) -> Text {
   var spelled = ""
   for letter in normalize(text, quoting).letters {
@@ -159,4 +171,18 @@ test "so is long text, whether it's all ASCII or hardly any" (seed: u64) {
   }
 
   expect normalize(text, :marks) == plain_normalize(text)
+}
+
+test "a normalizer isn't affected by the texts that it read before" (texts: List<List<Piece>>) {
+  var normalizer = Normalizer.new()
+  for pieces in texts {
+    expect normalizer.normalize(text_of(pieces), :marks) == plain_normalize(text_of(pieces))
+  }
+}
+
+test "it lets go of the room that a huge text took" {
+  var normalizer = Normalizer.new()
+  expect normalizer.read("x".repeat(2 * max_spare_letters), :marks) == 2 * max_spare_letters
+  expect normalizer.read("x", :marks) == 1
+  expect normalizer.buffer.size < max_spare_letters
 }

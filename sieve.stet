@@ -8,7 +8,6 @@
 // search looks under the keys that are within the part's quota, and compares 16 tags at a time.
 // Tags are all that the tables hold, so that they fit in the processor's cache.
 
-import hint
 import masks
 import ./simhash { distance }
 
@@ -32,12 +31,9 @@ inline fn key(fingerprint: u64, part: Part) -> u16 {
 }
 
 // Three parts have 31 bits if the last is among them. Otherwise one of their 33 is left out.
-inline fn tag_mask(part: Part) -> u32 {
-  if 2 <= part <= 4 { 0x7fff_ffff } else { 0xffff_ffff }
-}
-
 inline fn tag(fingerprint: u64, part: Part) -> u32 {
-  u32.wrap(fingerprint.rotate_right(part_size * part + width(part))) & tag_mask(part)
+  following = u32.wrap(fingerprint.rotate_right(part_size * part + width(part)))
+  if 2 <= part <= 4 { following & 0x7fff_ffff } else { following }
 }
 
 // Puts a key and a tag back where they came from.
@@ -50,23 +46,27 @@ inline fn quota(max_distance: BitDistance, part: Part) -> Int {
   (max_distance + part_count - part) / part_count
 }
 
-// The most bits that can differ in a leading part and its tag.
-inline fn allowance(max_distance: BitDistance, part: Part) -> Int {
+// The most bits that can differ in a leading part and the `steps` parts after it.
+inline fn allowance(max_distance: BitDistance, part: Part, steps: Size) -> Int {
   var total = -1
-  for step in 0..=tag_parts { total += quota(max_distance, after(part, step)) }
+  for step in 0..=steps { total += quota(max_distance, after(part, step)) }
   total
 }
 
-// Whether `part` leads, as far as its tag goes, for a pair that differs in the bits of `changed`.
-inline fn leads(part: Part, changed: u64, max_distance: BitDistance) -> Bool {
-  var spare = 0, does_lead = true
-  for step in 0..=tag_parts {
-    next = after(part, step)
-    spare += quota(max_distance, next) - key(changed, next).count_ones()
-    does_lead = does_lead & (spare > 0)
-  }
+// The bits of a tag that come from the `steps` parts after its key.
+inline fn tag_mask(part: Part, steps: Size) -> u32 {
+  var bits = 0
+  for step in 1..=steps { bits += width(after(part, step)) }
+  u32.wrap((u64(1) << bits) - 1)
+}
 
-  does_lead
+// Whether a search for `a` comes across `b` in the table for `part`.
+spec fn meet_in(part: Part, a: u64, b: u64, max_distance: BitDistance) -> Bool {
+  every steps in 0..=tag_parts {
+    (key(a, part) ^ key(b, part)).count_ones()
+        + ((tag(a, part) ^ tag(b, part)) & tag_mask(part, steps)).count_ones()
+      <= allowance(max_distance, part, steps)
+  }
 }
 
 // A fingerprint has two clues, each made of 16 of its bits. The first three tables know the bits of
@@ -96,24 +96,38 @@ inline fn lines_for(tags: u32) -> Size { (Int(tags) + line_size - 1) / line_size
 // A search looks under its own key with `flip` applied, for tags within `limit` bits of its own.
 type Probe { flip: u16, limit: u16 }
 
+// A tag that's within a probe's limit must also be `margin` bits inside it, under `mask`.
+type Prefix { mask: u32, margin: u32 }
+
+type Table { probes: List<Probe>, prefixes: List<Prefix> }
+
 pub type Sieve {
-  max_distance: BitDistance,
-  probes: List<List<Probe>>,
+  tables: List<Table>,
   buckets: List<Bucket>,
   lines: List<Line> = [],
 
   // The bucket that each line was given to. It may not need the line yet, or may have moved on.
   owners: List<u16> = [],
   size: Size = 0,
-} where probes.size == part_count and buckets.size == bucket_count
+} where tables.size == part_count and buckets.size == bucket_count
 
 pub fn Sieve.new(max_distance: BitDistance) -> Sieve {
-  probes = List.filled_by(part_count, part => {
-    flips_within(width(part), quota(max_distance, part) - 1)
-      .map(flip => Probe { flip, limit: u16(allowance(max_distance, part) - flip.count_ones()) })
-  })
+  Sieve {
+    tables: List.filled_by(part_count, part => Table.new(max_distance, part)),
+    buckets: List.filled(bucket_count, Bucket {}),
+  }
+}
 
-  Sieve { max_distance, probes, buckets: List.filled(bucket_count, Bucket {}) }
+fn Table.new(max_distance: BitDistance, part: Part) -> Table {
+  total = allowance(max_distance, part, tag_parts)
+  flips = flips_within(width(part), allowance(max_distance, part, 0))
+  Table {
+    probes: flips.map(flip => Probe { flip, limit: u16(total - flip.count_ones()) }),
+    prefixes: [1, 2].map(steps => Prefix {
+      mask: tag_mask(part, steps),
+      margin: u32(total - allowance(max_distance, part, steps)),
+    }),
+  }
 }
 
 // Returns every mask of `bits` bits that has at most `radius` of them set.
@@ -147,10 +161,34 @@ pub simd fn Sieve.remove(edit self, fingerprint: u64) {
   for part in [0, 1, 2, 3, 4, 5] {
     edit bucket = @buckets[bucket_number(part, key(fingerprint, part))]
     bucket.size -= 1
-    last = @lines[bucket.first_line + bucket.size / line_size][bucket.size % line_size]
-    var line = bucket.first_line
-    while within(@lines[line], tag(fingerprint, part), 0) == 0 { line += 1 }
-    @lines[line][within(@lines[line], tag(fingerprint, part), 0).trailing_zeros()] = last
+    edit lines = @lines[bucket.first_line..][..bucket.size / line_size + 1]
+    at = find_tag(lines, tag(fingerprint, part))
+    lines[at / line_size][at % line_size] = lines[lines.size - 1][bucket.size % line_size]
+  }
+}
+
+// Which line a tag is in can't be predicted, so this looks at four before it branches.
+inline fn find_tag(lines: [Line], wanted: u32) -> Size {
+  for first in 0..lines.size by 4 {
+    var equal: u64 = 0
+    for k in 0..4 {
+      line = lines[min(first + k, lines.size - 1)]
+      equal |= u64(masks.bitmask_x16(at => line[at] == wanted)) << (line_size * k)
+    }
+
+    if equal != 0 { return first * line_size + masks.first_set_bit(equal) }
+  }
+
+  panic("only what was added is removed")
+}
+
+// Starts to load the lines that removing a fingerprint will need.
+pub fn Sieve.prefetch(self, fingerprint: u64) {
+  for part in [0, 1, 2, 3, 4, 5] {
+    bucket = @buckets[bucket_number(part, key(fingerprint, part))]
+    for k in 0..4 {
+      @lines.prefetch(bucket.first_line + min(k, bucket.size / line_size))
+    }
   }
 }
 
@@ -200,75 +238,75 @@ inline fn within(line: Line, wanted: u32, limit: u32) -> u16 {
   masks.bitmask_x16(k => u32((line[k] ^ wanted).count_ones()) <= limit)
 }
 
-const queue_size = 64
-const queue_step = 8
+// A search queues up to this many lines from each of this many buckets at a time.
+const lines_queued = 8
+const buckets_queued = 12
+
+// A line with a tag in it that's within a probe's limit.
+type Hit { part: u8, limit: u16, line: u32 }
 
 // Returns a clue of each fingerprint within `max_distance` bits. It may repeat some, and may add a
 // few others.
 pub simd fn Sieve.clues(self, fingerprint: u64) -> List<Clue> {
-  var found = List<Clue>()
+  var hits = List<Hit>()
 
   // How many lines a bucket has can't be predicted, so they're first queued up without branching.
-  var queue = [u32(0); queue_size + queue_step], limits = [u32(0); queue_size + queue_step]
-  for part, probes in @probes {
+  var queue = [u32(0); lines_queued * buckets_queued]
+  var limits = [u32(0); lines_queued * buckets_queued]
+  for part, table in @tables {
     own_key = key(fingerprint, part)
     own_tag = tag(fingerprint, part)
-    var done: Size = 0, skip: Size = 0
-    while done < probes.size {
-      var queued: Size = 0
-      while done < probes.size and queued <= queue_size {
-        probe = probes[done]
+    for probes in table.probes.chunks(buckets_queued) {
+      var queued: Size = 0, longest: Size = 0
+      for probe in probes {
         bucket = @buckets[bucket_number(part, own_key ^ probe.flip)]
-        from = u32.wrap(bucket.first_line + skip)
-        for k in 0..queue_step { queue[queued + k] = from +% u32(k) }
-        for k in 0..queue_step { limits[queued + k] = probe.limit }
-        left = lines_for(bucket.size) - skip
-        if left > queue_step {
-          hint.cold_path()
-          queued += queue_step
-          skip += queue_step
-        } else {
-          queued += left
-          skip = 0
-          done += 1
-        }
+        for k in 0..lines_queued { queue[queued + k] = bucket.first_line +% u32(k) }
+        for k in 0..lines_queued { limits[queued + k] = probe.limit }
+        queued += min(lines_for(bucket.size), lines_queued)
+        longest = max(longest, lines_for(bucket.size))
       }
 
       for at in 0..queued {
-        hits = within(@lines[queue[at]], own_tag, limits[at])
-        if hits != 0 {
-          hint.cold_path()
-          @follow(fingerprint, part, queue[at], hits, edit found)
+        if within(@lines[queue[at]], own_tag, limits[at]) != 0 {
+          hits.push(Hit { part: u8(part), limit: u16(limits[at]), line: queue[at] })
+        }
+      }
+
+      if longest <= lines_queued { continue }
+      for probe in probes {
+        bucket = @buckets[bucket_number(part, own_key ^ probe.flip)]
+        for line in bucket.first_line + lines_queued..bucket.first_line + lines_for(bucket.size) {
+          if within(@lines[line], own_tag, probe.limit) != 0 {
+            hits.push(Hit { part: u8(part), limit: probe.limit, line: u32(line) })
+          }
         }
       }
     }
   }
 
+  var found = List<Clue>()
+  for hit in hits { @add_clues(fingerprint, hit, edit found) }
   found
 }
 
-// Adds a clue for each tag that `hits` marks in a line, if it's in use and `part` leads for it.
-simd fn Sieve.follow(
-  self,
-  fingerprint: u64,
-  part: Part,
-  line: u32,
-  hits: u16,
-  edit found: List<Clue>,
-) {
-  hint.no_inline()
+// Adds a clue for each tag in a hit's line that's in use, and that the hit's part leads for.
+inline fn Sieve.add_clues(self, fingerprint: u64, hit: Hit, edit found: List<Clue>) {
+  line = @lines[hit.line]
+  own_tag = tag(fingerprint, hit.part)
+  var left = u64(within(line, own_tag, hit.limit))
+  for prefix in @tables[hit.part].prefixes {
+    left &= masks.bitmask_x16(k => {
+      u32(((line[k] ^ own_tag) & prefix.mask).count_ones()) +% prefix.margin <= u32(hit.limit)
+    })
+  }
 
-  bucket = @buckets[@owners[line]]
-  its_key = @owners[line] % (1 << part_size)
-  known = in_place(part, key(u64.max_value(), part), tag_mask(part))
-  var left = u64(hits)
   while left != 0 {
     k = masks.first_set_bit(left)
     left = masks.clear_first_set_bit(left)
-    other = in_place(part, its_key, @lines[line][k])
-    if Int(line - bucket.first_line) * line_size + k < bucket.size
-        and leads(part, (other ^ fingerprint) & known, @max_distance) {
-      found.push(clue(other, part / 3))
+    number = @owners[hit.line]
+    bucket = @buckets[number]
+    if Int(hit.line - bucket.first_line) * line_size + k < bucket.size {
+      found.push(clue(in_place(hit.part, number % (1 << part_size), line[k]), hit.part / 3))
     }
   }
 }
@@ -277,5 +315,5 @@ simd fn Sieve.follow(
 pub proof fn close_fingerprints_meet(a: u64, b: u64, max_distance: BitDistance) {
   require distance(a, b) <= max_distance
 
-  claim any part in 0..part_count { leads(part, a ^ b, max_distance) }
+  claim any part in 0..part_count { meet_in(part, a, b, max_distance) }
 }

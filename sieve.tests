@@ -56,7 +56,7 @@ test "memory stays bounded when one bucket after another fills and empties" {
 
 test "a bucket that's longer than the queue is searched to its end" {
   var sieve = Sieve.new(0)
-  count = 3 * queue_size * line_size
+  count = 20 * lines_queued * line_size
   for n in 0..count { sieve.add(u64(n) << part_size) }
   for n in 0..count by 7 {
     expect sieve.clues(u64(n) << part_size) == [clue(u64(n) << part_size, 0)]

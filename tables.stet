@@ -95,6 +95,7 @@ pub fn Tables.drop_oldest(edit self) -> Bool {
   @first_serial += 1
   @dropped += 1
   if @dropped == max_size { @renumber() }
+  if @size() > 0 { @sieve.prefetch(@entries.at(0).fingerprint) }
   if entry.older[0] == unfiled { return false }
 
   @sieve.remove(entry.fingerprint)
@@ -114,6 +115,9 @@ fn Tables.renumber(edit self) {
 
 // Returns each filed entry within `max_distance` bits, oldest first.
 pub simd fn Tables.near(self, fingerprint: u64) -> List<Member> {
+  // A search is usually followed by filing the same fingerprint.
+  for side in 0..2 { @newest.prefetch(clue(fingerprint, side)) }
+
   var found = List<Member>(), clues = @sieve.clues(fingerprint)
   if clues.is_empty() { return found }
 
