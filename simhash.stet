@@ -38,18 +38,18 @@ pub fn Hasher.new() -> Hasher { Hasher {} }
 // Returns 0 if the letters don't make a whole phrase.
 pub fn Hasher.simhash(edit self, letters: [Letter]) -> u64 {
   count = letters.size - phrase_size + 1
-  if not (row_size <= count < Stamp.max_value()) { return simhash_by_sorting(letters) }
+  if not (4 * row_size <= count < Stamp.max_value()) { return simhash_by_sorting(letters) }
 
   padded = count.round_up(block_size)
   slots = 16 << count.bit_width()
   @hashes.grow_to(padded, 0)
   @earlier.grow_to(padded, 0)
-  @latest.grow_to(slots, 0)
   if count > Stamp.max_value() - @next_stamp {
-    @latest.fill(0)
+    @latest.clear()
     @next_stamp = 1
   }
 
+  @latest.grow_to(slots, 0)
   first = @next_stamp
   @next_stamp += Stamp(count)
   edit hashes = @hashes[..padded]
@@ -61,8 +61,14 @@ pub fn Hasher.simhash(edit self, letters: [Letter]) -> u64 {
   bits_with_more_votes_than((count - repeats) / 2, hashes)
 }
 
-fn simhash_by_sorting(letters: [Letter]) -> u64 {
-  var hashes = List.filled_by(max(letters.size - phrase_size + 1, 0), at => hash_at(letters, at))
+// This is for texts that are too short or too long for the table, or that defeat it.
+simd fn simhash_by_sorting(letters: [Letter]) -> u64 {
+  if letters.size < phrase_size { return 0 }
+
+  var hashes = List.filled(letters.size - phrase_size + 1, u64(0))
+  in_rows = hashes.size.round_down(row_size)
+  for at in 0..in_rows by row_size { hash_row(letters, at, edit hashes) }
+  for at in in_rows..hashes.size { hashes[at] = hash_at(letters, at) }
   numbers.sort_u64s(edit hashes)
   hashes.dedup()
   majority(hashes)
@@ -168,31 +174,52 @@ type Digit = [u64; 8]
 // A count for each bit.
 type Tally = [u8; 64]
 
+// A block adds at most 8 to a tally, so that has room for 31 of them.
+const batch_size = 31 * block_size
+
 simd fn bits_with_more_votes_than(limit: Size, votes: [u64]) -> u64 {
+  require limit <= votes.size
+
+  if votes.size <= batch_size {
+    counts = count_batch(votes)
+    return masks.bitmask_x64(bit => counts[bit] > u16(limit))
+  }
+
   var totals = [0; 64]
+  for batch in votes.chunks(batch_size) {
+    counts = count_batch(batch)
+    for bit in 0..64 { totals[bit] += counts[bit] }
+  }
 
-  // A block adds at most 8 to `eights`, so that has room for 31 of them.
-  for batch in votes.chunks(31 * block_size) {
-    var ones = [u64(0); 8], twos = [u64(0); 8], fours = [u64(0); 8], eights = [u8(0); 64]
-    for block in 0..batch.size / block_size {
-      rows = batch[block * block_size..(block + 1) * block_size]
-      first = add_digits(edit twos, add_rows(edit ones, rows, 0), add_rows(edit ones, rows, 16))
-      second = add_digits(edit twos, add_rows(edit ones, rows, 32), add_rows(edit ones, rows, 48))
-      count_bits(edit eights, add_digits(edit fours, first, second))
-    }
+  masks.bitmask_x64(bit => totals[bit] > limit)
+}
 
-    // These come to at most 7 in each lane, and 63 for the votes that don't fill a block.
-    var rest = [u8(0); 64]
+// Returns how many of `votes` have each bit set.
+inline fn count_batch(votes: [u64]) -> [u16; 64] {
+  require votes.size <= batch_size
+
+  var ones = [u64(0); 8], twos = [u64(0); 8], fours = [u64(0); 8], eights = [u8(0); 64]
+  for block in 0..votes.size / block_size {
+    rows = votes[block * block_size..(block + 1) * block_size]
+    first = add_digits(edit twos, add_rows(edit ones, rows, 0), add_rows(edit ones, rows, 16))
+    second = add_digits(edit twos, add_rows(edit ones, rows, 32), add_rows(edit ones, rows, 48))
+    count_bits(edit eights, add_digits(edit fours, first, second))
+  }
+
+  // These come to at most 7 in each lane, and 63 for the votes that don't fill a block.
+  var rest = [u8(0); 64]
+  if votes.size >= block_size {
     count_bits(edit rest, fours)
     for bit in 0..64 { rest[bit] = rest[bit] +% rest[bit] }
     count_bits(edit rest, twos)
     for bit in 0..64 { rest[bit] = rest[bit] +% rest[bit] }
     count_bits(edit rest, ones)
-    count_bits(edit rest, batch[batch.size.round_down(block_size)..])
-    for bit in 0..64 { totals[bit] += 8 * Int(eights[bit]) + Int(rest[bit]) }
   }
 
-  masks.bitmask_x64(bit => totals[bit] > limit)
+  count_bits(edit rest, votes[votes.size.round_down(block_size)..])
+  var counts = [u16(0); 64]
+  for bit in 0..64 { counts[bit] = 8 * u16(eights[bit]) + u16(rest[bit]) }
+  counts
 }
 
 // Adds `a` and `b` to `sum`, and returns the carries.

@@ -80,15 +80,15 @@ test "a hasher forgets its previous texts, even when its stamps start again" (se
 // Whatever a phrase's first four letters are, some fifth one sends it to the first slot.
 test "phrases that were chosen to collide are given up on, and none of them is lost" {
   colliding = each(8, 60)
-  var letters: List<Letter> = [1, 2, 3, 4]
+  var letters = List.filled_by(30, n => Letter(n))
   for _ in 0..colliding {
     letters.push(0)
-    while hash_at(letters, letters.size - phrase_size) % 2048 != 0 {
+    while hash_at(letters, letters.size - phrase_size) % 4096 != 0 {
       letters[letters.size - 1] += 1
     }
   }
 
-  letters.extend(copy letters[..6])
+  letters.extend(copy letters[26..32])
   var hasher = Hasher.new()
   expect hasher.simhash(letters) == plain_simhash(letters)
 
