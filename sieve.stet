@@ -18,13 +18,14 @@ const part_size = 11
 const tag_parts = 3
 
 type Part = Int where 0 <= it < part_count
+type Steps = Int where 0 <= it <= tag_parts
 
 // The last part is what's left of the 64 bits.
 inline fn width(part: Part) -> Int {
   if part == part_count - 1 { 9 } else { part_size }
 }
 
-inline fn after(part: Part, steps: Size) -> Part { (part + steps) % part_count }
+inline fn after(part: Part, steps: Steps) -> Part { (part + steps) % part_count }
 
 inline fn key(fingerprint: u64, part: Part) -> u16 {
   u16.wrap(fingerprint >> (part_size * part)) & ((u16(1) << width(part)) - 1)
@@ -47,26 +48,20 @@ inline fn quota(max_distance: BitDistance, part: Part) -> Int {
 }
 
 // The most bits that can differ in a leading part and the `steps` parts after it.
-inline fn allowance(max_distance: BitDistance, part: Part, steps: Size) -> Int {
-  var total = -1
-  for step in 0..=steps { total += quota(max_distance, after(part, step)) }
-  total
+inline fn allowance(max_distance: BitDistance, part: Part, steps: Steps) -> Int {
+  quota(max_distance, part)
+    - 1
+    + (if steps >= 1 { quota(max_distance, after(part, 1)) } else { 0 })
+    + (if steps >= 2 { quota(max_distance, after(part, 2)) } else { 0 })
+    + (if steps >= 3 { quota(max_distance, after(part, 3)) } else { 0 })
 }
 
-// The bits of a tag that come from the `steps` parts after its key.
-inline fn tag_mask(part: Part, steps: Size) -> u32 {
-  var bits = 0
-  for step in 1..=steps { bits += width(after(part, step)) }
-  u32.wrap((u64(1) << bits) - 1)
-}
+// The bits of a tag that come from its first part, or its first two.
+inline fn tag_mask(part: Part, steps: Steps) -> u32 {
+  require 1 <= steps <= 2
 
-// Whether a search for `a` comes across `b` in the table for `part`.
-spec fn meet_in(part: Part, a: u64, b: u64, max_distance: BitDistance) -> Bool {
-  every steps in 0..=tag_parts {
-    (key(a, part) ^ key(b, part)).count_ones()
-        + ((tag(a, part) ^ tag(b, part)) & tag_mask(part, steps)).count_ones()
-      <= allowance(max_distance, part, steps)
-  }
+  bits = width(after(part, 1)) + (if steps == 2 { width(after(part, 2)) } else { 0 })
+  (u32(1) << bits) - 1
 }
 
 // A fingerprint has two clues, each made of 16 of its bits. The first three tables know the bits of
@@ -311,9 +306,66 @@ inline fn Sieve.add_clues(self, fingerprint: u64, hit: Hit, edit found: List<Clu
   }
 }
 
+spec fn distance_in(part: Part, a: u64, b: u64) -> Int {
+  (key(a, part) ^ key(b, part)).count_ones()
+}
+
+spec fn distance_after(part: Part, steps: Steps, a: u64, b: u64) -> Int {
+  ((tag(a, part) ^ tag(b, part)) & tag_mask(part, steps)).count_ones()
+}
+
+// Whether a search for `a` lets `b` through, in the table for `part`.
+spec fn meet_in(part: Part, a: u64, b: u64, max_distance: BitDistance) -> Bool {
+  in_key = distance_in(part, a, b)
+  in_key <= allowance(max_distance, part, 0)
+    and in_key + distance_after(part, 1, a, b) <= allowance(max_distance, part, 1)
+    and in_key + distance_after(part, 2, a, b) <= allowance(max_distance, part, 2)
+    and in_key + (tag(a, part) ^ tag(b, part)).count_ones() <= allowance(max_distance, part, 3)
+}
+
 // No close pair slips between the tables.
 pub proof fn close_fingerprints_meet(a: u64, b: u64, max_distance: BitDistance) {
   require distance(a, b) <= max_distance
 
   claim any part in 0..part_count { meet_in(part, a, b, max_distance) }
+
+  parts_add_up(a, b)
+  tags_follow_parts(0, a, b)
+  tags_follow_parts(1, a, b)
+  tags_follow_parts(2, a, b)
+  tags_follow_parts(3, a, b)
+  tags_follow_parts(4, a, b)
+  tags_follow_parts(5, a, b)
+  prove meet_in(0, a, b, max_distance)
+    or meet_in(1, a, b, max_distance)
+    or meet_in(2, a, b, max_distance)
+    or meet_in(3, a, b, max_distance)
+    or meet_in(4, a, b, max_distance)
+    or meet_in(5, a, b, max_distance)
+}
+
+proof fn parts_add_up(a: u64, b: u64) {
+  claim distance(a, b)
+    == distance_in(0, a, b)
+      + distance_in(1, a, b)
+      + distance_in(2, a, b)
+      + distance_in(3, a, b)
+      + distance_in(4, a, b)
+      + distance_in(5, a, b) by bits
+}
+
+proof fn tags_follow_parts(part: Part, a: u64, b: u64) {
+  claim distance_after(part, 1, a, b) == distance_in(after(part, 1), a, b) by bits
+  claim distance_after(part, 2, a, b)
+    == distance_in(after(part, 1), a, b) + distance_in(after(part, 2), a, b) by bits
+  claim (tag(a, part) ^ tag(b, part)).count_ones()
+    <= distance_in(after(part, 1), a, b)
+      + distance_in(after(part, 2), a, b)
+      + distance_in(after(part, 3), a, b) by bits
+}
+
+// A table knows all the bits of the clue that it gives.
+pub proof fn clues_are_right(fingerprint: u64, part: Part) {
+  claim clue(in_place(part, key(fingerprint, part), tag(fingerprint, part)), part / 3)
+    == clue(fingerprint, part / 3) by bits
 }
