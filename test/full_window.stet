@@ -60,7 +60,7 @@ fn busy_site(edit rng: Rng) {
   }
 }
 
-// This is the slowest load, since each comment is close to most of the others.
+// Each comment is close to most of the others.
 fn nothing_but_copies(edit rng: Rng, count: Size) {
   pasted = any_paragraph(edit rng)
   detector = add_all("one flood", List.filled_by(count, _ => with_one_edit(edit rng, pasted)))
@@ -80,5 +80,6 @@ fn main() {
   busy_site(edit rng)
   nothing_but_copies(edit rng, 500)
   nothing_but_copies(edit rng, 10_000)
+  nothing_but_copies(edit rng, 100_000)
   long_comments(edit rng)
 }

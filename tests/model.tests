@@ -1,7 +1,7 @@
 // Compares the detector with a plain list of every comment, which is searched from scratch.
 
 import flood { Detector, Neighbor, Settings, Verdict }
-import random
+import random { Rng }
 
 data Posted { id: Int, at: Moment, fingerprint: u64 }
 
@@ -71,13 +71,24 @@ test "the detector agrees with a plain list" (seed: u64) {
     min_flood_size: 2 + rng.below(4),
   }
 
+  expect_agreement(edit rng, settings, 80, 0.6)
+}
+
+// It takes a few dozen close copies for the detector to keep them apart from its tables.
+test "so does one with room for large floods" {
+  set_time_limit(120s)
+  var rng = random.new(each(1..=3))
+  expect_agreement(edit rng, Settings { window: 140s, capacity: 130, min_length: 30 }, 260, 0.05)
+}
+
+fn expect_agreement(edit rng: Rng, settings: Settings, steps: Int, drift: F64) {
   // The texts drift, so that chains form in which only the neighbors are close.
   var texts = List.filled_by(3, _ => List.filled_by(60, _ => u8('a' + rng.below(26))))
   var detector = Detector<Int>.new(settings), history = List<Posted>(), now = Moment.epoch()
-  for id in 0..80 {
+  for id in 0..steps {
     now += rng.below(3) * 1s
     edit letters = texts[rng.below(3)]
-    if rng.chance(0.6) { letters[rng.below(60)] = u8('a' + rng.below(26)) }
+    if rng.chance(drift) { letters[rng.below(60)] = u8('a' + rng.below(26)) }
     text = letters.utf8_lossy()
     fingerprint = flood.fingerprint(text)
 
