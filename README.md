@@ -59,29 +59,31 @@ These are the median distances between a passage of English and a copy with some
 A larger `max_distance` catches heavier edits, but it searches more slowly and groups more comments by chance. Two random fingerprints are within 10 bits once in 100 million pairs, and within 12 once in 4 million. So a large flood in a full window may take in an innocent comment: review a group before you delete it.
 
 ## Speed
-test/full_window.stet times these loads, with the default settings and comments of about 330 bytes. The figures are from one core of a Xeon server.
+test/newspaper.stet and test/full_window.stet time these loads, with the default settings and comments of about 350 bytes. The figures are from one core of a shared Xeon server with AVX-512. With only AVX2, the first load takes about half as long again.
 
 | Load | Time |
 |-|-|
-| Adding a comment to a window of 100,000 | 10 µs |
-| Listing that window's floods | 0.4 ms |
-| Adding a copy, averaged over a flood of 500 | 15 µs |
-| The same, over a flood of 10,000 | 0.2 ms |
-| Adding a comment of 11 MB | 0.25 s |
+| Five hours of 100,000 comments, with 102 floods, and a listing after every 1,000 comments | 1.3 s |
+| Adding a comment to a window of 100,000 | 2 to 2.5 µs |
+| Adding a copy, in a flood of any size from 500 to 100,000 | 1 to 2 µs |
+| Listing the floods | about 10 ns for each comment in them |
+| Adding a comment of 11 MB | 0.2 s |
 
-Adding a copy takes time in proportion to its flood, and reaches about 5 ms when one flood fills the whole window. A full window of those comments takes about 50 MB, most of it excerpts.
+In the first load the detector peaks at about 47 MB. Three quarters of that is excerpts, which `excerpt_bytes` can shorten.
+
+Splitting a group takes time in proportion to its size. That's rare unless `max_distance` is so large that unrelated comments chain together, as they do at about 16 in a full window.
 
 ## What's proved, and what's tested
 Proved, for calls that return:
 - A detector never holds more comments than its capacity.
-- A comment whose length is below the minimum gets `:too_short` and changes nothing, so it can't count later either. Measuring that length is only tested.
+- A comment whose length is below the minimum gets `:too_short` and changes nothing but a scratch buffer, so it isn't held and can't count later. Measuring that length is only tested, and so is that what's left in the buffer has no effect.
 - After a comment is accepted, or after `expire`, no expired comment is held. The point at which `floods` and `neighbors` cut off expired comments is exact. That the groups and the tables then leave them out is only tested.
-- `add` fails only for a comment that's out of order, and then changes nothing.
-- Any two fingerprints within the chosen distance have a part that's within its table's search radius. That the tables return all that's within their radius, and nothing too far, is only tested.
+- `add` fails only for a comment that's out of order, and then changes nothing but that buffer.
+- Any two fingerprints within the chosen distance are within the limits of at least one of the six tables, and the bits that a table keeps are enough to look the fingerprint up. That a search applies those limits, finds the copies that a flood keeps outside the tables, and returns nothing too far, is only tested.
 
 Tested:
-- Verdicts, floods, examples and neighbors are compared with a plain list that's searched from scratch, and searches with a scan of a full window.
+- Verdicts, floods, examples and neighbors are compared with a plain list that's searched from scratch, and searches with a scan of a full window. The answers to the five-hour load are checked against a digest from the slower version before this one.
 - Capitalization and spacing never change a fingerprint. That's tried on every Unicode character that has a case or is a space, and on generated texts. With `:marks_and_lines`, line breaks decide which text is quoted, so moving one can change it.
-- Quoted text has no effect, and the fast SimHash agrees with a plain one.
+- Quoted text has no effect, and the fast normalizer and SimHash agree with plain ones.
 
 Indexes and sums that aren't proved are checked at run time.

@@ -173,17 +173,14 @@ fn Detector.admit(edit self, take comment: Posted<Id>, fingerprint: u64, excerpt
 pub fn Detector.floods(self, now: Moment) -> List<Flood<Id>> {
   var found = List<(Size, Flood<Id>)>()
   @groups.each(@expired_count(now), @settings.min_flood_size, (serials, fingerprints) => {
-    found.push(
-      (
-        serials[0],
-        Flood {
-          example: @comment_at(serials[most_typical(fingerprints)] - @first_serial),
-          ids: serials.map(serial => @comments[serial - @first_serial].id),
-          first_at: @comments[serials[0] - @first_serial].at,
-          last_at: @comments[serials[serials.size - 1] - @first_serial].at,
-        },
-      )
-    )
+    flood = Flood {
+      example: @comment_at(serials[most_typical(fingerprints)] - @first_serial),
+      ids: serials.map(serial => @comments[serial - @first_serial].id),
+      first_at: @comments[serials[0] - @first_serial].at,
+      last_at: @comments[serials[serials.size - 1] - @first_serial].at,
+    }
+
+    found.push((serials[0], flood))
   })
 
   found.sort_by(((oldest, flood)) => (-flood.ids.size, oldest))
