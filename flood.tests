@@ -145,3 +145,9 @@ test "an expired comment doesn't link two others" {
   expect detector.add_fingerprint("left again", 0b1100, minute(60)) == :no_flood
   expect detector.floods(minute(60)).is_empty()
 }
+
+test "a flood size that can never be reached lists nothing" {
+  var detector = Detector<Int>.new(Settings { min_flood_size: Int.max_value() })
+  for n in 0..2 { expect detector.add(n, paragraph, minute(0)) == :no_flood }
+  expect detector.floods(minute(0)).is_empty()
+}

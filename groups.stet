@@ -201,7 +201,7 @@ fn Groups.parts(self, whole: Roster, expired: Size, edit part_of: List<u32>) -> 
 // Visits each group of at least `min_size`, as if the `expired` oldest comments had been dropped.
 // The groups come in no set order, and each gives its serial numbers and fingerprints, oldest
 // first.
-pub fn Groups.each(self, expired: Size, min_size: Size, visit: fn([Size], [u64])) {
+pub fn Groups.each(self, expired: Size, min_size: Int, visit: fn([Size], [u64])) {
   require min_size >= 2
 
   var part_of = List<u32>()
