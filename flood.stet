@@ -94,6 +94,7 @@ pub type Detector<Id: Owned + Copy> {
   normalizer: Normalizer,
   hasher: Hasher,
 }
+  claim identical(@normalizer, Normalizer.new())
   claim @comments.size <= @settings.capacity
   claim every later in 0..@comments.size {
     every earlier in 0..later { @comments[earlier].at <= @comments[later].at }
@@ -127,23 +128,24 @@ pub fn Detector.size(self) -> Size { @comments.size }
 
 // Adds a comment that arrived at `at`. Comments have to be added in order of time.
 pub fn Detector.add(edit self, take id: Id, text: Str, at: Moment) -> Verdict fails OutOfOrder {
-  spec is_short = (old self).length_of(text) < (old @settings).min_length
+  spec is_short = length_of(text, (old @settings).quoting) < (old @settings).min_length
 
   // A short comment leaves no trace, so it can't add to a later warning either.
   claim is_short == (succeeds and result is :too_short)
-  claim if is_short or fails {
-    identical(self, Detector { ..old self, normalizer: @normalizer })
-  }
-
-  claim fails == (not is_short and (old @comments).last() is some(newest) and at < newest.at)
+  claim if is_short or fails { identical(self, old self) }
+  claim fails == (not is_short and (old @comments).last() is some(last) and at < last.at)
   claim if succeeds and not is_short { @holds_nothing_expired(at) and @comments.last()?.at == at }
 
-  if @normalizer.read(text, @settings.quoting) < @settings.min_length { return :too_short }
-  if @comments.last() is some(newest) and at < newest.at {
-    fail OutOfOrder { at, newest: newest.at }
+  is_long_enough = @normalizer.read(text, @settings.quoting) >= @settings.min_length
+  newest = @comments.last()?.at else at
+  if not is_long_enough or at < newest {
+    @normalizer.clear()
+    if is_long_enough { fail OutOfOrder { at, newest } }
+    return :too_short
   }
 
   hash = @hasher.simhash(@normalizer.letters())
+  @normalizer.clear()
   @admit(Posted { id, at }, hash, text.first_bytes(@settings.excerpt_bytes))
 }
 
@@ -266,9 +268,9 @@ fn Detector.drop_oldest(edit self, count: Size) {
   @groups.drop_oldest(count)
 }
 
-spec fn Detector.length_of(self, text: Str) -> Size {
-  var normalizer = copy @normalizer
-  normalizer.read(text, @settings.quoting)
+spec fn length_of(text: Str, quoting: Quoting) -> Size {
+  var normalizer = Normalizer.new()
+  normalizer.read(text, quoting)
 }
 
 spec fn Detector.has_expired(self, position: Int, now: Moment) -> Bool {

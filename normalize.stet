@@ -8,7 +8,7 @@ import ./letters { Letter, fold, no_letter, only_letter, uncommon }
 // - `marks_and_lines`: with those, or by beginning a line with >.
 pub type Quoting = marks | marks_and_lines
 
-// After a text that needed more room than this, the next one starts afresh.
+// A normalizer lets go of its buffer after a text that needed more room than this.
 const max_spare_letters = 1 << 16
 
 // Holds the letters of the last text that it read, at the start of `buffer`.
@@ -17,6 +17,14 @@ pub type Normalizer { buffer: List<Letter> = [], size: Size = 0 } where size <= 
 pub fn Normalizer.new() -> Normalizer { Normalizer {} }
 
 pub fn Normalizer.letters(self) -> [Letter] { @buffer[..@size] }
+
+// Forgets the text, and keeps only the buffer's memory.
+pub fn Normalizer.clear(edit self) {
+  claim identical(self, Normalizer.new())
+
+  @size = 0
+  if @buffer.size > max_spare_letters { @buffer = [] } else { @buffer.clear() }
+}
 
 // Returns the text's length, which counts the typed characters that gave its letters. One character
 // can give several, so counting the letters would make a short comment seem long.
@@ -84,7 +92,6 @@ simd fn Normalizer.read_outside_marks(edit self, text: Str) -> Size {
   // whole.
   @size = 0
   var kept = @buffer.take(), size: Size = 0
-  if kept.size > max_spare_letters { kept = [] }
   kept.grow_to(text.size + block_size, 0)
 
   // How many letters came after the first of their character.

@@ -1,4 +1,5 @@
 import random
+import sim
 import unicode
 import ./letters { fold_slowly }
 
@@ -180,9 +181,13 @@ test "a normalizer isn't affected by the texts that it read before" (texts: List
   }
 }
 
-test "it lets go of the room that a huge text took" {
+test "it lets go of the room that a huge text took, and keeps that of any other" {
+  size = each(1000, 2 * max_spare_letters)
+  text = "x".repeat(size)
   var normalizer = Normalizer.new()
-  expect normalizer.read("x".repeat(2 * max_spare_letters), :marks) == 2 * max_spare_letters
-  expect normalizer.read("x", :marks) == 1
-  expect normalizer.buffer.size < max_spare_letters
+  expect normalizer.read(text, :marks) == size
+  normalizer.clear()
+
+  allocated = sim.bytes_allocated(() => { expect normalizer.read(text, :marks) == size })
+  expect (allocated >= size) == (size > max_spare_letters)
 }
