@@ -49,7 +49,16 @@ pub data Merge { size: Size, largest_before: Size }
 
 pub fn Groups.new() -> Groups { Groups {} }
 
-inline fn Groups.node(self, serial: Size) -> edit Node { @nodes.at(serial - @first_serial) }
+inline fn Groups.node(self, serial: Size) -> Node { @nodes.at(serial - @first_serial) }
+
+inline fn Groups.set_group(edit self, serial: Size, group: u32) {
+  @nodes.set(serial - @first_serial, Node { ..@node(serial), group })
+}
+
+inline fn Groups.add_supported(edit self, position: Size, change: Int) {
+  node = @nodes.at(position)
+  @nodes.set(position, Node { ..node, supported: u32(Int(node.supported) + change) })
+}
 
 // Adds a comment that's close to `neighbors`, which have to be given oldest first.
 pub fn Groups.push(edit self, fingerprint: u64, neighbors: [Member]) -> Merge {
@@ -80,13 +89,13 @@ pub fn Groups.push(edit self, fingerprint: u64, neighbors: [Member]) -> Merge {
       movers.append(@close_group(theirs).members())
     }
 
-    for mover in movers[moved..] { @node(mover.serial).group = group }
+    for mover in movers[moved..] { @set_group(mover.serial, group) }
   }
 
   movers.sort_by(mover => mover.serial)
   @rosters[group].merge(movers)
   @rosters[group].push(newest)
-  @node(newest.serial).group = group
+  @set_group(newest.serial, group)
   Merge { size: @rosters[group].size(), largest_before }
 }
 
@@ -105,16 +114,16 @@ fn Groups.link_to_newest(edit self, neighbor: Size) {
       // A link can skip one that outlasts it, which keeps paths short.
       onward = @nodes.at(target)
       skip = if target - onward.support_gap >= old_support { onward.target_gap } else { 0 }
-      @nodes.at(at).target_gap += skip
+      @nodes.set(at, Node { ..node, target_gap: node.target_gap + skip })
       at = target + skip
       continue
     }
 
-    @nodes.at(at) = Node { ..node, target_gap: u32(newest - at), support_gap: u32(at - support) }
-    if support != at { @nodes.at(support).supported += 1 }
+    @nodes.set(at, Node { ..node, target_gap: u32(newest - at), support_gap: u32(at - support) })
+    if support != at { @add_supported(support, 1) }
     if old_support < 0 { return }
 
-    @nodes.at(old_support).supported -= 1
+    @add_supported(old_support, -1)
     (at, support) = (target, old_support)
   }
 }
@@ -159,7 +168,7 @@ fn Groups.split(edit self, take broken: List<u32>) {
     for part in take @parts(whole, 0, edit part_of) {
       group = if part.size() == 1 { alone } else { @open_group() }
       if group != old_group {
-        for serial in part.serials() { @node(serial).group = group }
+        for serial in part.serials() { @set_group(serial, group) }
       }
 
       if group != alone { @rosters[group] = part }

@@ -44,7 +44,15 @@ pub fn Tables.size(self) -> Size { @entries.size }
 
 pub fn Tables.fingerprint(self, position: Size) -> u64 { @entries.at(position).fingerprint }
 
-inline fn Tables.entry(self, link: Link) -> edit Entry { @entries.at(Int(link) - @dropped - 1) }
+inline fn Tables.entry(self, link: Link) -> Entry { @entries.at(Int(link) - @dropped - 1) }
+
+// Makes the entry at `link` lead to `older`, and returns where it led before.
+inline fn Tables.relink(edit self, link: Link, side: Side, older: Link) -> Link {
+  var entry = @entry(link)
+  before = replace(edit entry.older[side], older)
+  @entries.set(Int(link) - @dropped - 1, entry)
+  before
+}
 
 fn Tables.link_to(self, serial: Size) -> Link { Link(serial - @first_serial + @dropped + 1) }
 
@@ -61,7 +69,7 @@ pub fn Tables.file(edit self, member: Member) {
   link = @link_to(member.serial)
   for side in 0..2 {
     older = @redirect(side, member.fingerprint, link, link)
-    @entry(link).older[side] = older
+    _ = @relink(link, side, older)
   }
 }
 
@@ -69,7 +77,7 @@ pub fn Tables.unfile(edit self, member: Member) {
   @sieve.remove(member.fingerprint)
   link = @link_to(member.serial)
   for side in 0..2 {
-    older = replace(edit @entry(link).older[side], unfiled)
+    older = @relink(link, side, unfiled)
     _ = @redirect(side, member.fingerprint, link, older)
   }
 }
@@ -86,7 +94,7 @@ inline fn Tables.redirect(
   if newer <= limit { return replace(edit @newest[clue(fingerprint, side)], link) }
 
   while @entry(newer).older[side] > limit { newer = @entry(newer).older[side] }
-  replace(edit @entry(newer).older[side], link)
+  @relink(newer, side, link)
 }
 
 // Drops the oldest entry, and returns whether it was filed.
@@ -105,9 +113,12 @@ pub fn Tables.drop_oldest(edit self) -> Bool {
 fn Tables.renumber(edit self) {
   dropped = replace(edit @dropped, 0)
   for position in 0..@entries.size {
-    for edit link in @entries.at(position).older {
+    var entry = @entries.at(position)
+    for edit link in entry.older {
       if link != unfiled { link = link.saturating_sub(dropped) }
     }
+
+    @entries.set(position, entry)
   }
 
   for edit link in @newest { link = link.saturating_sub(dropped) }
