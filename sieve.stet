@@ -9,6 +9,8 @@
 // Tags are all that the tables hold, so that they fit in the processor's cache.
 
 import masks
+import ./buckets { Buckets, Line, line_size, lines_for }
+import ./roster { Member }
 import ./simhash { distance }
 
 pub type BitDistance = Int where 0 <= it <= 64
@@ -76,17 +78,9 @@ pub inline fn clue(fingerprint: u64, side: Side) -> Clue {
 
 pub inline fn side_of(of: Clue) -> Side { of >> 16 }
 
-const line_size = 16
-type Line = [u32; line_size]
-
-// The tags under one key, in no set order. They fill lines from `first_line` on.
-type Bucket { first_line: u32 = 0, size: u32 = 0 }
-
 const bucket_count = ((part_count - 1) << part_size) + (1 << width(part_count - 1))
 
 inline fn bucket_number(part: Part, its_key: u16) -> Size { (part << part_size) + Int(its_key) }
-
-inline fn lines_for(tags: u32) -> Size { (Int(tags) + line_size - 1) / line_size }
 
 // A search looks under its own key with `flip` applied, for tags within `limit` bits of its own.
 type Probe { flip: u16, limit: u16 }
@@ -98,18 +92,34 @@ type Table { probes: List<Probe>, prefixes: List<Prefix> }
 
 pub type Sieve {
   tables: List<Table>,
-  buckets: List<Bucket>,
-  lines: List<Line> = [],
+  buckets: Buckets,
+  pub readonly members: ProofOnly<List<Member>> = proof_only([]),
+} where tables.size == part_count and buckets.all.size == bucket_count
+  claim every number in 0..bucket_count { has_tags_of(@members, number, @buckets.tags[number]) }
 
-  // The bucket that each line was given to. It may not need the line yet, or may have moved on.
-  owners: List<u16> = [],
-  size: Size = 0,
-} where tables.size == part_count and buckets.size == bucket_count
+// Whether a fingerprint gives that tag to the bucket with that number.
+spec fn gives(fingerprint: u64, number: Int, its_tag: u32) -> Bool {
+  part = number / (1 << part_size)
+  0 <= number < bucket_count
+    and number == bucket_number(part, key(fingerprint, part))
+    and its_tag == tag(fingerprint, part)
+}
+
+// A bucket has one copy of a tag for each member that gives it.
+spec fn has_tags_of(members: [Member], number: Int, tags: [u32]) -> Bool {
+  opaque
+
+  every its_tag: u32 {
+    tags.count_of(its_tag) == members.count(member => gives(member.fingerprint, number, its_tag))
+  }
+}
 
 pub fn Sieve.new(max_distance: BitDistance) -> Sieve {
+  claim result.members == []
+
   Sieve {
     tables: List.filled_by(part_count, part => Table.new(max_distance, part)),
-    buckets: List.filled(bucket_count, Bucket {}),
+    buckets: Buckets.new(bucket_count),
   }
 }
 
@@ -139,93 +149,94 @@ fn flips_within(bits: Int, radius: Int) -> List<u16> {
   flips
 }
 
-pub fn Sieve.add(edit self, fingerprint: u64) {
-  @size += 1
-  for part in [0, 1, 2, 3, 4, 5] {
-    number = bucket_number(part, key(fingerprint, part))
-    if @buckets[number].size % line_size == 0 { @make_room(number) }
-    Bucket { first_line, size } = @buckets[number]
-    @lines[first_line + size / line_size][size % line_size] = tag(fingerprint, part)
-    @buckets[number].size += 1
-  }
+pub fn Sieve.add(edit self, member: Member) {
+  claim @members == old @members + [member]
+
+  for part in [0, 1, 2, 3, 4, 5] { add_tag(edit @buckets, part, member, @members) }
+  @members = proof_only(@members + [member])
 }
 
-// Removes a fingerprint that was added.
-pub simd fn Sieve.remove(edit self, fingerprint: u64) {
-  @size -= 1
-  for part in [0, 1, 2, 3, 4, 5] {
-    edit bucket = @buckets[bucket_number(part, key(fingerprint, part))]
-    bucket.size -= 1
-    edit lines = @lines[bucket.first_line..][..bucket.size / line_size + 1]
-    at = find_tag(lines, tag(fingerprint, part))
-    lines[at / line_size][at % line_size] = lines[lines.size - 1][bucket.size % line_size]
-  }
+// Removes a member that was added.
+pub simd fn Sieve.remove(edit self, member: Member) {
+  proved require @members.has(member)
+  claim every other in old @members { other == member or @members.has(other) }
+
+  for part in [0, 1, 2, 3, 4, 5] { remove_tag(edit @buckets, part, member, @members) }
+  @members = proof_only(without(@members, member))
 }
 
-// Which line a tag is in can't be predicted, so this looks at four before it branches.
-inline fn find_tag(lines: [Line], wanted: u32) -> Size {
-  for first in 0..lines.size by 4 {
-    var equal: u64 = 0
-    for k in 0..4 {
-      line = lines[min(first + k, lines.size - 1)]
-      equal |= u64(masks.bitmask_x16(at => line[at] == wanted)) << (line_size * k)
+spec fn without(members: [Member], member: Member) -> [Member] {
+  at = members.find(member) else return members
+  members.without(at)
+}
+
+// Whether the tables for the parts before `part` have changed from one set of members to another.
+spec fn has_changed(tags: [List<u32>], part: Int, from: [Member], to: [Member]) -> Bool {
+  tags.size == bucket_count and every number in 0..bucket_count {
+    if number < part * (1 << part_size) {
+      has_tags_of(to, number, tags[number])
+    } else {
+      has_tags_of(from, number, tags[number])
     }
-
-    if equal != 0 { return first * line_size + masks.first_set_bit(equal) }
   }
+}
 
-  panic("only what was added is removed")
+inline fn add_tag(edit all: Buckets, part: Part, member: Member, members: ProofOnly<List<Member>>) {
+  proved require has_changed(all.tags, part, members, members + [member])
+  claim has_changed(all.tags, part + 1, members, members + [member])
+
+  all.add(bucket_number(part, key(member.fingerprint, part)), tag(member.fingerprint, part))
+  prove every number in part * (1 << part_size)..min((part + 1) * (1 << part_size), bucket_count) {
+    has_tags_of(members + [member], number, all.tags[number])
+  } by {
+    unfold has_tags_of(members, number, (old all).tags[number])
+    unfold has_tags_of(members + [member], number, all.tags[number])
+  }
+}
+
+inline fn remove_tag(
+  edit all: Buckets,
+  part: Part,
+  member: Member,
+  members: ProofOnly<List<Member>>,
+) {
+  proved require members.has(member)
+    and has_changed(all.tags, part, members, without(members, member))
+  claim has_changed(all.tags, part + 1, members, without(members, member))
+
+  proof bucket_has_tag(
+    members,
+    member,
+    part,
+    all.tags[bucket_number(part, key(member.fingerprint, part))],
+  )
+  all.remove(bucket_number(part, key(member.fingerprint, part)), tag(member.fingerprint, part))
+  prove every number in part * (1 << part_size)..min((part + 1) * (1 << part_size), bucket_count) {
+    has_tags_of(without(members, member), number, all.tags[number])
+  } by {
+    unfold has_tags_of(members, number, (old all).tags[number])
+    unfold has_tags_of(without(members, member), number, all.tags[number])
+  }
+}
+
+proof fn bucket_has_tag(members: [Member], member: Member, part: Part, tags: [u32]) {
+  require members.has(member)
+  require has_tags_of(members, bucket_number(part, key(member.fingerprint, part)), tags)
+
+  claim tags.has(tag(member.fingerprint, part))
+
+  number = bucket_number(part, key(member.fingerprint, part))
+  its_tag = tag(member.fingerprint, part)
+  unfold has_tags_of(members, number, tags)
+  prove gives(member.fingerprint, number, its_tag)
+  prove members.count(each => gives(each.fingerprint, number, its_tag)) > 0
 }
 
 // Starts to load the lines that removing a fingerprint will need.
 pub fn Sieve.prefetch(self, fingerprint: u64) {
   for part in [0, 1, 2, 3, 4, 5] {
-    bucket = @buckets[bucket_number(part, key(fingerprint, part))]
-    for k in 0..4 {
-      @lines.prefetch(bucket.first_line + min(k, bucket.size / line_size))
-    }
+    @buckets.prefetch(bucket_number(part, key(fingerprint, part)))
   }
-}
-
-// A bucket whose lines are full moves to the end, unless it already has a spare one.
-fn Sieve.make_room(edit self, number: Size) {
-  var bucket = @buckets[number]
-  used = lines_for(bucket.size)
-  if @owners.get(bucket.first_line + used) == u16(number) { return }
-
-  // Packed, the tables take about one line for each bucket, on top of those that their tags fill.
-  if @lines.size > bucket_count + @size * part_count / line_size * 3 / 2 {
-    @pack()
-    bucket = @buckets[number]
-    if @owners.get(bucket.first_line + used) == u16(number) { return }
-  }
-
-  first_line = @lines.size
-  @lines.grow_by(used + 1 + used / 8, [u32(0); line_size])
-  @owners.grow_to(@lines.size, u16(number))
-  @lines.copy_items(bucket.first_line, first_line, used)
-  @buckets[number].first_line = u32(first_line)
-}
-
-// Closes the gaps that buckets have left by moving or shrinking.
-fn Sieve.pack(edit self) {
-  var packed: Size = 0
-  for line in 0..@lines.size {
-    owner = @owners[line]
-    edit bucket = @buckets[owner]
-    if bucket.first_line > line { continue }
-    if bucket.first_line == line { bucket.first_line = u32(packed) }
-
-    // One that's nearly full keeps a spare line, if it has one.
-    if packed - bucket.first_line < lines_for(bucket.size + line_size / 4) {
-      @lines[packed] = @lines[line]
-      @owners[packed] = owner
-      packed += 1
-    }
-  }
-
-  @lines.truncate(packed)
-  @owners.truncate(packed)
 }
 
 // Marks the tags in a line that are within `limit` bits of `wanted`.
@@ -254,7 +265,7 @@ pub simd fn Sieve.clues(self, fingerprint: u64) -> List<Clue> {
     for probes in table.probes.chunks(buckets_queued) {
       var queued: Size = 0, longest: Size = 0
       for probe in probes {
-        bucket = @buckets[bucket_number(part, own_key ^ probe.flip)]
+        bucket = @buckets.all[bucket_number(part, own_key ^ probe.flip)]
         for k in 0..lines_queued { queue[queued + k] = bucket.first_line +% u32(k) }
         for k in 0..lines_queued { limits[queued + k] = probe.limit }
         queued += min(lines_for(bucket.size), lines_queued)
@@ -262,16 +273,16 @@ pub simd fn Sieve.clues(self, fingerprint: u64) -> List<Clue> {
       }
 
       for at in 0..queued {
-        if within(@lines[queue[at]], own_tag, limits[at]) != 0 {
+        if within(@buckets.lines[queue[at]], own_tag, limits[at]) != 0 {
           hits.push(Hit { part: u8(part), limit: u16(limits[at]), line: queue[at] })
         }
       }
 
       if longest <= lines_queued { continue }
       for probe in probes {
-        bucket = @buckets[bucket_number(part, own_key ^ probe.flip)]
+        bucket = @buckets.all[bucket_number(part, own_key ^ probe.flip)]
         for line in bucket.first_line + lines_queued..bucket.first_line + lines_for(bucket.size) {
-          if within(@lines[line], own_tag, probe.limit) != 0 {
+          if within(@buckets.lines[line], own_tag, probe.limit) != 0 {
             hits.push(Hit { part: u8(part), limit: probe.limit, line: u32(line) })
           }
         }
@@ -286,7 +297,7 @@ pub simd fn Sieve.clues(self, fingerprint: u64) -> List<Clue> {
 
 // Adds a clue for each tag in a hit's line that's in use, and that the hit's part leads for.
 inline fn Sieve.add_clues(self, fingerprint: u64, hit: Hit, edit found: List<Clue>) {
-  line = @lines[hit.line]
+  line = @buckets.lines[hit.line]
   own_tag = tag(fingerprint, hit.part)
   var left = u64(within(line, own_tag, hit.limit))
   for prefix in @tables[hit.part].prefixes {
@@ -298,8 +309,8 @@ inline fn Sieve.add_clues(self, fingerprint: u64, hit: Hit, edit found: List<Clu
   while left != 0 {
     k = masks.first_set_bit(left)
     left = masks.clear_first_set_bit(left)
-    number = @owners[hit.line]
-    bucket = @buckets[number]
+    number = @buckets.owners[hit.line]
+    bucket = @buckets.all[number]
     if Int(hit.line - bucket.first_line) * line_size + k < bucket.size {
       found.push(clue(in_place(hit.part, number % (1 << part_size), line[k]), hit.part / 3))
     }

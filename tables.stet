@@ -65,7 +65,7 @@ pub fn Tables.push(edit self, fingerprint: u64) -> Member {
 }
 
 pub fn Tables.file(edit self, member: Member) {
-  @sieve.add(member.fingerprint)
+  @sieve.add(member)
   link = @link_to(member.serial)
   for side in 0..2 {
     older = @redirect(side, member.fingerprint, link, link)
@@ -74,7 +74,7 @@ pub fn Tables.file(edit self, member: Member) {
 }
 
 pub fn Tables.unfile(edit self, member: Member) {
-  @sieve.remove(member.fingerprint)
+  @sieve.remove(member)
   link = @link_to(member.serial)
   for side in 0..2 {
     older = @relink(link, side, unfiled)
@@ -106,7 +106,7 @@ pub fn Tables.drop_oldest(edit self) -> Bool {
   if @size() > 0 { @sieve.prefetch(@entries.at(0).fingerprint) }
   if entry.older[0] == unfiled { return false }
 
-  @sieve.remove(entry.fingerprint)
+  @sieve.remove(Member { serial: @first_serial - 1, fingerprint: entry.fingerprint })
   true
 }
 
