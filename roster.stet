@@ -3,6 +3,13 @@
 // A comment's serial number is how many were admitted before it.
 pub data Member { serial: Size, fingerprint: u64 }
 
+// Whether the members are oldest first, with none twice.
+pub spec fn are_in_order(members: [Member]) -> Bool {
+  every later in 0..members.size {
+    every earlier in 0..later { members[earlier].serial < members[later].serial }
+  }
+}
+
 // The first `dropped` items of both lists are no longer members.
 pub type Roster {
   all_serials: List<Size> = [],

@@ -3,9 +3,11 @@
 // The sieve gives a few clues, each of which is 16 bits of a fingerprint that may be close. Entries
 // are chained under both of their clues, so a search only has to follow those chains.
 
+part proofs/tables
+
 import ./ring { Ring }
-import ./roster { Member }
-import ./sieve { BitDistance, Side, Sieve, clue, clue_count, side_of }
+import ./roster { Member, are_in_order }
+import ./sieve { BitDistance, Clue, Side, Sieve, clue, clue_count, side_of }
 import ./simhash { distance }
 
 // Links are 32 bits wide, and can count as many dropped entries as live ones.
@@ -21,133 +23,346 @@ const unfiled = Link.max_value()
 // For each side, `older` links to the previous entry that has the same clue.
 type Entry { fingerprint: u64, older: [Link; 2] }
 
-pub type Tables {
-  max_distance: BitDistance,
-  sieve: Sieve,
-
+type Chains {
   // A link for each clue.
   newest: List<Link>,
   entries: Ring<Entry> = Ring.new(),
 
-  // The serial number of the oldest entry.
-  pub readonly first_serial: Size = 0,
-
   // How many entries have been dropped since the links were last renumbered.
   dropped: Link = 0,
+} where newest.size == clue_count
+
+pub type Tables {
+  pub readonly max_distance: BitDistance,
+  sieve: Sieve,
+  chains: Chains,
+
+  // The serial number of the oldest entry.
+  pub readonly first_serial: Size = 0,
+  pub readonly fingerprints: ProofOnly<List<u64>> = proof_only([]),
+  pub readonly filed: ProofOnly<List<Bool>> = proof_only([]),
+}
+  claim @sieve.max_distance == @max_distance
+  claim @fingerprints.size <= max_size and @chains.dropped < max_size
+  claim @chains.has(0, @fingerprints, @filed) and @chains.has(1, @fingerprints, @filed)
+  claim @chains.are_whole(0) and @chains.are_whole(1)
+  claim every position, is_filed in @filed {
+    if is_filed {
+      any member in @sieve.members {
+        member.serial == @first_serial + position and member.fingerprint == @fingerprints[position]
+      }
+    }
+  }
+
+// Whether a member is in the queue, filed or not.
+pub spec fn Tables.has(self, member: Member) -> Bool {
+  @fingerprints.get(member.serial - @first_serial) == member.fingerprint
+}
+
+pub spec fn Tables.has_filed(self, member: Member) -> Bool {
+  @has(member) and @filed.get(member.serial - @first_serial) == true
+}
+
+// Whether only the filing differs.
+pub spec fn Tables.has_same_queue(self, other: Tables) -> Bool {
+  @max_distance == other.max_distance
+    and @first_serial == other.first_serial
+    and @fingerprints == other.fingerprints
 }
 
 pub fn Tables.new(max_distance: BitDistance) -> Tables {
-  Tables { max_distance, sieve: Sieve.new(max_distance), newest: List.filled(clue_count, Link(0)) }
+  claim result.max_distance == max_distance and result.first_serial == 0
+  claim result.fingerprints == []
+
+  Tables {
+    max_distance,
+    sieve: Sieve.new(max_distance),
+    chains: Chains { newest: List.filled(clue_count, Link(0)) },
+  }
 }
 
-pub fn Tables.size(self) -> Size { @entries.size }
+pub fn Tables.size(self) -> Size {
+  claim result == @fingerprints.size
 
-pub fn Tables.fingerprint(self, position: Size) -> u64 { @entries.at(position).fingerprint }
-
-inline fn Tables.entry(self, link: Link) -> Entry { @entries.at(Int(link) - @dropped - 1) }
-
-// Makes the entry at `link` lead to `older`, and returns where it led before.
-inline fn Tables.relink(edit self, link: Link, side: Side, older: Link) -> Link {
-  var entry = @entry(link)
-  before = replace(edit entry.older[side], older)
-  @entries.set(Int(link) - @dropped - 1, entry)
-  before
+  @chains.entries.size
 }
 
-fn Tables.link_to(self, serial: Size) -> Link { Link(serial - @first_serial + @dropped + 1) }
+pub fn Tables.fingerprint(self, position: Size) -> u64 {
+  claim @fingerprints.get(position) == result
+
+  @chains.entries.at(position).fingerprint
+}
+
+inline fn Chains.entry(self, link: Link) -> Entry { @entries.at(Int(link) - @dropped - 1) }
+
+inline fn Chains.link_to(self, position: Size) -> Link { Link(position + @dropped + 1) }
 
 // Adds a fingerprint, which searches ignore until it's filed.
 pub fn Tables.push(edit self, fingerprint: u64) -> Member {
   require @size() < max_size
 
-  @entries.push(Entry { fingerprint, older: [unfiled; 2] })
-  Member { serial: @first_serial + @entries.size - 1, fingerprint }
+  claim @max_distance == old @max_distance and @first_serial == old @first_serial
+  claim @fingerprints == old @fingerprints + [fingerprint] and @filed == old @filed + [false]
+  claim result.serial == @first_serial + old @fingerprints.size
+    and result.fingerprint == fingerprint
+
+  @chains.entries.push(Entry { fingerprint, older: [unfiled; 2] })
+  @fingerprints = proof_only(@fingerprints + [fingerprint])
+  @filed = proof_only(@filed + [false])
+  proof pushing_keeps_chains((old self).chains, @chains, 0)
+  proof pushing_keeps_chains((old self).chains, @chains, 1)
+  Member { serial: @first_serial + @chains.entries.size - 1, fingerprint }
 }
 
 pub fn Tables.file(edit self, member: Member) {
+  proved require @has(member) and not @has_filed(member)
+  claim @has_same_queue(old self)
+  claim @filed == (old @filed).with_item_at(member.serial - @first_serial, true)
+
+  position = member.serial - @first_serial
   @sieve.add(member)
-  link = @link_to(member.serial)
-  for side in 0..2 {
-    older = @redirect(side, member.fingerprint, link, link)
-    _ = @relink(link, side, older)
-  }
+  @chains.link_in(0, position, member.fingerprint)
+  @chains.link_in(1, position, member.fingerprint)
+  @filed = proof_only(@filed.with_item_at(position, true))
 }
 
 pub fn Tables.unfile(edit self, member: Member) {
+  proved require @has_filed(member)
+  claim @has_same_queue(old self)
+  claim @filed == (old @filed).with_item_at(member.serial - @first_serial, false)
+
+  position = member.serial - @first_serial
   @sieve.remove(member)
-  link = @link_to(member.serial)
-  for side in 0..2 {
-    older = @relink(link, side, unfiled)
-    _ = @redirect(side, member.fingerprint, link, older)
-  }
+  @chains.link_out(0, position, member.fingerprint)
+  @chains.link_out(1, position, member.fingerprint)
+  @filed = proof_only(@filed.with_item_at(position, false))
+}
+
+inline fn Chains.link_in(edit self, side: Side, position: Size, fingerprint: u64) {
+  proved require @are_whole(0) and @are_whole(1) and @entries.size + @dropped < unfiled
+  proved require @entries.items().get(position) is some(entry)
+    and entry.fingerprint == fingerprint
+    and entry.older[side] == unfiled
+  claim @differ_at(old self, side, position)
+  claim @are_whole(side) and @are_whole(1 - side)
+
+  proof unfold @are_whole(side)
+  link = @link_to(position)
+  older = @redirect(side, fingerprint, link, link)
+  _ = @relink(link, side, older)
+  prove @differ_at(old self, side, position)
+  proof other_side_is_kept(old self, self, side, position)
+  proof unfold @are_whole(side)
+}
+
+inline fn Chains.link_out(edit self, side: Side, position: Size, fingerprint: u64) {
+  proved require @are_whole(0) and @are_whole(1) and @entries.size + @dropped < unfiled
+  proved require @entries.items().get(position) is some(entry)
+    and entry.fingerprint == fingerprint
+    and entry.older[side] != unfiled
+  claim @differ_at(old self, side, position)
+  claim @are_whole(side) and @are_whole(1 - side)
+
+  proof unfold @are_whole(side)
+  link = @link_to(position)
+  _ = @redirect(side, fingerprint, link, @entry(link).older[side])
+  _ = @relink(link, side, unfiled)
+  prove @differ_at(old self, side, position)
+  proof other_side_is_kept(old self, self, side, position)
+  proof unfold @are_whole(side)
 }
 
 // Finds the first link in a fingerprint's chain that's at most `limit`, and swaps it for `link`.
-inline fn Tables.redirect(
+inline fn Chains.redirect(
   edit self,
   side: Side,
   fingerprint: u64,
   limit: Link,
   link: Link,
 ) -> Link {
-  var newer = @newest[clue(fingerprint, side)]
-  if newer <= limit { return replace(edit @newest[clue(fingerprint, side)], link) }
+  own = clue(fingerprint, side)
+  if @newest[own] <= limit { return replace(edit @newest[own], link) }
 
-  while @entry(newer).older[side] > limit { newer = @entry(newer).older[side] }
-  @relink(newer, side, link)
+  @relink(@last_above(side, own, limit), side, link)
+}
+
+// Returns the last link in a clue's chain that's above `limit`.
+inline fn Chains.last_above(self, side: Side, own: Clue, limit: Link) -> Link {
+  proved require @are_whole(side) and side_of(own) == side and @dropped <= limit < @newest[own]
+  spec position = Int(result) - @dropped - 1
+  claim result > limit and @is_under(position, side, own)
+  claim @entries.items()[position].older[side] <= limit
+
+  proof unfold @are_whole(side)
+  var newer = @newest[own]
+  while @entry(newer).older[side] > limit {
+    invariant newer > limit and @is_under(Int(newer) - @dropped - 1, side, own)
+
+    newer = @entry(newer).older[side]
+  }
+
+  newer
+}
+
+// Makes the entry at `link` lead to `older`, and returns where it led before.
+inline fn Chains.relink(edit self, link: Link, side: Side, older: Link) -> Link {
+  var entry = @entry(link)
+  before = replace(edit entry.older[side], older)
+  @entries.set(Int(link) - @dropped - 1, entry)
+  before
 }
 
 // Drops the oldest entry, and returns whether it was filed.
 pub fn Tables.drop_oldest(edit self) -> Bool {
-  entry = @entries.pop()
-  @first_serial += 1
-  @dropped += 1
-  if @dropped == max_size { @renumber() }
-  if @size() > 0 { @sieve.prefetch(@entries.at(0).fingerprint) }
-  if entry.older[0] == unfiled { return false }
+  claim @max_distance == old @max_distance and @first_serial == old @first_serial + 1
+  claim old @fingerprints.size > 0 and @fingerprints == (old @fingerprints)[1..]
+  claim [result] + @filed == old @filed
 
-  @sieve.remove(Member { serial: @first_serial - 1, fingerprint: entry.fingerprint })
-  true
-}
-
-fn Tables.renumber(edit self) {
-  dropped = replace(edit @dropped, 0)
-  for position in 0..@entries.size {
-    var entry = @entries.at(position)
-    for edit link in entry.older {
-      if link != unfiled { link = link.saturating_sub(dropped) }
-    }
-
-    @entries.set(position, entry)
+  entry = @chains.pop()
+  if @chains.entries.size > 0 { @sieve.prefetch(@chains.entries.at(0).fingerprint) }
+  was_filed = entry.older[0] != unfiled
+  prove was_filed == @filed[0] and entry.fingerprint == @fingerprints[0]
+  if was_filed {
+    @sieve.remove(Member { serial: @first_serial, fingerprint: entry.fingerprint })
   }
 
-  for edit link in @newest { link = link.saturating_sub(dropped) }
+  @first_serial += 1
+  @fingerprints = proof_only(@fingerprints[1..])
+  @filed = proof_only(@filed[1..])
+  was_filed
+}
+
+inline fn Chains.pop(edit self) -> Entry {
+  proved require @are_whole(0) and @are_whole(1) and @dropped < max_size
+  claim @are_whole(0) and @are_whole(1) and @dropped < max_size
+  claim @entries.size == old @entries.size - 1 and result == (old @entries).items()[0]
+  claim every position, entry in @entries.items() {
+    is_like(entry, (old @entries).items()[position + 1])
+  }
+
+  oldest = @entries.pop()
+  @dropped += 1
+  proof popping_keeps_chains(old self, self, 0)
+  proof popping_keeps_chains(old self, self, 1)
+  if @dropped == max_size { @renumber() }
+  oldest
+}
+
+fn Chains.renumber(edit self) {
+  proved require @are_whole(0) and @are_whole(1)
+  claim @are_whole(0) and @are_whole(1) and @dropped == 0 and @entries.size == old @entries.size
+  claim every position, entry in @entries.items() {
+    is_like(entry, (old @entries).items()[position])
+  }
+
+  dropped = replace(edit @dropped, 0)
+  for position in 0..@entries.size {
+    invariant @entries.size == old @entries.size
+    invariant every at, entry in @entries.items() {
+      was = (old @entries).items()[at]
+      entry == if at < position { renumbered(was, dropped) } else { was }
+    }
+
+    @entries.set(position, renumbered(@entries.at(position), dropped))
+  }
+
+  for each in 0..clue_count {
+    invariant @newest.size == clue_count
+    invariant every at in 0..clue_count {
+      @newest[at]
+        == if at < each { (old @newest)[at].saturating_sub(dropped) } else { (old @newest)[at] }
+    }
+
+    @newest[each] = @newest[each].saturating_sub(dropped)
+  }
+
+  proof renumbering_keeps_chains(old self, self, 0)
+  proof renumbering_keeps_chains(old self, self, 1)
+}
+
+inline fn renumbered(entry: Entry, dropped: Link) -> Entry {
+  [first, second] = entry.older
+  Entry {
+    fingerprint: entry.fingerprint,
+    older: [
+      if first == unfiled { unfiled } else { first.saturating_sub(dropped) },
+      if second == unfiled { unfiled } else { second.saturating_sub(dropped) },
+    ],
+  }
+}
+
+pub spec fn Tables.finds(self, fingerprint: u64, member: Member) -> Bool {
+  @has_filed(member) and distance(fingerprint, member.fingerprint) <= @max_distance
 }
 
 // Returns each filed entry within `max_distance` bits, oldest first.
 pub simd fn Tables.near(self, fingerprint: u64) -> List<Member> {
+  claim every member: Member { result.has(member) == @finds(fingerprint, member) }
+  claim are_in_order(result)
+
   // A search is usually followed by filing the same fingerprint.
-  for side in 0..2 { @newest.prefetch(clue(fingerprint, side)) }
+  for side in 0..2 { @chains.newest.prefetch(clue(fingerprint, side)) }
 
   var found = List<Member>(), clues = @sieve.clues(fingerprint)
+  prove every member: Member {
+    if @finds(fingerprint, member) {
+      @sieve.members.has(member)
+        and (clues.has(clue(member.fingerprint, 0)) or clues.has(clue(member.fingerprint, 1)))
+    }
+  }
+
   if clues.is_empty() { return found }
 
   clues.sort()
   clues.dedup()
-  for each in clues {
-    var link = @newest[each]
-    while link > @dropped {
-      entry = @entry(link)
-      if distance(fingerprint, entry.fingerprint) <= @max_distance {
-        serial = @first_serial + link - @dropped - 1
-        found.push(Member { serial, fingerprint: entry.fingerprint })
+  for at, each in clues {
+    invariant every member in found { @finds(fingerprint, member) }
+    invariant every member: Member {
+      if @finds(fingerprint, member)
+          and (clues[..at].has(clue(member.fingerprint, 0))
+            or clues[..at].has(clue(member.fingerprint, 1))) {
+        found.has(member)
       }
-
-      link = entry.older[side_of(each)]
     }
+
+    @search_chain(fingerprint, each, edit found)
   }
 
+  prove every member: Member { found.has(member) == @finds(fingerprint, member) }
   found.sort_by(member => member.serial)
+  proof dedup_orders(found)
   found.dedup()
   found
+}
+
+inline fn Tables.search_chain(self, fingerprint: u64, wanted: Clue, edit found: List<Member>) {
+  claim every member: Member {
+    found.has(member)
+      == ((old found).has(member)
+        or @finds(fingerprint, member)
+          and (clue(member.fingerprint, 0) == wanted or clue(member.fingerprint, 1) == wanted))
+  }
+
+  side = side_of(wanted)
+  proof unfold @chains.are_whole(side)
+  var link = @chains.newest[wanted]
+  while link > @chains.dropped {
+    invariant link <= @chains.dropped
+      or @chains.is_under(Int(link) - @chains.dropped - 1, side, wanted)
+    invariant every member: Member {
+      found.has(member)
+        == ((old found).has(member)
+          or @finds(fingerprint, member)
+            and clue(member.fingerprint, side) == wanted
+            and member.serial - @first_serial >= link - @chains.dropped)
+    }
+
+    entry = @chains.entry(link)
+    if distance(fingerprint, entry.fingerprint) <= @max_distance {
+      serial = @first_serial + link - @chains.dropped - 1
+      found.push(Member { serial, fingerprint: entry.fingerprint })
+    }
+
+    link = entry.older[side]
+  }
 }

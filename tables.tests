@@ -78,16 +78,16 @@ test "a search agrees with a scan, at any distance" (seed: u64, limit: BitDistan
 test "renumbering loses nothing and revives nothing, and memory stays bounded" {
   window = each(50, 4596)
   var rng = random.new(1), tables = Tables.new(6), all = List<u64>()
-  tables.dropped = max_size - 5000
+  tables.chains.dropped = max_size - 5000
   centers = List.filled_by(40, _ => rng.next())
   for step in 0..16_384 {
     fingerprint = with_noise(edit rng, centers[rng.below(centers.size)], rng.below(8))
     tables.add(fingerprint)
     all.push(fingerprint)
     if tables.size() > window { expect tables.drop_oldest() }
-    expect tables.entries.size <= window
+    expect tables.chains.entries.size <= window
 
-    if step % 97 == 0 or tables.dropped == 0 and step >= window {
+    if step % 97 == 0 or tables.chains.dropped == 0 and step >= window {
       live = all.last_items(window)
       expect tables.positions_near(fingerprint) == scan(live, fingerprint, 6)
     }
@@ -96,7 +96,7 @@ test "renumbering loses nothing and revives nothing, and memory stays bounded" {
 
 test "only what's filed is found, whatever order it's filed and unfiled in" (seed: u64) {
   var rng = random.new(seed), tables = Tables.new(10), model = List<(Member, Bool)>()
-  tables.dropped = max_size - Link(1 + rng.below(30))
+  tables.chains.dropped = max_size - Link(1 + rng.below(30))
   center = rng.next()
   for _ in 0..100 {
     model.push((tables.push(with_noise(edit rng, center, rng.below(12))), false))
