@@ -14,7 +14,7 @@ fn scan(members: [Member], wanted: u64, limit: Int) -> List<Member> {
 fn Index.expect_rules_hold(self) {
   for number, crowd in @crowds {
     members = crowd.fingerprints()
-    expect members.all(member => distance(member, @centers[number]) <= @reach())
+    expect members.all(member => distance(member, @centers[number]) <= reach(@max_distance))
     expect 2 * distance(members[members.size - 1], @centers[number]) <= @max_distance
     for at in 0..members.size - 1 {
       expect members[at + 1..].any(newer => distance(newer, members[at]) <= @max_distance)
@@ -81,12 +81,12 @@ test "nor does a crowd at a distance that makes nearly everything close" {
 test "a crowd's furthest member is found from the far side" {
   var index = Index.new(10)
   for _ in 0..=crowd_size { _ = index.push(0) }
-  furthest = (u64(1) << index.reach()) - 1
+  furthest = (u64(1) << reach(10)) - 1
   _ = index.push(furthest)
   _ = index.push(0b11111)
   expect index.crowds.map(crowd => crowd.size()) == [crowd_size + 3]
 
-  beyond = (u64(1) << (index.reach() + 10)) - 1
+  beyond = (u64(1) << (reach(10) + 10)) - 1
   expected = [Member { serial: crowd_size + 1, fingerprint: furthest }]
   expect index.near(beyond) == expected
   expect index.push(beyond) == expected

@@ -1,0 +1,74 @@
+// Says what the detector's answers should be, in terms of nothing but a list of fingerprints. Only
+// claims use it.
+
+import ./roster { Member, are_in_order }
+
+// `history` has the fingerprint of every comment that was ever admitted, by serial number. Those
+// from `first` on are in the window.
+pub spec data Window { history: List<u64>, first: Int, max_distance: Int }
+
+pub spec fn Window.end(self) -> Int { @history.size }
+
+pub spec fn Window.since(self, first: Int) -> Window { Window { ..self, first } }
+
+pub spec fn Window.with_newest(self, fingerprint: u64) -> Window {
+  Window { ..self, history: @history + [fingerprint] }
+}
+
+pub spec fn Window.has(self, member: Member) -> Bool {
+  @first <= member.serial and @history.get(member.serial) == member.fingerprint
+}
+
+pub spec fn are_within(a: u64, b: u64, bits: Int) -> Bool { (a ^ b).count_ones() <= bits }
+
+// Whether a member is in the window, and is close to a fingerprint.
+pub spec fn Window.has_near(self, fingerprint: u64, member: Member) -> Bool {
+  @has(member) and are_within(fingerprint, member.fingerprint, @max_distance)
+}
+
+// Whether two serial numbers are those of close comments in the window.
+pub spec fn Window.are_close(self, a: Int, b: Int) -> Bool {
+  max(@first, 0) <= min(a, b)
+    and max(a, b) < @end()
+    and are_within(@history[a], @history[b], @max_distance)
+}
+
+// A way to sort all comments into two piles.
+pub spec data Split { is_left: List<Bool> }
+
+pub spec fn Split.side(self, serial: Int) -> Bool { @is_left.get(serial) else false }
+
+// Whether a split parts no two close comments.
+pub spec fn Window.is_spared_by(self, split: Split) -> Bool {
+  opaque
+
+  every a in @first..@end() {
+    every b in @first..@end() {
+      if @are_close(a, b) { split.side(a) == split.side(b) }
+    }
+  }
+}
+
+// A chain of close comments leads from one comment to another exactly when there's no way to part
+// them without parting a close pair. That's easier to prove things about than the chain.
+pub spec fn Window.links(self, a: Int, b: Int) -> Bool {
+  opaque
+
+  every split: Split {
+    if @is_spared_by(split) { split.side(a) == split.side(b) }
+  }
+}
+
+// Whether `neighbors` are close to a fingerprint, and each other close comment is linked to one of
+// them for as long as it lasts.
+pub spec fn Window.are_enough(self, fingerprint: u64, neighbors: [Member]) -> Bool {
+  are_in_order(neighbors)
+    and (every neighbor in neighbors { @has_near(fingerprint, neighbor) })
+    and every serial in max(@first, 0)..@end() {
+      if are_within(fingerprint, @history[serial], @max_distance) {
+        any neighbor in neighbors {
+          serial <= neighbor.serial and @since(serial).links(serial, neighbor.serial)
+        }
+      }
+    }
+}
