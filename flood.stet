@@ -117,7 +117,7 @@ pub fn Detector.new(settings: Settings = Settings {}) -> Detector<Id> {
     comments: Deque(),
     excerpts: Excerpts.new(),
     index: Index.new(settings.max_distance),
-    groups: Groups.new(),
+    groups: Groups.new(settings.max_distance),
     normalizer: Normalizer.new(),
     hasher: Hasher.new(),
   }

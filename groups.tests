@@ -24,8 +24,8 @@ fn plain_groups(links: [List<Size>], first: Size) -> List<List<Size>> {
 
 // These two work in positions, and make up a fingerprint from each serial number.
 fn Groups.join(edit self, neighbors: [Size]) -> Merge {
-  serials = neighbors.sorted().map(position => Size(@first_serial + position))
-  newest = @first_serial + @nodes.size
+  serials = neighbors.sorted().map(position => Size(@links.first_serial + position))
+  newest = @links.first_serial + @numbers.size
   @push(~u64(newest), serials.map(serial => Member { serial, fingerprint: ~u64(serial) }))
 }
 
@@ -34,10 +34,10 @@ fn Groups.list(self, first: Size, min_size: Size) -> List<List<Size>> {
   var groups = List<List<Size>>()
   @each(first, max(min_size, 2), (serials, fingerprints) => {
     expect fingerprints == serials.map(serial => ~u64(serial))
-    groups.push(serials.map(serial => Size(serial - @first_serial)))
+    groups.push(serials.map(serial => Size(serial - @links.first_serial)))
   })
 
-  for position in first..@nodes.size {
+  for position in first..@numbers.size {
     if min_size == 1 and not groups.any(group => group.has(position)) { groups.push([position]) }
   }
 
@@ -45,7 +45,7 @@ fn Groups.list(self, first: Size, min_size: Size) -> List<List<Size>> {
 }
 
 test "a group falls apart when the comment that held it together is dropped" {
-  var groups = Groups.new()
+  var groups = Groups.new(0)
   _ = groups.join([])
   _ = groups.join([0])
   expect groups.join([0]) == Merge { size: 3, largest_before: 2 }
@@ -58,7 +58,7 @@ test "a group falls apart when the comment that held it together is dropped" {
 
 test "every way of linking six comments gives the right groups, now and later" {
   for choice in 0..1 << 15 {
-    var groups = Groups.new(), links = List<List<Size>>(), bits = choice
+    var groups = Groups.new(0), links = List<List<Size>>(), bits = choice
     for n in 0..6 {
       var neighbors = List<Size>()
       for earlier in 0..n {
@@ -77,7 +77,7 @@ test "every way of linking six comments gives the right groups, now and later" {
 }
 
 test "a moving window agrees with grouping from scratch" (seed: u64, density: u8) {
-  var rng = random.new(seed), groups = Groups.new(), links = List<List<Size>>(), first: Size = 0
+  var rng = random.new(seed), groups = Groups.new(0), links = List<List<Size>>(), first: Size = 0
   for n in 0..150 {
     if rng.chance(0.2) {
       count = min(rng.below(5), n - first)

@@ -32,7 +32,7 @@ fn listed(groups: Groups, expired: Size) -> List<List<Size>> {
 // those that `push` returns. This returns the most crowds that there were at once.
 fn expect_crowds_hide_nothing(seed: u64, limit: BitDistance, steps: Size) -> Size {
   var rng = random.new(seed), index = Index.new(limit), model = List<Member>(), most: Size = 0
-  var told_all = Groups.new(), told_some = Groups.new()
+  var told_all = Groups.new(limit), told_some = Groups.new(limit)
   origin = rng.next()
   var centers = List.filled_by(3, _ => with_noise(edit rng, origin, limit))
   for serial in 0..steps {

@@ -72,3 +72,94 @@ pub spec fn Window.are_enough(self, fingerprint: u64, neighbors: [Member]) -> Bo
       }
     }
 }
+
+// Whether a comment can expire without splitting its group.
+pub spec fn Window.can_do_without(self, serial: Int) -> Bool {
+  opaque
+
+  every a in serial + 1..@end() {
+    every b in serial + 1..@end() {
+      if @since(serial).links(a, b) { @since(serial + 1).links(a, b) }
+    }
+  }
+}
+
+pub spec fn are_ascending(serials: [Int]) -> Bool {
+  every later in 0..serials.size {
+    every earlier in 0..later { serials[earlier] < serials[later] }
+  }
+}
+
+// Whether some comments are in the window, oldest first, and are linked to no others.
+pub spec fn Window.are_whole_groups(self, serials: [Int]) -> Bool {
+  are_ascending(serials) and every serial in serials {
+    @first <= serial < @end() and every other in @first..@end() {
+      if @links(serial, other) { serials.has(other) }
+    }
+  }
+}
+
+pub proof fn links_are_an_equivalence(recent: Window) {
+  spec (first, end) = (recent.first, recent.end())
+  claim every a in first..end { recent.links(a, a) } by { unfold recent.links(a, a) }
+  claim every a in first..end {
+    every b in first..end { recent.links(a, b) == recent.links(b, a) }
+  } by {
+    unfold recent.links(a, b)
+    unfold recent.links(b, a)
+  }
+
+  claim every a in first..end {
+    every b in first..end {
+      every c in first..end {
+        if recent.links(a, b) and recent.links(b, c) { recent.links(a, c) }
+      }
+    }
+  } by {
+    unfold recent.links(a, b)
+    unfold recent.links(b, c)
+    unfold recent.links(a, c)
+  }
+}
+
+// A split spares a new comment if it keeps it with enough of its neighbors.
+pub proof fn neighbors_stand_for_all(
+  recent: Window,
+  fingerprint: u64,
+  neighbors: [Member],
+  from: Int,
+  split: Split,
+) {
+  require recent.are_enough(fingerprint, neighbors), 0 <= recent.first <= from
+
+  spec grown = recent.with_newest(fingerprint).since(from)
+  claim grown.is_spared_by(split)
+    == (recent.since(from).is_spared_by(split) and every neighbor in neighbors {
+      neighbor.serial < from or split.side(neighbor.serial) == split.side(recent.end())
+    })
+
+  unfold grown.is_spared_by(split)
+  unfold recent.since(from).is_spared_by(split)
+  prove every a in from..recent.end() {
+    every b in from..recent.end() { grown.are_close(a, b) == recent.since(from).are_close(a, b) }
+  }
+
+  prove every a in from..recent.end() {
+    grown.are_close(recent.end(), a)
+        == are_within(fingerprint, recent.history[a], recent.max_distance)
+      and grown.are_close(a, recent.end()) == grown.are_close(recent.end(), a)
+  }
+
+  if recent.since(from).is_spared_by(split) {
+    prove every serial in from..recent.end() {
+      every neighbor in neighbors {
+        if recent.since(serial).links(serial, neighbor.serial) {
+          split.side(serial) == split.side(neighbor.serial)
+        }
+      }
+    } by {
+      unfold recent.since(serial).is_spared_by(split)
+      unfold recent.since(serial).links(serial, neighbor.serial)
+    }
+  }
+}
