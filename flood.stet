@@ -95,7 +95,7 @@ pub type Detector<Id: Owned + Copy> {
   hasher: Hasher,
 }
   claim identical(@normalizer, Normalizer.new())
-  claim @index.is_valid()
+  claim @index.is_valid() and @groups.is_valid() and @index.window == @groups.window()
   claim @comments.size <= @settings.capacity
   claim every later in 0..@comments.size {
     every earlier in 0..later { @comments[earlier].at <= @comments[later].at }

@@ -6,7 +6,7 @@
 
 part proofs/index
 
-import ./roster { Member, Roster, are_in_order }
+import ./roster { Member, Roster, are_distinct, are_in_order }
 import ./sieve { BitDistance }
 import ./simhash { distance, majority }
 import ./tables { Tables }

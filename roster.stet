@@ -10,6 +10,12 @@ pub spec fn are_in_order(members: [Member]) -> Bool {
   }
 }
 
+pub spec fn are_distinct(members: [Member]) -> Bool {
+  every later in 0..members.size {
+    every earlier in 0..later { members[earlier].serial != members[later].serial }
+  }
+}
+
 // The first `dropped` items of both lists are no longer members.
 pub type Roster {
   all_serials: List<Size> = [],

@@ -1,6 +1,8 @@
 // Says what the detector's answers should be, in terms of nothing but a list of fingerprints. Only
 // claims use it.
 
+part proofs/window
+
 import ./roster { Member, are_in_order }
 
 // `history` has the fingerprint of every comment that was ever admitted, by serial number. Those
@@ -99,67 +101,32 @@ pub spec fn Window.are_whole_groups(self, serials: [Int]) -> Bool {
   }
 }
 
-pub proof fn links_are_an_equivalence(recent: Window) {
-  spec (first, end) = (recent.first, recent.end())
-  claim every a in first..end { recent.links(a, a) } by { unfold recent.links(a, a) }
-  claim every a in first..end {
-    every b in first..end { recent.links(a, b) == recent.links(b, a) }
-  } by {
-    unfold recent.links(a, b)
-    unfold recent.links(b, a)
-  }
-
-  claim every a in first..end {
-    every b in first..end {
-      every c in first..end {
-        if recent.links(a, b) and recent.links(b, c) { recent.links(a, c) }
-      }
-    }
-  } by {
-    unfold recent.links(a, b)
-    unfold recent.links(b, c)
-    unfold recent.links(a, c)
-  }
+pub spec fn lists(members: [Member], serial: Int) -> Bool {
+  any member in members { member.serial == serial }
 }
 
-// A split spares a new comment if it keeps it with enough of its neighbors.
-pub proof fn neighbors_stand_for_all(
-  recent: Window,
-  fingerprint: u64,
-  neighbors: [Member],
-  from: Int,
-  split: Split,
-) {
-  require recent.are_enough(fingerprint, neighbors), 0 <= recent.first <= from
+// The serial numbers in a comment's group, oldest first.
+pub spec fn Window.group_of(self, serial: Int) -> [Int] {
+  opaque
 
-  spec grown = recent.with_newest(fingerprint).since(from)
-  claim grown.is_spared_by(split)
-    == (recent.since(from).is_spared_by(split) and every neighbor in neighbors {
-      neighbor.serial < from or split.side(neighbor.serial) == split.side(recent.end())
-    })
+  range_list(@first, @end()).filter(other => @links(serial, other))
+}
 
-  unfold grown.is_spared_by(split)
-  unfold recent.since(from).is_spared_by(split)
-  prove every a in from..recent.end() {
-    every b in from..recent.end() { grown.are_close(a, b) == recent.since(from).are_close(a, b) }
-  }
-
-  prove every a in from..recent.end() {
-    grown.are_close(recent.end(), a)
-        == are_within(fingerprint, recent.history[a], recent.max_distance)
-      and grown.are_close(a, recent.end()) == grown.are_close(recent.end(), a)
-  }
-
-  if recent.since(from).is_spared_by(split) {
-    prove every serial in from..recent.end() {
-      every neighbor in neighbors {
-        if recent.since(serial).links(serial, neighbor.serial) {
-          split.side(serial) == split.side(neighbor.serial)
-        }
-      }
-    } by {
-      unfold recent.since(serial).is_spared_by(split)
-      unfold recent.since(serial).links(serial, neighbor.serial)
+// Whether some members are in the window, oldest first, and are linked to no others.
+pub spec fn Window.has_whole_groups(self, members: [Member]) -> Bool {
+  are_in_order(members) and every member in members {
+    @has(member) and every other in @first..@end() {
+      if @links(member.serial, other) { lists(members, other) }
     }
   }
 }
+
+// Whether some members are all of one group, oldest first.
+pub spec fn Window.is_group(self, members: [Member]) -> Bool {
+  are_in_order(members) and every member in members {
+    @has(member)
+      and every other in @first..@end() { lists(members, other) == @links(member.serial, other) }
+  }
+}
+
+pub spec fn serials_of(members: [Member]) -> [Int] { members.map(member => Int(member.serial)) }

@@ -10,12 +10,6 @@ spec fn are_apart(crowds: [Roster]) -> Bool {
   }
 }
 
-spec fn are_distinct(members: [Member]) -> Bool {
-  every later in 0..members.size {
-    every earlier in 0..later { members[earlier].serial != members[later].serial }
-  }
-}
-
 // Whether `found` has the newest of a crowd's members that's close to a fingerprint, if any is.
 spec fn has_newest_near(found: [Member], members: [Member], fingerprint: u64, limit: Int) -> Bool {
   every member in members {

@@ -1,0 +1,189 @@
+// Why the group numbers keep following the links, as comments come and go.
+
+part of groups
+
+spec fn Groups.is_with_any(self, serial: Int, members: [Member]) -> Bool {
+  any member in members { @are_together(serial, member.serial) }
+}
+
+// Whether just those that were with one of `members` have been given the number `group`.
+spec fn Groups.has_moved(self, before: Groups, members: [Member], group: u32) -> Bool {
+  every serial in @window().first..@window().end() {
+    @number_of(serial)
+      == if before.is_with_any(serial, members) { group } else { before.number_of(serial) }
+  }
+}
+
+// Whether the newest comment is now with all that its neighbors were with, and nothing else has
+// changed.
+spec fn Groups.has_merged(self, before: Groups, neighbors: [Member]) -> Bool {
+  newest = @window().end() - 1
+  every serial in @window().first..newest {
+    if before.is_with_any(serial, neighbors) {
+      @are_together(serial, newest)
+    } else {
+      @number_of(serial) == before.number_of(serial) and not @are_together(serial, newest)
+    }
+  }
+}
+
+spec fn Groups.is_largest(self, size: Int, members: [Member]) -> Bool {
+  (every member in members { @size_of(member.serial) <= size })
+    and any member in members { @size_of(member.serial) == size }
+}
+
+// Whether `waiting` are the comments that have a group's number but aren't in its roster yet.
+spec fn Groups.are_waiting(self, waiting: [Member], group: u32) -> Bool {
+  @are_rosters_right()
+    and group < @rosters.size
+    and not @vacant.has(group)
+    and @lists_all_but(waiting)
+    and are_distinct(waiting)
+    and every member in waiting { @window().has(member) and @number_of(member.serial) == group }
+}
+
+proof fn moves_add_up(
+  start: Groups,
+  before: Groups,
+  after: Groups,
+  done: [Member],
+  neighbor: Member,
+  group: u32,
+) {
+  require identical(start.links, before.links), identical(start.links, after.links), group != alone
+  require before.has_moved(start, done, group), start.window().has(neighbor)
+  require every serial in start.window().first..start.window().end() {
+    after.number_of(serial)
+      == if before.are_together(serial, neighbor.serial) { group } else { before.number_of(serial) }
+  }
+
+  claim after.has_moved(start, done + [neighbor], group)
+
+  prove every serial in start.window().first..start.window().end() {
+    start.is_with_any(serial, done + [neighbor])
+      == (start.is_with_any(serial, done) or start.are_together(serial, neighbor.serial))
+  }
+}
+
+proof fn merging_follows_links(
+  before: Groups,
+  unmerged: Groups,
+  after: Groups,
+  fingerprint: u64,
+  neighbors: [Member],
+) {
+  spec recent = before.window()
+
+  require before.is_valid_except([]), recent.are_enough(fingerprint, neighbors)
+  require after.window() == recent.with_newest(fingerprint), after.has_merged(unmerged, neighbors)
+  require every serial in recent.first..recent.end() {
+    unmerged.number_of(serial) == before.number_of(serial)
+  }
+
+  claim after.agrees_with_links([])
+  claim every serial in recent.first..recent.end() {
+    after.window().links(serial, recent.end()) == unmerged.is_with_any(serial, neighbors)
+  }
+
+  grown = after.window()
+  prove every a in recent.first..recent.end() {
+    every b in recent.first..recent.end() { recent.links(a, b) == unmerged.are_together(a, b) }
+  }
+
+  prove every serial in recent.first..recent.end() {
+    recent.links_to_any(serial, neighbors) == unmerged.is_with_any(serial, neighbors)
+  }
+
+  window.newest_joins_its_neighbors(recent, fingerprint, neighbors)
+  prove every a in recent.first..recent.end() {
+    every b in recent.first..recent.end() { grown.links(a, b) == after.are_together(a, b) }
+  }
+
+  window.links_are_an_equivalence(grown)
+}
+
+proof fn dropping_follows_links(before: Groups, after: Groups, was_broken: [u32], broken: [u32]) {
+  spec recent = before.window()
+  spec oldest = recent.first
+
+  require before.lists_all_but([]),
+    before.agrees_with_links(was_broken),
+    after.window() == recent.since(oldest + 1)
+  require every serial in oldest + 1..recent.end() {
+    after.number_of(serial) == before.number_of(serial)
+  }
+
+  require every group in was_broken { broken.has(group) }
+  require recent.can_do_without(oldest)
+    or before.number_of(oldest) == alone
+    or broken.has(before.number_of(oldest))
+
+  claim after.agrees_with_links(broken)
+
+  window.expiry_makes_no_links(recent, oldest + 1)
+  prove every serial in oldest..recent.end() { before.is_listed(serial) }
+  prove every a in oldest + 1..recent.end() {
+    every b in oldest + 1..recent.end() {
+      if after.are_together(a, b) and not broken.has(after.number_of(a)) {
+        after.window().links(a, b)
+      }
+    }
+  } by {
+    if a == b {
+      unfold after.window().links(a, b)
+    } else {
+      window.stay_linked(recent, oldest + 1, a, b)
+    }
+  }
+}
+
+proof fn settling_follows_links(
+  before: Groups,
+  after: Groups,
+  members: [Member],
+  group: u32,
+  broken: [u32],
+) {
+  spec recent = before.window()
+
+  require after.window() == recent, before.agrees_with_links(broken), recent.is_group(members)
+  require group != alone or members.size == 1
+  require every serial in recent.first..recent.end() {
+    if lists(members, serial) {
+      after.number_of(serial) == group
+    } else {
+      after.number_of(serial) == before.number_of(serial)
+        and after.is_listed(serial) == before.is_listed(serial)
+        and (group == alone or not before.is_listed(serial) or before.number_of(serial) != group)
+    }
+  }
+
+  claim after.agrees_with_links(broken)
+
+  window.links_are_an_equivalence(recent)
+}
+
+proof fn rosters_are_whole(all: Groups, group: Int, broken: [u32]) {
+  require all.is_valid_except(broken)
+
+  claim all.window().has_whole_groups(all.members_of(group))
+
+  prove every serial in all.window().first..all.window().end() { all.is_listed(serial) }
+}
+
+proof fn sizes_are_right(all: Groups, serial: Size) {
+  require all.is_valid_except([]), all.window().first <= serial < all.window().end()
+
+  claim all.window().group_of(serial).size == all.size_of(serial)
+
+  recent = all.window()
+  prove every other in recent.first..recent.end() {
+    all.is_listed(other) and recent.links(serial, other) == all.are_together(serial, other)
+  }
+
+  if all.number_of(serial) == alone {
+    window.group_is_among(recent, [Member { serial, fingerprint: recent.history[serial] }], serial)
+  } else {
+    window.group_is_among(recent, all.members_of(all.number_of(serial)), serial)
+  }
+}
