@@ -8,7 +8,7 @@
 pub module
 
 import ./excerpts { Excerpts }
-import ./groups { Groups }
+import ./groups { Group, Groups }
 import ./index { Index }
 import ./normalize { Normalizer }
 import ./sieve
@@ -174,22 +174,19 @@ fn Detector.admit(edit self, take comment: Posted<Id>, fingerprint: u64, excerpt
 
 // Returns the floods among the unexpired comments, largest first, and then oldest first.
 pub fn Detector.floods(self, now: Moment) -> List<Flood<Id>> {
-  var found = List<(Size, Flood<Id>)>()
-  @groups.each(@expired_count(now), @settings.min_flood_size, (serials, fingerprints) => {
-    flood = Flood {
-      example: @comment_at(serials[most_typical(fingerprints)] - @first_serial),
-      ids: serials.map(serial => @comments[serial - @first_serial].id),
-      first_at: @comments[serials[0] - @first_serial].at,
-      last_at: @comments[serials[serials.size - 1] - @first_serial].at,
-    }
+  var found = @groups.list(@expired_count(now), @settings.min_flood_size)
+  found.sort_by(group => (-group.serials().size, group.serials()[0]))
+  found.map(group => @flood_of(group))
+}
 
-    found.push((serials[0], flood))
-  })
-
-  found.sort_by(((oldest, flood)) => (-flood.ids.size, oldest))
-  var floods = List<Flood<Id>>()
-  for (_, flood) in take found { floods.push(flood) }
-  floods
+fn Detector.flood_of(self, group: Group) -> Flood<Id> {
+  serials = group.serials()
+  Flood {
+    example: @comment_at(serials[most_typical(group.fingerprints())] - @first_serial),
+    ids: serials.map(serial => @comments[serial - @first_serial].id),
+    first_at: @comments[serials[0] - @first_serial].at,
+    last_at: @comments[serials[serials.size - 1] - @first_serial].at,
+  }
 }
 
 fn Detector.comment_at(self, position: Size) -> Comment<Id> {

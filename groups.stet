@@ -526,7 +526,7 @@ spec fn are_parts_of(recent: Window, parts: [Roster], members: [Member]) -> Bool
     }
 }
 
-spec fn have_none_in_common(a: [Member], b: [Member]) -> Bool {
+pub spec fn have_none_in_common(a: [Member], b: [Member]) -> Bool {
   every one in a {
     every other in b { one.serial != other.serial }
   }
@@ -584,25 +584,145 @@ fn Groups.parts(
   parts.sorted_by(part => -part.size())
 }
 
-// Visits each group of at least `min_size`, as if the `expired` oldest comments had been dropped.
-// The groups come in no set order, and each gives its serial numbers and fingerprints, oldest
-// first.
-pub fn Groups.each(self, expired: Size, min_size: Int, visit: fn([Size], [u64])) {
+// A group is either all that remains of a roster without its oldest few, or a part of that.
+pub type Group = rest(read Roster, Size) | part(Roster)
+
+pub spec fn Group.members(self) -> [Member] {
+  match self {
+    :rest(whole, gone) => whole.items[min(gone, whole.items.size)..]
+    :part(part) => part.items
+  }
+}
+
+// These are oldest first.
+pub fn Group.serials(self) -> [Size] {
+  claim result.size == @members().size
+    and every at, member in @members() { result[at] == member.serial }
+
+  match self {
+    :rest(whole, gone) => whole.serials()[gone..]
+    :part(part) => part.serials()
+  }
+}
+
+pub fn Group.fingerprints(self) -> [u64] {
+  claim result.size == @members().size
+
+  match self {
+    :rest(whole, gone) => whole.fingerprints()[gone..]
+    :part(part) => part.fingerprints()
+  }
+}
+
+// Whether each of `found` is a different group, of at least `min_size`.
+pub spec fn are_large_groups(recent: Window, found: [Group], min_size: Int) -> Bool {
+  every later, group in found {
+    recent.is_group(group.members())
+      and group.members().size >= min_size
+      and every earlier in 0..later {
+        have_none_in_common(group.members(), found[earlier].members())
+      }
+  }
+}
+
+// Whether a comment is in one of `found`, unless its group is too small.
+pub spec fn is_covered(recent: Window, found: [Group], min_size: Int, serial: Int) -> Bool {
+  recent.group_of(serial).size < min_size or any group in found { lists(group.members(), serial) }
+}
+
+// Returns each group of at least `min_size`, as if the `expired` oldest comments had been dropped.
+// They come in no set order.
+pub fn Groups.list(self, expired: Size, min_size: Int) -> List<Group> {
   require min_size >= 2
 
-  from = @links.first_serial + expired
-  var part_of = List<u32>()
-  for whole in @rosters {
-    if whole.size() < min_size { continue }
-    gone = whole.serials().partition_point(serial => serial < from)
-    if whole.size() - gone < min_size { continue }
+  spec recent = @window().since(@window().first + expired)
+  proved require @is_valid()
+  claim are_large_groups(recent, result, min_size)
+  claim every serial in recent.first..recent.end() { is_covered(recent, result, min_size, serial) }
 
-    if whole.serials()[..gone].all(serial => not @links.may_split_at(serial)) {
-      visit(whole.serials()[gone..], whole.fingerprints()[gone..])
-    } else {
-      for part in @parts(whole, gone, from, edit part_of) {
-        if part.size() >= min_size { visit(part.serials(), part.fingerprints()) }
-      }
+  proof unfold @is_valid()
+  from = @links.first_serial + expired
+  var found = List<Group>(), part_of = List<u32>()
+  for number, whole in @rosters {
+    invariant are_large_groups(recent, found, min_size)
+    invariant every group in found {
+      every member in group.members() { @number_of(member.serial) < number }
     }
+
+    invariant every serial in from..recent.end() {
+      @number_of(serial) >= number or is_covered(recent, found, min_size, serial)
+    }
+
+    proof rosters_are_groups(self, number)
+    prove every serial in from..recent.end() { @is_listed(serial) }
+    if whole.size() < min_size {
+      proof groups_only_shrink(@window(), whole.items, from, 0)
+      continue
+    }
+
+    found.append(@remains(whole, from, min_size, edit part_of))
   }
+
+  prove every serial in from..recent.end() {
+    @number_of(serial) != alone or recent.group_of(serial).size <= 1
+  } by {
+    loners_stay_alone(self, from, serial)
+  }
+
+  prove every serial in from..recent.end() { @is_listed(serial) }
+  found
+}
+
+// Returns the large groups that are left of `whole` when the oldest comment is `from`.
+inline fn Groups.remains(
+  self,
+  whole: Roster,
+  from: Size,
+  min_size: Int,
+  edit part_of: List<u32>,
+) -> List<Group> {
+  from whole
+
+  spec recent = @window().since(from)
+  proved require @window().first <= from and @window().is_group(whole.items) and min_size >= 2
+  claim are_large_groups(recent, result, min_size)
+  claim every group in result {
+    every member in group.members() { whole.items.has(member) }
+  }
+
+  claim every member in whole.items {
+    member.serial < from or is_covered(recent, result, min_size, member.serial)
+  }
+
+  gone = whole.serials().partition_point(serial => serial < from)
+  prove every at, member in whole.items { (member.serial < from) == (at < gone) }
+  proof groups_only_shrink(@window(), whole.items, from, gone)
+  if whole.size() - gone < min_size { return [] }
+
+  if not @links.may_split_at_any(whole.serials()[..gone]) {
+    proof group_stays_whole(@window(), whole.items, from, gone)
+    return [:rest(whole, gone)]
+  }
+
+  parts = @parts(whole, gone, from, edit part_of)
+  spec all = parts
+  var found = List<Group>()
+  for at, part in take parts {
+    invariant are_large_groups(recent, found, min_size)
+    invariant every group in found {
+      any done in 0..at { group.members() == all[done].items }
+    }
+
+    invariant every done in all[..at] {
+      every member in done.items { is_covered(recent, found, min_size, member.serial) }
+    }
+
+    prove every member in part.items { recent.group_of(member.serial).size <= part.items.size } by {
+      window.group_is_among(recent, part.items, member.serial)
+    }
+
+    if part.size() >= min_size { found.push(:part(part)) }
+  }
+
+  found
 }

@@ -30,12 +30,13 @@ fn Groups.join(edit self, neighbors: [Size]) -> Merge {
 }
 
 // Comments that are by themselves count as groups too, if `min_size` is 1.
-fn Groups.list(self, first: Size, min_size: Size) -> List<List<Size>> {
+fn Groups.positions(self, first: Size, min_size: Size) -> List<List<Size>> {
   var groups = List<List<Size>>()
-  @each(first, max(min_size, 2), (serials, fingerprints) => {
-    expect fingerprints == serials.map(serial => ~u64(serial))
+  for group in @list(first, max(min_size, 2)) {
+    serials = group.serials()
+    expect group.fingerprints() == serials.map(serial => ~u64(serial))
     groups.push(serials.map(serial => Size(serial - @links.first_serial)))
-  })
+  }
 
   for position in first..@numbers.size {
     if min_size == 1 and not groups.any(group => group.has(position)) { groups.push([position]) }
@@ -49,7 +50,7 @@ test "a group falls apart when the comment that held it together is dropped" {
   _ = groups.join([])
   _ = groups.join([0])
   expect groups.join([0]) == Merge { size: 3, largest_before: 2 }
-  expect groups.list(1, 1) == [[1], [2]]
+  expect groups.positions(1, 1) == [[1], [2]]
 
   groups.drop_oldest(1)
   expect groups.join([0]) == Merge { size: 2, largest_before: 1 }
@@ -71,7 +72,7 @@ test "every way of linking six comments gives the right groups, now and later" {
     }
 
     for first in 0..6 {
-      expect groups.list(first, 2) == plain_groups(links, first).filter(g => g.size >= 2)
+      expect groups.positions(first, 2) == plain_groups(links, first).filter(g => g.size >= 2)
     }
   }
 }
@@ -96,11 +97,11 @@ test "a moving window agrees with grouping from scratch" (seed: u64, density: u8
     links.push(neighbors)
     expect merge.size == 1 + merged.sum(group => group.size)
     expect merge.largest_before == (merged.map(group => group.size).max() else 0)
-    expect groups.list(0, 1).map(group => group.map(at => Size(at + first)))
+    expect groups.positions(0, 1).map(group => group.map(at => Size(at + first)))
       == plain_groups(links, first)
 
     ahead = rng.below(n + 2 - first)
-    expect groups.list(ahead, 3).map(group => group.map(at => Size(at + first)))
+    expect groups.positions(ahead, 3).map(group => group.map(at => Size(at + first)))
       == plain_groups(links, first + ahead).filter(group => group.size >= 3)
   }
 }

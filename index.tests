@@ -23,9 +23,7 @@ fn Index.expect_rules_hold(self) {
 }
 
 fn listed(groups: Groups, expired: Size) -> List<List<Size>> {
-  var all = List<List<Size>>()
-  groups.each(expired, 2, (serials, _) => all.push(copy serials))
-  all.sorted()
+  groups.list(expired, 2).map(group => copy group.serials()).sorted()
 }
 
 // Three floods overlap and drift. One Groups is told of every neighbor, and the other only of

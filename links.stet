@@ -35,6 +35,7 @@ pub type Links {
   pub readonly window: ProofOnly<Window>,
 }
   claim @window.first == @first_serial and @window.end() == @first_serial + @nodes.size
+  claim @window.end() <= (1 << 56) + 1
   claim @nodes.size <= unlinked and are_well_formed(@nodes.items(), @first_serial)
   claim obey_the_rule(@nodes.items(), @window)
 
@@ -186,6 +187,18 @@ pub inline fn Links.may_split_at(self, serial: Size) -> Bool {
   supported = @nodes.at(serial - @first_serial).supported
   proof if supported == 0 { unneeded_comments_can_go(self, serial) }
   supported > 0
+}
+
+pub fn Links.may_split_at_any(self, serials: [Size]) -> Bool {
+  claim result or every serial in serials { @window.can_do_without(serial) }
+
+  for at, serial in serials {
+    invariant every done in serials[..at] { @window.can_do_without(done) }
+
+    if @may_split_at(serial) { return true }
+  }
+
+  false
 }
 
 pub inline fn Links.drop_oldest(edit self) {

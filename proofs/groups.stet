@@ -187,3 +187,65 @@ proof fn sizes_are_right(all: Groups, serial: Size) {
     window.group_is_among(recent, all.members_of(all.number_of(serial)), serial)
   }
 }
+
+proof fn rosters_are_groups(all: Groups, group: Int) {
+  require all.is_valid_except([])
+
+  claim all.window().is_group(all.members_of(group))
+
+  prove every serial in all.window().first..all.window().end() { all.is_listed(serial) }
+}
+
+proof fn loners_stay_alone(all: Groups, from: Int, serial: Size) {
+  require all.is_valid_except([]), all.window().first <= from <= serial < all.window().end()
+
+  claim all.number_of(serial) != alone or all.window().since(from).group_of(serial).size <= 1
+
+  if all.number_of(serial) == alone {
+    window.expiry_makes_no_links(all.window(), from)
+    prove every other in from..all.window().end() { all.is_listed(other) }
+    window.group_is_among(
+      all.window().since(from),
+      [Member { serial, fingerprint: all.window().history[serial] }],
+      serial,
+    )
+  }
+}
+
+// `gone` counts some or all of the members that are before `from`.
+proof fn groups_only_shrink(recent: Window, members: [Member], from: Int, gone: Int) {
+  require recent.is_group(members), recent.first <= from, 0 <= gone <= members.size
+  require every member in members[..gone] { member.serial < from }
+
+  spec later = recent.since(from)
+  claim every member in members {
+    member.serial < from or later.group_of(member.serial).size <= members.size - gone
+  }
+
+  claim if every member in members[gone..] { member.serial >= from } {
+    later.has_whole_groups(members[gone..])
+  }
+
+  window.expiry_makes_no_links(recent, from)
+  prove every other in from..recent.end() { lists(members[gone..], other) == lists(members, other) }
+  prove every member in members {
+    member.serial < from or later.group_of(member.serial).size <= members.size - gone
+  } by {
+    if member.serial >= from { window.group_is_among(later, members[gone..], member.serial) }
+  }
+}
+
+proof fn group_stays_whole(recent: Window, members: [Member], from: Int, gone: Int) {
+  require recent.is_group(members), 0 <= recent.first <= from, 0 <= gone <= members.size
+  require every at, member in members { (member.serial < from) == (at < gone) }
+  require every member in members[..gone] { recent.can_do_without(member.serial) }
+
+  claim recent.since(from).is_group(members[gone..])
+
+  groups_only_shrink(recent, members, from, gone)
+  prove every a in members[gone..] {
+    every b in members[gone..] { recent.since(from).links(a.serial, b.serial) }
+  } by {
+    window.stay_linked(recent, from, a.serial, b.serial)
+  }
+}

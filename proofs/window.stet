@@ -69,18 +69,21 @@ pub proof fn neighbors_stand_for_all(
 
 // A list that has all of a comment's group has it in order.
 pub proof fn group_is_among(recent: Window, members: [Member], serial: Int) {
-  require are_in_order(members), every member in members { recent.has(member) }
+  require are_in_order(members), every member in members { member.serial < recent.end() }
   require every other in recent.first..recent.end() {
     if recent.links(serial, other) { lists(members, other) }
   }
 
   claim recent.group_of(serial).size <= members.size
-  claim if every member in members { recent.links(serial, member.serial) } {
+  claim if every member in members {
+    recent.first <= member.serial and recent.links(serial, member.serial)
+  } {
     recent.group_of(serial) == serials_of(members)
   }
 
   unfold recent.group_of(serial)
-  linked = serials_of(members).filter(other => recent.links(serial, other))
+  linked =
+    serials_of(members).filter(other => recent.first <= other and recent.links(serial, other))
   prove every other in recent.group_of(serial) { serials_of(members).has(other) }
   prove every other in linked {
     range_list(recent.first, recent.end())[other - recent.first] == other
