@@ -90,15 +90,29 @@ pub type Detector<Id: Owned + Copy> {
   index: Index,
   groups: Groups,
 
+  // The comments that are held, oldest first. The claims say what each call does to this list.
+  held: ProofOnly<List<Comment<Id>>> = proof_only([]),
+
   // These are only scratch space.
   normalizer: Normalizer,
   hasher: Hasher,
 }
   claim identical(@normalizer, Normalizer.new())
-  claim @index.is_valid() and @groups.is_valid() and @index.window == @groups.window()
-  claim @comments.size <= @settings.capacity
-  claim every later in 0..@comments.size {
-    every earlier in 0..later { @comments[earlier].at <= @comments[later].at }
+  claim @held.size <= @settings.capacity
+  claim every later in 0..@held.size {
+    every earlier in 0..later { @held[earlier].at <= @held[later].at }
+  }
+
+  // The four queues are in step.
+  claim @index.is_valid() and @groups.is_valid() and @groups.window() == @index.window
+  claim @index.window.first == @first_serial
+    and @index.window.max_distance == @settings.max_distance
+  claim @comments.size == @excerpts.texts.size == @index.window.end() - @first_serial == @held.size
+  claim every position, comment in @held {
+    identical(@comments[position].id, comment.id)
+      and @comments[position].at == comment.at
+      and @excerpts.texts[position] == comment.excerpt
+      and @index.window.history[@first_serial + position] == comment.fingerprint
   }
 
 // Returns the 64-bit SimHash of a text's letters and digits, outside its quotes.
@@ -112,6 +126,8 @@ pub fn fingerprint(text: Str, quoting: Quoting = :marks) -> u64 {
 pub fn distance(a: u64, b: u64) -> Int { hashing.distance(a, b) }
 
 pub fn Detector.new(settings: Settings = Settings {}) -> Detector<Id> {
+  claim result.held.size == 0 and result.evicted == 0 and result.settings == settings
+
   Detector {
     settings,
     comments: Deque(),
@@ -125,7 +141,11 @@ pub fn Detector.new(settings: Settings = Settings {}) -> Detector<Id> {
 
 // The number of comments that are held. Any that have expired since the last `add` or `expire` are
 // among them, though they count for nothing.
-pub fn Detector.size(self) -> Size { @comments.size }
+pub fn Detector.size(self) -> Size {
+  claim result == @held.size
+
+  @comments.size
+}
 
 // Adds a comment that arrived at `at`. Comments have to be added in order of time.
 pub fn Detector.add(edit self, take id: Id, text: Str, at: Moment) -> Verdict fails OutOfOrder {
@@ -134,8 +154,15 @@ pub fn Detector.add(edit self, take id: Id, text: Str, at: Moment) -> Verdict fa
   // A short comment leaves no trace, so it can't add to a later warning either.
   claim is_short == (succeeds and result is :too_short)
   claim if is_short or fails { identical(self, old self) }
-  claim fails == (not is_short and (old @comments).last() is some(last) and at < last.at)
-  claim if succeeds and not is_short { @holds_nothing_expired(at) and @comments.last()?.at == at }
+  claim fails == (not is_short and (old @held).last() is some(last) and at < last.at)
+  claim if succeeds and not is_short {
+    @holds_nothing_expired(at)
+      and @held.last() is some(added)
+      and identical(added.id, id)
+      and added.at == at
+      and added.excerpt == text.first_bytes(@settings.excerpt_bytes)
+      and @is_after_adding(old self, added)
+  }
 
   is_long_enough = @normalizer.read(text, @settings.quoting) >= @settings.min_length
   newest = @comments.last()?.at else at
@@ -153,6 +180,9 @@ pub fn Detector.add(edit self, take id: Id, text: Str, at: Moment) -> Verdict fa
 fn Detector.admit(edit self, take comment: Posted<Id>, fingerprint: u64, excerpt: Str) -> Verdict {
   require if @comments.last() is some(newest) { newest.at <= comment.at }
 
+  spec added = Comment { id: (old comment).id, at: (old comment).at, fingerprint, excerpt }
+  claim @is_after_adding(old self, added) and @holds_nothing_expired(added.at)
+
   @expire(comment.at)
   if @comments.size == @settings.capacity {
     @drop_oldest(1)
@@ -162,6 +192,7 @@ fn Detector.admit(edit self, take comment: Posted<Id>, fingerprint: u64, excerpt
   merge = @groups.push(fingerprint, @index.push(fingerprint))
   @excerpts.push(excerpt)
   @comments.push_back(comment)
+  @held = proof_only(@held + [added])
 
   if merge.size < @settings.min_flood_size {
     :no_flood
@@ -225,7 +256,8 @@ pub fn Detector.neighbors(self, fingerprint: u64, now: Moment) -> List<Neighbor<
 // Forgets the comments that have expired. `add` does this too, so it's only needed to let go of
 // their text while the site is quiet.
 pub fn Detector.expire(edit self, now: Moment) {
-  claim @holds_nothing_expired(now)
+  claim @holds_nothing_expired(now) and identical(@held, (old self).unexpired(now))
+  claim @evicted == old @evicted and @settings == old @settings
 
   count = @expired_count(now)
   if count > 0 { @drop_oldest(count) }
@@ -233,8 +265,8 @@ pub fn Detector.expire(edit self, now: Moment) {
 
 // The expired comments come first, so this is also the position of the oldest live one.
 fn Detector.expired_count(self, now: Moment) -> Size {
-  claim result <= @comments.size
-  claim every position in 0..@comments.size { (position < result) == @has_expired(position, now) }
+  claim result <= @held.size and identical(@held[result..], @unexpired(now))
+  claim every position, comment in @held { (position < result) == @has_expired(comment, now) }
 
   // Usually few have expired, so this works up from the oldest in steps that double.
   var low: Size = 0, high: Size = @comments.size
@@ -243,16 +275,17 @@ fn Detector.expired_count(self, now: Moment) -> Size {
     if now - @comments[middle].at >= @settings.window { low = middle + 1 } else { high = middle }
   }
 
+  prove @held[..low].filter(comment => not @has_expired(comment, now)).size == 0
+  prove identical(@held[low..].filter(comment => not @has_expired(comment, now)), @held[low..])
+  prove identical(@held, @held[..low] + @held[low..])
   low
 }
 
 fn Detector.drop_oldest(edit self, count: Size) {
   require count <= @comments.size
 
-  claim @comments.size == old @comments.size - count
-  claim every position in 0..@comments.size {
-    identical(@comments[position], (old @comments)[position + count])
-  }
+  claim identical(@held, (old @held)[count..])
+  claim @evicted == old @evicted and @settings == old @settings
 
   for done in 0..count {
     invariant @comments.size == old @comments.size - done
@@ -264,6 +297,7 @@ fn Detector.drop_oldest(edit self, count: Size) {
   @excerpts.drop_oldest(count)
   @index.drop_oldest(count)
   @groups.drop_oldest(count)
+  @held = proof_only(@held[count..])
 }
 
 spec fn length_of(text: Str, quoting: Quoting) -> Size {
@@ -271,10 +305,24 @@ spec fn length_of(text: Str, quoting: Quoting) -> Size {
   normalizer.read(text, quoting)
 }
 
-spec fn Detector.has_expired(self, position: Int, now: Moment) -> Bool {
-  @comments[position].at.micros() + @settings.window.micros() <= now.micros()
+spec fn Detector.has_expired(self, comment: Comment<Id>, now: Moment) -> Bool {
+  comment.at.micros() + @settings.window.micros() <= now.micros()
 }
 
 spec fn Detector.holds_nothing_expired(self, now: Moment) -> Bool {
-  every position in 0..@comments.size { not @has_expired(position, now) }
+  every comment in @held { not @has_expired(comment, now) }
+}
+
+spec fn Detector.unexpired(self, now: Moment) -> [Comment<Id>] {
+  @held.filter(comment => not @has_expired(comment, now))
+}
+
+// Every unexpired comment is kept. Only if they fill the detector is one evicted, and that's the
+// oldest, and it's counted.
+spec fn Detector.is_after_adding(self, before: Detector<Id>, added: Comment<Id>) -> Bool {
+  kept = before.unexpired(added.at)
+  evictions = if kept.size == before.settings.capacity { 1 } else { 0 }
+  identical(@held, kept[evictions..] + [added])
+    and @evicted == before.evicted + evictions
+    and @settings == before.settings
 }
