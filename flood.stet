@@ -11,9 +11,11 @@ import ./excerpts { Excerpts }
 import ./groups { Group, Groups }
 import ./index { Index }
 import ./normalize { Normalizer }
+import ./roster { Member }
 import ./sieve
 import ./simhash as hashing { Hasher }
 import ./tables
+import ./window { Window, lists, serials_of }
 
 pub type Quoting = normalize.Quoting
 pub type BitDistance = sieve.BitDistance
@@ -164,6 +166,13 @@ pub fn Detector.add(edit self, take id: Id, text: Str, at: Moment) -> Verdict fa
       and @is_after_adding(old self, added)
   }
 
+  claim if succeeds and not is_short { @is_verdict_on_newest(result) }
+
+  // However comments are grouped, a warning never counts more than have yet to expire.
+  claim if succeeds and result is :starts_flood(size) | :joins_flood(size) {
+    @settings.min_flood_size <= size <= (old self).unexpired(at).size + 1
+  }
+
   is_long_enough = @normalizer.read(text, @settings.quoting) >= @settings.min_length
   newest = @comments.last()?.at else at
   if not is_long_enough or at < newest {
@@ -182,6 +191,7 @@ fn Detector.admit(edit self, take comment: Posted<Id>, fingerprint: u64, excerpt
 
   spec added = Comment { id: (old comment).id, at: (old comment).at, fingerprint, excerpt }
   claim @is_after_adding(old self, added) and @holds_nothing_expired(added.at)
+  claim @is_verdict_on_newest(result)
 
   @expire(comment.at)
   if @comments.size == @settings.capacity {
@@ -189,7 +199,9 @@ fn Detector.admit(edit self, take comment: Posted<Id>, fingerprint: u64, excerpt
     @evicted += 1
   }
 
+  spec before = @index.window
   merge = @groups.push(fingerprint, @index.push(fingerprint))
+  prove @index.window.without_newest() == before
   @excerpts.push(excerpt)
   @comments.push_back(comment)
   @held = proof_only(@held + [added])
@@ -205,12 +217,73 @@ fn Detector.admit(edit self, take comment: Posted<Id>, fingerprint: u64, excerpt
 
 // Returns the floods among the unexpired comments, largest first, and then oldest first.
 pub fn Detector.floods(self, now: Moment) -> List<Flood<Id>> {
+  spec recent = @window_at(now)
+
+  // Each flood is a large group of unexpired comments, and each such group is a flood.
+  claim every flood in result {
+    any serial in recent.first..recent.end() {
+      @is_flood(recent, serial) and @describes(flood, recent.group_of(serial))
+    }
+  }
+
+  claim every serial in recent.first..recent.end() {
+    if @is_flood(recent, serial) {
+      any flood in result { @describes(flood, recent.group_of(serial)) }
+    }
+  }
+
+  // A moderator is never shown a comment that has expired.
+  claim every flood in result {
+    not @has_expired(flood.example, now)
+      and now.micros() < flood.first_at.micros() + @settings.window.micros()
+  }
+
   var found = @groups.list(@expired_count(now), @settings.min_flood_size)
   found.sort_by(group => (-group.serials().size, group.serials()[0]))
-  found.map(group => @flood_of(group))
+  prove every group in found {
+    recent.is_group(group.members()) and group.members().size >= @settings.min_flood_size
+  }
+
+  prove every serial in recent.first..recent.end() {
+    if @is_flood(recent, serial) {
+      any group in found { lists(group.members(), serial) }
+    }
+  }
+
+  prove every group in found {
+    every member in group.members() {
+      recent.group_of(member.serial) == serials_of(group.members())
+    }
+  } by {
+    window.group_is_among(recent, group.members(), member.serial)
+  }
+
+  var floods = List<Flood<Id>>()
+  for at, group in found {
+    invariant floods.size == at
+    invariant every done, flood in floods { @describes(flood, serials_of(found[done].members())) }
+
+    floods.push(@flood_of(group))
+  }
+
+  prove every at, flood in floods {
+    serial = found[at].members()[0].serial
+    recent.first <= serial < recent.end()
+      and @is_flood(recent, serial)
+      and @describes(flood, recent.group_of(serial))
+      and not @has_expired(flood.example, now)
+      and now.micros() < flood.first_at.micros() + @settings.window.micros()
+  } by {
+    unfold @describes(flood, serials_of(found[at].members()))
+  }
+
+  floods
 }
 
 fn Detector.flood_of(self, group: Group) -> Flood<Id> {
+  proved require every member in group.members() { @index.window.has(member) }
+  claim @describes(result, serials_of(group.members()))
+
   serials = group.serials()
   Flood {
     example: @comment_at(serials[most_typical(group.fingerprints())] - @first_serial),
@@ -221,6 +294,8 @@ fn Detector.flood_of(self, group: Group) -> Flood<Id> {
 }
 
 fn Detector.comment_at(self, position: Size) -> Comment<Id> {
+  claim position < @held.size and identical(result, @held[position])
+
   Comment {
     id: @comments[position].id,
     at: @comments[position].at,
@@ -245,9 +320,24 @@ fn most_typical(fingerprints: [u64]) -> Size {
 
 // Returns every unexpired comment within `max_distance` bits of `fingerprint`, oldest first.
 pub fn Detector.neighbors(self, fingerprint: u64, now: Moment) -> List<Neighbor<Id>> {
+  spec expected = @unexpired(now).filter(comment => @is_close(comment, fingerprint))
+  claim result.size == expected.size
+  claim every at, comment in expected {
+    identical(result[at].id, comment.id)
+      and result[at].distance == (comment.fingerprint ^ fingerprint).count_ones()
+  }
+
   found = @index.near(fingerprint)
-  first_live = @first_serial + @expired_count(now)
-  found[found.partition_point(member => member.serial < first_live)..].map(member => Neighbor {
+  expired = @expired_count(now)
+  first_live = @first_serial + expired
+  live = found[found.partition_point(member => member.serial < first_live)..]
+  prove every member in found { @index.window.has_near(fingerprint, member) }
+  prove every member: Member {
+    live.has(member) == (found.has(member) and member.serial >= first_live)
+  }
+
+  proof near_members_are_the_close_comments(self, fingerprint, expired, live)
+  live.map(member => Neighbor {
     id: @comments[member.serial - @first_serial].id,
     distance: distance(member.fingerprint, fingerprint),
   })
@@ -325,4 +415,84 @@ spec fn Detector.is_after_adding(self, before: Detector<Id>, added: Comment<Id>)
   identical(@held, kept[evictions..] + [added])
     and @evicted == before.evicted + evictions
     and @settings == before.settings
+}
+
+spec fn Detector.is_close(self, comment: Comment<Id>, fingerprint: u64) -> Bool {
+  (fingerprint ^ comment.fingerprint).count_ones() <= @settings.max_distance
+}
+
+// The fingerprints of the unexpired comments, which are the last ones that are held.
+spec fn Detector.window_at(self, now: Moment) -> Window {
+  @index.window.since(@index.window.end() - @unexpired(now).size)
+}
+
+spec fn Detector.is_flood(self, recent: Window, serial: Int) -> Bool {
+  recent.group_of(serial).size >= @settings.min_flood_size
+}
+
+// A verdict gives the size of the newest comment's group. It joins a flood if part of that group
+// was already one.
+spec fn Detector.is_verdict_on_newest(self, verdict: Verdict) -> Bool {
+  recent = @index.window
+  newest = recent.end() - 1
+  was_flood = any serial in recent.first..newest {
+    recent.links(serial, newest) and @is_flood(recent.without_newest(), serial)
+  }
+
+  match verdict {
+    :too_short => false
+    :no_flood => not @is_flood(recent, newest)
+    :starts_flood(size) =>
+      @is_flood(recent, newest) and size == recent.group_of(newest).size and not was_flood
+    :joins_flood(size) =>
+      @is_flood(recent, newest) and size == recent.group_of(newest).size and was_flood
+  }
+}
+
+// Whether a flood has the ids and times of the comments with those serial numbers, and one of them
+// as its example.
+spec fn Detector.describes(self, flood: Flood<Id>, serials: [Int]) -> Bool {
+  opaque
+
+  0 < serials.size == flood.ids.size
+    and (every at, serial in serials {
+      @held.get(serial - @first_serial) is some(comment) and identical(flood.ids[at], comment.id)
+    })
+    and flood.first_at == @held[serials[0] - @first_serial].at
+    and flood.last_at == @held[serials[serials.size - 1] - @first_serial].at
+    and any serial in serials { identical(flood.example, @held[serial - @first_serial]) }
+}
+
+proof fn near_members_are_the_close_comments<Id: Owned + Copy>(
+  detector: Detector<Id>,
+  fingerprint: u64,
+  expired: Int,
+  live: [Member],
+) {
+  spec recent = detector.index.window.since(detector.first_serial + expired)
+
+  require 0 <= expired <= detector.held.size, roster.are_in_order(live)
+  require every member: Member { live.has(member) == recent.has_near(fingerprint, member) }
+  decreases detector.held.size - expired
+
+  spec close = detector.held[expired..].filter(comment => detector.is_close(comment, fingerprint))
+  claim close.size == live.size
+  claim every at, member in live {
+    identical(close[at], detector.held[member.serial - detector.first_serial])
+  }
+
+  prove every member in live { recent.has_near(fingerprint, member) }
+  if expired < detector.held.size {
+    oldest = detector.held[expired]
+    member = Member { serial: recent.first, fingerprint: oldest.fingerprint }
+    prove identical(detector.held[expired..], [oldest] + detector.held[expired + 1..])
+    if detector.is_close(oldest, fingerprint) {
+      prove live.has(member) and live[0] == member
+      near_members_are_the_close_comments(detector, fingerprint, expired + 1, live[1..])
+    } else {
+      near_members_are_the_close_comments(detector, fingerprint, expired + 1, live)
+    }
+  } else {
+    prove live.size == 0 or recent.has_near(fingerprint, live[0])
+  }
 }

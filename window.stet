@@ -17,6 +17,10 @@ pub spec fn Window.with_newest(self, fingerprint: u64) -> Window {
   Window { ..self, history: @history + [fingerprint] }
 }
 
+pub spec fn Window.without_newest(self) -> Window {
+  Window { ..self, history: @history[..max(@end() - 1, 0)] }
+}
+
 pub spec fn Window.has(self, member: Member) -> Bool {
   @first <= member.serial and @history.get(member.serial) == member.fingerprint
 }
@@ -108,6 +112,8 @@ pub spec fn lists(members: [Member], serial: Int) -> Bool {
 // The serial numbers in a comment's group, oldest first.
 pub spec fn Window.group_of(self, serial: Int) -> [Int] {
   opaque
+
+  claim result.size <= max(@end() - @first, 0)
 
   range_list(@first, @end()).filter(other => @links(serial, other))
 }
