@@ -31,6 +31,42 @@ pub inline fn fold(c: Char, emit: fn(Letter)) {
   }
 }
 
+// What `fold` gives for a character.
+pub spec fn letters_of(c: Char) -> [Letter] {
+  opaque
+
+  code = Int(c)
+  if 0x4e00 <= code <= 0x9fff { return [u32(code)] }
+  if 0xac00 <= code <= 0xd7a3 {
+    syllable = code - 0xac00
+    first_two = [u32(0x1100 + syllable / (21 * 28)), u32(0x1161 + syllable / 28 % 21)]
+    return first_two + if syllable % 28 == 0 { [] } else { [u32(0x11a7 + syllable % 28)] }
+  }
+
+  if 0x1f1e6 <= code <= 0x1f1ff or 0x1f300 <= code <= 0x1faff { return [] }
+  if two_letters.get(c) is some(pair) { pair } else { slow_letters(c) else [] }
+}
+
+// To a proof, this is none if `fold_slowly` doesn't return.
+fn slow_letters(c: Char) -> List<Letter>? { fold_slowly(c) }
+
+// Stores a character's letters from `size` on, where there's room for `room` of them.
+pub inline fn spell(c: Char, room: Size, edit kept: List<Letter>, edit size: Size) {
+  proved require size <= kept.size
+  claim size <= kept.size and kept[..size] == (old kept)[..old size] + letters_of(c)
+
+  proof unfold letters_of(c)
+  start = size
+  fold(c, letter => {
+    invariant start <= size <= kept.size and size - start <= letters_of(c).size
+    invariant kept[..size] == (old kept)[..start] + letters_of(c)[..size - start]
+
+    if size - start >= room { kept.push(0) }
+    kept[size] = letter
+    size += 1
+  })
+}
+
 // Returns the letter that `c` stands for, in the form that a table of them holds.
 pub fn only_letter(c: Char) -> u16 {
   var entry = no_letter

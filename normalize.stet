@@ -1,7 +1,9 @@
 // Reduces a comment to the letters of its author's own words.
 
+part proofs/normalize
+
 import masks
-import ./letters { Letter, fold, no_letter, only_letter, uncommon }
+import ./letters { Letter, letters_of, no_letter, only_letter, spell, uncommon }
 
 // How a site's readers mark what they quote.
 // - `marks`: with quotation marks, such as "…", “…”, „…“, «…» and 「…」.
@@ -29,11 +31,77 @@ pub fn Normalizer.clear(edit self) {
 // Returns the text's length, which counts the typed characters that gave its letters. One character
 // can give several, so counting the letters would make a short comment seem long.
 pub fn Normalizer.read(edit self, text: Str, quoting: Quoting) -> Size {
+  spec own = own_characters(text, quoting)
+  claim @letters() == spelled(own) and result == own.size
+
   match quoting {
     :marks => @read_outside_marks(text)
     :marks_and_lines => @read_outside_marks(without_quoted_lines(text))
   }
 }
+
+// The code points of a text's letters and digits, outside its quotes.
+pub spec fn own_characters(text: Str, quoting: Quoting) -> [Int] {
+  match quoting {
+    :marks => outside_marks(utf8_chars(text), none)
+    :marks_and_lines => outside_marks(utf8_chars(without_quoted_lines(text)), none)
+  }
+}
+
+// `opener` is the mark that began the quote that the characters start in, if there is one.
+pub spec fn outside_marks(chars: [Int], opener: Int?) -> [Int] {
+  opaque
+
+  decreases chars.size
+
+  if chars.size == 0 { return [] }
+  (c, rest) = (chars[0], chars[1..])
+  if opener is some(mark) {
+    return outside_marks(rest, if closes(mark, c) { none } else { opener })
+  }
+
+  if opens(c) {
+    return outside_marks(rest, if is_closed_in(rest, c) { some(c) } else { none })
+  }
+
+  (if spelling(c).size == 0 { [] } else { [c] }) + outside_marks(rest, none)
+}
+
+pub spec fn opens(c: Int) -> Bool {
+  c == '"'
+    or c == Int('“')
+    or c == Int('„')
+    or c == Int('”')
+    or c == Int('«')
+    or c == Int('»')
+    or c == Int('「')
+    or c == Int('『')
+}
+
+pub spec fn closes(opener: Int, c: Int) -> Bool {
+  opener == '"' and c == '"'
+    or (opener == Int('“') or opener == Int('„') or opener == Int('”')) and c == Int('”')
+    or opener == Int('„') and c == Int('“')
+    or (opener == Int('«') or opener == Int('»')) and c == Int('»')
+    or opener == Int('»') and c == Int('«')
+    or opener == Int('「') and c == Int('」')
+    or opener == Int('『') and c == Int('』')
+}
+
+pub spec fn is_closed_in(chars: [Int], opener: Int) -> Bool { chars.any(c => closes(opener, c)) }
+
+// The letters that a code point stands for, which never depend on what's around it.
+pub spec fn spelling(code: Int) -> [Letter] {
+  opaque
+
+  if letter_table.get(code) is some(entry) and entry != uncommon {
+    return if entry == no_letter { [] } else { [Letter(entry)] }
+  }
+
+  if 0 <= code <= 0x10_ffff and Char.of(u32(code)) is some(c) { letters_of(c) } else { [] }
+}
+
+pub spec fn spelled(chars: [Int]) -> [Letter] { chars.flat_map(c => spelling(c)) }
 
 fn without_quoted_lines(text: Str) -> Text {
   text.lines().filter(line => not begins_with_quote_sign(line)).join("\n")
@@ -87,83 +155,150 @@ const set_bits: List<[u8; 8]> = List.filled_by(256, byte => {
   positions
 })
 
-simd fn Normalizer.read_outside_marks(edit self, text: Str) -> Size {
+// What has been read of a text.
+type Reading {
   // There's always room for a letter for each byte that's left, and for a block that's stored
   // whole.
-  @size = 0
-  var kept = @buffer.take(), size: Size = 0
-  kept.grow_to(text.size + block_size, 0)
+  kept: List<Letter>,
+  size: Size = 0,
 
   // How many letters came after the first of their character.
-  var extra: Size = 0
+  extra: Size = 0,
 
   // Searching again for a closer that isn't there would take quadratic time.
-  var never_closed = List<Char>()
+  never_closed: List<Char> = [],
+}
+
+spec fn Reading.is_at(self, text: [u8], at: Int) -> Bool {
+  @size <= @kept.size
+    and has_read(text, at, @kept[..@size], @size - @extra)
+    and every mark in @never_closed { is_never_closed(text, at, Int(mark)) }
+}
+
+simd fn Normalizer.read_outside_marks(edit self, text: Str) -> Size {
+  spec own = outside_marks(utf8_chars(text), none)
+  claim @letters() == spelled(own) and result == own.size
+
+  @size = 0
+  var reading = Reading { kept: @buffer.take() }
+  reading.kept.grow_to(text.size + block_size, 0)
 
   // The last block is read from this copy, which has zeros after it.
   tail_start = max(text.size - view_size, 0)
   var tail = [u8(0); 2 * view_size]
   tail[..text.size - tail_start].copy_from(text.bytes[tail_start..])
 
-  var next: Size = 0
-  while next < text.size {
-    decreases text.size - next
+  proof unfold has_read(text, 0, [], 0)
+  var at: Size = 0
+  while at < text.size {
+    decreases text.size - at
+    invariant reading.is_at(text, at)
 
-    at = next
-    next += block_size
     view = if at < tail_start {
       text.bytes[at..][..view_size]
     } else {
       tail[at - tail_start..][..view_size]
     }
 
+    prove is_view(view, text, at)
     plain = ascii_letters_and_digits(view)
     unusual = unusual_characters(view)
     if unusual == 0 {
-      size += pack_ascii(view, plain, edit kept[size..][..block_size])
-      continue
-    }
-
-    codes = codes_in(view)
-    var starts = plain | unusual
-    while starts != 0 {
-      k = masks.first_set_bit(starts)
-      starts = masks.clear_first_set_bit(starts)
-      entry = letter_table[codes[k]]
-      if entry != uncommon {
-        kept[size] = entry
-        size += Int(entry != no_letter)
-        continue
+      spec before = reading
+      reading.size += pack_ascii(view, plain, edit reading.kept[reading.size..][..block_size])
+      prove reading.kept[..before.size] == before.kept[..before.size]
+      proof plain_block_is_read(
+        text, at, plain, reading.kept, before.size, reading.extra, block_size,
+      )
+      at += block_size
+    } else {
+      codes = codes_in(view)
+      prove every k in 0..block_size { is_code_at(text, at + k, codes[k]) } by {
+        codes_are_right(text, at + k)
       }
 
-      (c, width) = char_at(text, at + k)
-      if closers(c) is some(marks) {
-        if never_closed.has(c) { continue }
-        if end_of_quote(text, at + k + width, marks) is some(end) {
-          next = end
-          break
-        }
-
-        never_closed.push(c)
-      } else {
-        size_before = size
-        fold(c, letter => {
-          if size - size_before >= width { kept.push(0) }
-          kept[size] = letter
-          size += 1
-        })
-
-        extra += max(size - size_before - 1, 0)
-      }
+      at = reading.add_block(text, at, codes, plain | unusual)
     }
   }
 
+  proof all_is_read(text, at, reading.kept[..reading.size], reading.size - reading.extra)
+  Reading { kept, size, extra, .. } = take reading
   self = Normalizer { buffer: kept, size }
   size - extra
 }
 
+// Reads the characters that `wanted` marks in the block at `at`, and returns where the next block
+// begins.
+inline fn Reading.add_block(
+  edit self,
+  text: Str,
+  at: Size,
+  codes: [u16; block_size],
+  wanted: u64,
+) -> Size {
+  proved require @is_at(text, at)
+  proved require every k in 0..block_size {
+    has_bit(wanted, k) == (is_plain(padded(text, at + k)) or is_unusual(text, at + k))
+      and is_code_at(text, at + k, codes[k])
+  }
+
+  claim result > at and @is_at(text, result)
+
+  var starts = wanted
+  spec var done = 0
+  while starts != 0 {
+    invariant 0 <= done <= block_size and @is_at(text, at + done)
+    invariant every k in 0..block_size { has_bit(starts, k) == (k >= done and has_bit(wanted, k)) }
+
+    k = masks.first_set_bit(starts)
+    starts = masks.clear_first_set_bit(starts)
+    proof blanks_are_read(text, at + done, at + k, @kept[..@size], @size - @extra)
+    spec done = k + 1
+    entry = letter_table[codes[k]]
+    if entry != uncommon {
+      proof common_character_is_read(text, at + k, codes[k], @kept[..@size], @size - @extra)
+      spec before = @kept[..@size]
+      @kept[@size] = entry
+      @size += Int(entry != no_letter)
+      prove @kept[..@size] == before + if entry == no_letter { [] } else { [Letter(entry)] }
+    } else if @add_uncommon(text, at + k, proof_only(codes[k])) is some(end) {
+      return end
+    }
+  }
+
+  proof blanks_are_read(text, at + done, at + block_size, @kept[..@size], @size - @extra)
+  at + block_size
+}
+
+// Reads the character at `at`. If it opens a quote, this returns where that ends.
+inline fn Reading.add_uncommon(edit self, text: Str, at: Size, code: ProofOnly<u16>) -> Size? {
+  proved require @is_at(text, at) and is_code_at(text, at, code) and letter_table[code] == uncommon
+  claim (result else at + 1) > at and @is_at(text, result else at + 1)
+
+  (c, width) = char_at(text, at)
+  proof character_is_read(text, at, @kept[..@size], @size - @extra)
+  if closers(c) is none {
+    proof unfold spelling(Int(c))
+    size_before = @size
+    spell(c, width, edit @kept, edit @size)
+    @extra += max(@size - size_before - 1, 0)
+    return none
+  }
+
+  if @never_closed.has(c) { return none }
+  if end_of_quote(text, at + 1, c) is some(end) {
+    proof quote_is_read(text, at, end, @kept[..@size], @size - @extra)
+    return end
+  }
+
+  @never_closed.push(c)
+  none
+}
+
 inline fn ascii_letters_and_digits(view: [u8]) -> u64 {
   require view.size == view_size
+
+  claim every k in 0..block_size { has_bit(result, k) == is_plain(view[k]) }
 
   masks.bitmask_x64(k => ((view[k] | 0x20) -% 'a' < 26) | (view[k] -% '0' < 10))
 }
@@ -173,6 +308,8 @@ inline fn ascii_letters_and_digits(view: [u8]) -> u64 {
 inline fn unusual_characters(view: [u8]) -> u64 {
   require view.size == view_size
 
+  claim every k in 0..block_size { has_bit(result, k) == is_unusual(view, k) }
+
   blank = masks.bitmask_x64(k => (view[k] == 0xe2) & (view[k + 1] == 0x80) & (view[k + 2] <= 0x9b))
   masks.bitmask_x64(k => (view[k] >= 0xc0) | (view[k] == '"')) & ~blank
 }
@@ -181,62 +318,113 @@ inline fn unusual_characters(view: [u8]) -> u64 {
 inline fn pack_ascii(view: [u8], wanted: u64, edit out: [Letter]) -> Size {
   require view.size == view_size, out.size == block_size
 
+  claim result == rank(wanted, block_size)
+  claim every k in 0..block_size {
+    if has_bit(wanted, k) { out.get(rank(wanted, k)) == Letter(view[k]) | 0x20 }
+  }
+
   var size: Size = 0
   for eighth in 0..8 {
+    invariant size == rank(wanted, 8 * eighth) and out.size == block_size
+    invariant every k in 0..8 * eighth {
+      if has_bit(wanted, k) {
+        rank(wanted, k) < size and out.get(rank(wanted, k)) == Letter(view[k]) | 0x20
+      }
+    }
+
     chosen = u8.wrap(wanted >> (8 * eighth))
-    positions = set_bits[chosen]
-    var lowered = [Letter(0); 8], packed = [Letter(0); 8]
-    for k in 0..8 { lowered[k] = Letter(view[8 * eighth + k]) | 0x20 }
-    for k in 0..8 { packed[k] = lowered[Int(u32(positions[k]) & 7)] }
+    packed = pack_eight(view[8 * eighth..][..8], chosen)
     edit target = out[size..size + 8]
     for k in 0..8 { target[k] = packed[k] }
+    proof ranks_add_up(wanted, eighth)
     size += chosen.count_ones()
   }
 
   size
 }
 
+inline fn pack_eight(bytes: [u8], chosen: u8) -> [Letter; 8] {
+  require bytes.size == 8
+
+  claim every k in 0..8 {
+    if has_bit(chosen, k) {
+      result.get(rank_in_byte(chosen, k)) == Letter(bytes[k]) | 0x20
+    }
+  }
+
+  positions = set_bits[chosen]
+  var lowered = [Letter(0); 8], packed = [Letter(0); 8]
+  for k in 0..8 { lowered[k] = Letter(bytes[k]) | 0x20 }
+  for k in 0..8 { packed[k] = lowered[Int(u32(positions[k]) & 7)] }
+  proof set_bits_are_right(chosen)
+  packed
+}
+
 // Decodes UTF-8 at every byte of a block, as if a character began there.
 inline fn codes_in(view: [u8]) -> [u16; block_size] {
   require view.size == view_size
 
-  var codes = [u16(0); block_size]
-  for k in 0..block_size {
-    lead = u16(view[k])
-    of_two = ((lead & 0x1f) << 6) | (u16(view[k + 1]) & 0x3f)
-    of_three = (of_two <<% 6) | (u16(view[k + 2]) & 0x3f)
-    codes[k] = if lead < 0x80 {
-      lead
-    } else if lead < 0xe0 {
-      of_two
-    } else if lead < 0xf0 {
-      of_three
-    } else {
-      past_table
-    }
-  }
+  claim every k in 0..block_size { result[k] == code_of(view[k], view[k + 1], view[k + 2]) }
 
+  var codes = [u16(0); block_size]
+  for k in 0..block_size { codes[k] = code_of(view[k], view[k + 1], view[k + 2]) }
   codes
 }
 
-// Returns the offset just past the first of `marks` at or after `from`. The marks that close one
-// kind of quote all begin with the same byte.
-fn end_of_quote(text: Str, from: Size, marks: Str) -> Size? {
-  claim if result is some(end) { from < end <= text.size }
+inline fn code_of(first: u8, second: u8, third: u8) -> u16 {
+  lead = u16(first)
+  of_two = ((lead & 0x1f) << 6) | (u16(second) & 0x3f)
+  of_three = (of_two <<% 6) | (u16(third) & 0x3f)
+  if lead < 0x80 {
+    lead
+  } else if lead < 0xe0 {
+    of_two
+  } else if lead < 0xf0 {
+    of_three
+  } else {
+    past_table
+  }
+}
 
+// Returns the offset just past the first mark at or after `from` that closes a quote. The marks
+// that close one kind of quote all begin with the same byte.
+fn end_of_quote(text: Str, from: Size, opener: Char) -> Size? {
+  claim if result is some(end) {
+    from < end <= text.size
+      and is_closed_in(chars_from(text, from), Int(opener))
+      and outside_marks(chars_from(text, from), Int(opener))
+        == outside_marks(chars_from(text, end), none)
+  } else {
+    is_never_closed(text, from, Int(opener))
+  }
+
+  marks = try closers(opener)
   var at = from
   while at < text.size {
+    invariant from <= at and every done in from..at { not closes_at(text, done, Int(opener)) }
+
+    proof closers_are_right(opener, marks, text)
     at += try text.bytes[at..].find(marks[0])
     (c, size) = char_at(text, at)
-    at += size
-    for mark in marks.chars {
-      if c == mark { return at }
+    if is_among(c, marks) {
+      proof quote_ends_at(text, from, at, Int(opener))
+      return at + size
     }
+
+    at += size
   }
 
   none
 }
 
+inline fn is_among(c: Char, marks: Str) -> Bool {
+  claim result == utf8_chars(marks).has(Int(c))
+
+  marks.chars.has(c)
+}
+
 inline fn char_at(text: Str, at: Size) -> (Char, Size) {
+  claim point_at(text, at) == Int(result.0) and result.1 == utf8_width(text[at])
+
   text.bytes.decode_char(at) else panic("the offset is at the start of a character")
 }

@@ -1,0 +1,371 @@
+// Why reading a text in blocks of bytes gives the letters that reading it a character at a time
+// does.
+
+part of normalize
+
+// The code point that begins at an offset, if one does.
+spec fn point_at(text: [u8], at: Int) -> Int? {
+  if 0 <= at < text.size and utf8_whole(text, at) { utf8_point(text, at) } else { none }
+}
+
+// The code points that begin at or after an offset, which may be inside a character.
+spec fn chars_from(text: [u8], at: Int) -> [Int] {
+  opaque
+
+  decreases text.size - at
+
+  if at >= text.size { return [] }
+  (if point_at(text, at) is some(c) { [c] } else { [] }) + chars_from(text, at + 1)
+}
+
+// Whether some letters and a length are those of the text before an offset that's outside any
+// quote.
+spec fn has_read(text: [u8], at: Int, kept: [Letter], length: Int) -> Bool {
+  opaque
+
+  all = outside_marks(chars_from(text, 0), none)
+  rest = outside_marks(chars_from(text, at), none)
+  kept + spelled(rest) == spelled(all) and length + rest.size == all.size
+}
+
+spec fn closes_at(text: [u8], at: Int, opener: Int) -> Bool {
+  point_at(text, at) is some(c) and closes(opener, c)
+}
+
+spec fn is_never_closed(text: [u8], from: Int, opener: Int) -> Bool {
+  every at in from..text.size { not closes_at(text, at, opener) }
+}
+
+spec fn padded(text: [u8], at: Int) -> u8 { text.get(at) else 0 }
+
+spec fn is_view(view: [u8], text: [u8], at: Int) -> Bool {
+  view.size == view_size and every k in 0..view_size { view[k] == padded(text, at + k) }
+}
+
+spec fn is_plain(byte: u8) -> Bool {
+  'a' <= byte <= 'z' or 'A' <= byte <= 'Z' or '0' <= byte <= '9'
+}
+
+spec fn is_unusual(text: [u8], at: Int) -> Bool {
+  byte = padded(text, at)
+  (byte >= 0xc0 or byte == '"')
+    and not (byte == 0xe2 and padded(text, at + 1) == 0x80 and padded(text, at + 2) <= 0x9b)
+}
+
+spec fn is_code_at(text: [u8], at: Int, code: u16) -> Bool {
+  if point_at(text, at) is some(c) {
+    code == if c < 1 << 16 { c } else { Int(past_table) }
+  }
+}
+
+// How many of a mask's first bits are set.
+spec fn rank(mask: u64, bits: Int) -> Int {
+  opaque
+
+  decreases bits
+  claim 0 <= result <= max(bits, 0)
+
+  if bits <= 0 or bits > 64 { 0 } else { rank(mask, bits - 1) + Int(has_bit(mask, bits - 1)) }
+}
+
+spec fn rank_in_byte(byte: u8, bits: Int) -> Int {
+  require 0 <= bits <= 8
+
+  (u16(byte) & ((u16(1) << bits) - 1)).count_ones()
+}
+
+proof fn set_bits_are_right(byte: u8) {
+  claim every k in 0..8 {
+    if has_bit(byte, k) { set_bits[byte].get(rank_in_byte(byte, k)) == u8(k) }
+  }
+}
+
+proof fn bytes_count_their_bits(mask: u64, eighth: Int, k: Int) {
+  require 0 <= eighth < 8, 0 <= k < 8
+
+  spec byte = u8.wrap(mask >> (8 * eighth))
+  claim has_bit(byte, k) == has_bit(mask, 8 * eighth + k) by bits
+  claim rank_in_byte(byte, k + 1) == rank_in_byte(byte, k) + Int(has_bit(byte, k)) by bits
+  claim rank_in_byte(byte, k + 1) <= byte.count_ones() by bits
+  claim rank_in_byte(byte, 0) == 0 and rank_in_byte(byte, 8) == byte.count_ones() by bits
+}
+
+proof fn ranks_add_up(mask: u64, eighth: Int) {
+  require 0 <= eighth < 8
+
+  spec byte = u8.wrap(mask >> (8 * eighth))
+  claim rank(mask, 8 * eighth + 8) == rank(mask, 8 * eighth) + byte.count_ones()
+  claim every bit in 8 * eighth..8 * eighth + 8 {
+    k = bit - 8 * eighth
+    has_bit(byte, k) == has_bit(mask, bit)
+      and rank(mask, bit) == rank(mask, 8 * eighth) + rank_in_byte(byte, k)
+      and if has_bit(byte, k) { rank_in_byte(byte, k) < byte.count_ones() }
+  } by {
+    bytes_count_their_bits(mask, eighth, bit - 8 * eighth)
+    rank_within_byte(mask, eighth, bit - 8 * eighth)
+  }
+
+  bytes_count_their_bits(mask, eighth, 0)
+  rank_within_byte(mask, eighth, 8)
+}
+
+proof fn rank_within_byte(mask: u64, eighth: Int, k: Int) {
+  require 0 <= eighth < 8, 0 <= k <= 8
+  decreases k
+
+  claim rank(mask, 8 * eighth + k)
+    == rank(mask, 8 * eighth) + rank_in_byte(u8.wrap(mask >> (8 * eighth)), k)
+
+  bytes_count_their_bits(mask, eighth, max(k - 1, 0))
+  if k > 0 {
+    rank_within_byte(mask, eighth, k - 1)
+    unfold rank(mask, 8 * eighth + k)
+  }
+}
+
+// The prover tries each of these in the table that the build makes.
+proof fn table_is_right() {
+  claim letter_table.size == 1 << 16 and letter_table[past_table] == uncommon
+  claim every code in 0..128 {
+    code == '"'
+      or letter_table[code] == if is_plain(u8(code)) { u16(code) | 0x20 } else { no_letter }
+  }
+
+  claim every code in 0x2000..0x201c { letter_table[code] == no_letter }
+  claim every code in 0..1 << 16 {
+    if opens(code) { letter_table[code] == uncommon }
+  }
+}
+
+proof fn codes_are_right(text: [u8], at: Int) {
+  claim is_code_at(text, at, code_of(padded(text, at), padded(text, at + 1), padded(text, at + 2)))
+
+  code_is_arithmetic(padded(text, at), padded(text, at + 1), padded(text, at + 2))
+}
+
+proof fn code_is_arithmetic(first: u8, second: u8, third: u8) {
+  spec code = Int(code_of(first, second, third))
+  claim if 192 <= first < 224 and 128 <= second < 192 {
+    code == (Int(first) - 192) * 64 + second - 128
+  } by bits
+
+  claim if 224 <= first < 240 and 128 <= second < 192 and 128 <= third < 192 {
+    code == (Int(first) - 224) * 4096 + (Int(second) - 128) * 64 + third - 128
+  } by bits
+}
+
+// One step of the plain version, which passes over any byte that begins no character.
+proof fn character_is_read(text: [u8], at: Int, kept: [Letter], length: Int) {
+  require 0 <= at, has_read(text, at, kept, length)
+
+  claim if point_at(text, at) is some(c) {
+    if opens(c) {
+      if is_never_closed(text, at + 1, c) { has_read(text, at + 1, kept, length) }
+    } else {
+      has_read(text, at + 1, kept + spelling(c), length + min(spelling(c).size, 1))
+    }
+  } else {
+    has_read(text, at + 1, kept, length)
+  }
+
+  unfold has_read(text, at, kept, length)
+  unfold has_read(text, at + 1, kept, length)
+  unfold chars_from(text, at)
+  if at >= text.size { unfold chars_from(text, at + 1) }
+  if point_at(text, at) is some(c) {
+    prove chars_from(text, at)[0] == c and chars_from(text, at)[1..] == chars_from(text, at + 1)
+    unfold outside_marks(chars_from(text, at), none)
+    unfold has_read(text, at + 1, kept + spelling(c), length + min(spelling(c).size, 1))
+    if is_never_closed(text, at + 1, c) { never_closed_has_no_closer(text, at + 1, c) }
+  }
+}
+
+proof fn never_closed_has_no_closer(text: [u8], at: Int, opener: Int) {
+  require is_never_closed(text, at, opener)
+  decreases text.size - at
+
+  claim not is_closed_in(chars_from(text, at), opener)
+
+  unfold chars_from(text, at)
+  if at < text.size { never_closed_has_no_closer(text, at + 1, opener) }
+}
+
+proof fn common_character_is_read(text: Str, at: Int, code: u16, kept: [Letter], length: Int) {
+  require 0 <= at, has_read(text, at, kept, length), is_code_at(text, at, code)
+  require is_plain(padded(text, at)) or is_unusual(text, at)
+  require letter_table.get(code) != uncommon
+
+  spec entry = letter_table.get(code) else no_letter
+  claim if entry == no_letter {
+    has_read(text, at + 1, kept, length)
+  } else {
+    has_read(text, at + 1, kept + [Letter(entry)], length + 1)
+  }
+
+  table_is_right()
+  character_is_read(text, at, kept, length)
+  prove text.is_boundary(at)
+  utf8_chars_cut(text, at)
+  utf8_rest(text.bytes[at..])
+  prove utf8_whole(text, at)
+  prove point_at(text, at) == Int(code)
+  unfold spelling(code)
+}
+
+proof fn blanks_are_read(text: [u8], from: Int, to: Int, kept: [Letter], length: Int) {
+  require 0 <= from <= to, has_read(text, from, kept, length)
+  require every at in from..to { not is_plain(padded(text, at)) and not is_unusual(text, at) }
+  decreases to - from
+
+  claim has_read(text, to, kept, length)
+
+  if from < to {
+    blanks_are_read(text, from, to - 1, kept, length)
+    character_is_read(text, to - 1, kept, length)
+    table_is_right()
+    if point_at(text, to - 1) is some(c) {
+      prove c < 128 or 0x2000 <= c < 0x201c
+      unfold spelling(c)
+    }
+  }
+}
+
+// A block that has nothing unusual gives just its letters and digits. This covers its first `count`
+// bytes.
+proof fn plain_block_is_read(
+  text: [u8],
+  at: Int,
+  plain: u64,
+  kept: [Letter],
+  size: Int,
+  extra: Int,
+  count: Int,
+) {
+  require 0 <= at, 0 <= count <= block_size, 0 <= size, size + block_size <= kept.size
+  require has_read(text, at, kept[..size], size - extra)
+  require every k in 0..block_size {
+    not is_unusual(text, at + k)
+      and has_bit(plain, k) == is_plain(padded(text, at + k))
+      and if has_bit(plain, k) {
+        kept[size + rank(plain, k)] == Letter(padded(text, at + k)) | 0x20
+      }
+  }
+
+  decreases count
+
+  spec end = size + rank(plain, count)
+  claim has_read(text, at + count, kept[..end], end - extra)
+
+  unfold rank(plain, count)
+  if count > 0 {
+    plain_block_is_read(text, at, plain, kept, size, extra, count - 1)
+    before = size + rank(plain, count - 1)
+    if has_bit(plain, count - 1) {
+      byte = padded(text, at + count - 1)
+      character_is_read(text, at + count - 1, kept[..before], before - extra)
+      plain_bytes_are_lowered(byte)
+      prove kept[..end] == kept[..before] + [Letter(byte) | 0x20]
+    } else {
+      blanks_are_read(text, at + count - 1, at + count, kept[..before], before - extra)
+    }
+  }
+}
+
+proof fn plain_bytes_are_lowered(byte: u8) {
+  require is_plain(byte)
+
+  claim spelling(byte) == [Letter(byte) | 0x20]
+
+  table_is_right()
+  unfold spelling(byte)
+  prove Letter(u16(byte) | 0x20) == Letter(byte) | 0x20 and u16(byte) | 0x20 >= 0x20 by bits
+}
+
+proof fn closers_are_right(opener: Char, marks: Str, text: [u8]) {
+  require closers(opener) == marks
+
+  claim every c: Int { utf8_chars(marks).has(c) == closes(Int(opener), c) }
+  claim marks.size > 0 and every at in 0..text.size {
+    if closes_at(text, at, Int(opener)) { text[at] == marks[0] }
+  }
+}
+
+proof fn quote_ends_at(text: [u8], from: Int, at: Int, opener: Int) {
+  require 0 <= from <= at,
+    closes_at(text, at, opener),
+    every done in from..at { not closes_at(text, done, opener) }
+  decreases at - from
+
+  claim is_closed_in(chars_from(text, from), opener)
+  claim outside_marks(chars_from(text, from), opener)
+    == outside_marks(chars_from(text, at + utf8_width(text[at])), none)
+
+  unfold chars_from(text, from)
+  if point_at(text, from) is some(c) {
+    prove chars_from(text, from)[0] == c
+      and chars_from(text, from)[1..] == chars_from(text, from + 1)
+    unfold outside_marks(chars_from(text, from), opener)
+  }
+
+  if from < at {
+    quote_ends_at(text, from + 1, at, opener)
+  } else {
+    rest_of_character_is_passed(text, at)
+  }
+}
+
+proof fn rest_of_character_is_passed(text: [u8], at: Int) {
+  require point_at(text, at) is not none
+
+  claim chars_from(text, at + 1) == chars_from(text, at + utf8_width(text[at]))
+
+  unfold chars_from(text, at + 1)
+  unfold chars_from(text, at + 2)
+  unfold chars_from(text, at + 3)
+}
+
+proof fn quote_is_read(text: [u8], at: Int, end: Int, kept: [Letter], length: Int) {
+  require has_read(text, at, kept, length)
+  require point_at(text, at) is some(c)
+    and opens(c)
+    and is_closed_in(chars_from(text, at + 1), c)
+    and outside_marks(chars_from(text, at + 1), c) == outside_marks(chars_from(text, end), none)
+
+  claim has_read(text, end, kept, length)
+
+  unfold has_read(text, at, kept, length)
+  unfold has_read(text, end, kept, length)
+  unfold chars_from(text, at)
+  prove chars_from(text, at)[0] == utf8_point(text, at)
+    and chars_from(text, at)[1..] == chars_from(text, at + 1)
+  unfold outside_marks(chars_from(text, at), none)
+}
+
+proof fn all_is_read(text: Str, at: Int, kept: [Letter], length: Int) {
+  require at >= text.size, has_read(text, at, kept, length)
+
+  spec own = outside_marks(utf8_chars(text), none)
+  claim kept == spelled(own) and length == own.size
+
+  unfold has_read(text, at, kept, length)
+  unfold chars_from(text, at)
+  unfold outside_marks([], none)
+  chars_from_a_boundary(text, 0)
+}
+
+proof fn chars_from_a_boundary(text: [u8], at: Int) {
+  require 0 <= at <= text.size, is_utf8(text[at..])
+  decreases text.size - at
+
+  claim chars_from(text, at) == utf8_chars(text[at..])
+
+  unfold chars_from(text, at)
+  unfold utf8_chars(text[at..])
+  if at < text.size {
+    utf8_rest(text[at..])
+    prove point_at(text, at) == utf8_point(text[at..], 0)
+    prove text[at..][utf8_width(text[at])..] == text[at + utf8_width(text[at])..]
+    rest_of_character_is_passed(text, at)
+    chars_from_a_boundary(text, at + utf8_width(text[at]))
+  }
+}
