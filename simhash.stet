@@ -1,6 +1,8 @@
 // SimHash: each distinct phrase of a text is hashed, and the hashes vote on each bit. A small edit
 // changes few phrases, so it only flips the bits on which the vote was close.
 
+part proofs/simhash
+
 import masks
 import splitmix
 import sorted/numbers
@@ -165,8 +167,23 @@ simd fn blank_repeats(edit hashes: [u64], earlier: [Stamp], first: Stamp) -> Siz
   repeats
 }
 
+// How many of `votes` have a bit set.
+pub spec fn ayes(votes: [u64], bit: Int) -> Int {
+  require 0 <= bit < 64
+
+  votes.count(vote => has_bit(vote, bit))
+}
+
+pub spec fn is_majority(winners: u64, votes: [u64]) -> Bool {
+  every bit in 0..64 { has_bit(winners, bit) == (2 * ayes(votes, bit) > votes.size) }
+}
+
 // Returns the bits that are set in more than half of `votes`.
-pub fn majority(votes: [u64]) -> u64 { bits_with_more_votes_than(votes.size / 2, votes) }
+pub fn majority(votes: [u64]) -> u64 {
+  claim is_majority(result, votes)
+
+  bits_with_more_votes_than(votes.size / 2, votes)
+}
 
 // One binary digit of 512 counts: each of 64 bits is counted in each of 8 lanes.
 type Digit = [u64; 8]
@@ -180,15 +197,23 @@ const batch_size = 31 * block_size
 simd fn bits_with_more_votes_than(limit: Size, votes: [u64]) -> u64 {
   require limit <= votes.size
 
+  claim every bit in 0..64 { has_bit(result, bit) == (ayes(votes, bit) > limit) }
+
   if votes.size <= batch_size {
     counts = count_batch(votes)
     return masks.bitmask_x64(bit => counts[bit] > u16(limit))
   }
 
   var totals = [0; 64]
-  for batch in votes.chunks(batch_size) {
+  var done: Size = 0
+  while done < votes.size {
+    invariant done <= votes.size and every bit in 0..64 { totals[bit] == ayes(votes[..done], bit) }
+
+    batch = votes[done..min(done + batch_size, votes.size)]
     counts = count_batch(batch)
     for bit in 0..64 { totals[bit] += counts[bit] }
+    prove votes[..done + batch.size] == votes[..done] + batch
+    done += batch.size
   }
 
   masks.bitmask_x64(bit => totals[bit] > limit)
@@ -198,12 +223,21 @@ simd fn bits_with_more_votes_than(limit: Size, votes: [u64]) -> u64 {
 inline fn count_batch(votes: [u64]) -> [u16; 64] {
   require votes.size <= batch_size
 
+  claim every bit in 0..64 { result[bit] == ayes(votes, bit) }
+
   var ones = [u64(0); 8], twos = [u64(0); 8], fours = [u64(0); 8], eights = [u8(0); 64]
   for block in 0..votes.size / block_size {
+    invariant every bit in 0..64 {
+      ayes(ones, bit) + 2 * ayes(twos, bit) + 4 * ayes(fours, bit) + 8 * Int(eights[bit])
+        == ayes(votes[..block * block_size], bit)
+    }
+
     rows = votes[block * block_size..(block + 1) * block_size]
     first = add_digits(edit twos, add_rows(edit ones, rows, 0), add_rows(edit ones, rows, 16))
     second = add_digits(edit twos, add_rows(edit ones, rows, 32), add_rows(edit ones, rows, 48))
     count_bits(edit eights, add_digits(edit fours, first, second))
+    prove votes[..(block + 1) * block_size]
+      == votes[..block * block_size] + rows[0..16] + rows[16..32] + rows[32..48] + rows[48..64]
   }
 
   // These come to at most 7 in each lane, and 63 for the votes that don't fill a block.
@@ -216,6 +250,12 @@ inline fn count_batch(votes: [u64]) -> [u16; 64] {
     count_bits(edit rest, ones)
   }
 
+  spec in_blocks = votes.size / block_size * block_size
+  prove every bit in 0..64 {
+    rest[bit] <= 56 and 8 * Int(eights[bit]) + rest[bit] == ayes(votes[..in_blocks], bit)
+  }
+
+  prove votes == votes[..in_blocks] + votes[in_blocks..]
   count_bits(edit rest, votes[votes.size.round_down(block_size)..])
   var counts = [u16(0); 64]
   for bit in 0..64 { counts[bit] = 8 * u16(eights[bit]) + u16(rest[bit]) }
@@ -224,10 +264,20 @@ inline fn count_batch(votes: [u64]) -> [u16; 64] {
 
 // Adds `a` and `b` to `sum`, and returns the carries.
 inline fn add_digits(edit sum: Digit, a: Digit, b: Digit) -> Digit {
+  claim every bit in 0..64 {
+    ayes(sum, bit) + 2 * ayes(result, bit) == ayes(old sum, bit) + ayes(a, bit) + ayes(b, bit)
+  }
+
   var carries = [u64(0); 8]
   for k in 0..8 {
     carries[k] = (a[k] & b[k]) | (sum[k] & (a[k] ^ b[k]))
     sum[k] = sum[k] ^ a[k] ^ b[k]
+  }
+
+  prove every bit in 0..64 {
+    ayes(sum, bit) + 2 * ayes(carries, bit) == ayes(old sum, bit) + ayes(a, bit) + ayes(b, bit)
+  } by {
+    lanes_add_up(old sum, a, b, sum, carries, bit, 8)
   }
 
   carries
@@ -235,13 +285,25 @@ inline fn add_digits(edit sum: Digit, a: Digit, b: Digit) -> Digit {
 
 // Does that with the 16 votes from `at` on.
 inline fn add_rows(edit sum: Digit, votes: [u64], at: Size) -> Digit {
+  claim at + 16 <= votes.size
+  claim every bit in 0..64 {
+    ayes(sum, bit) + 2 * ayes(result, bit) == ayes(old sum, bit) + ayes(votes[at..at + 16], bit)
+  }
+
   var a = [u64(0); 8], b = [u64(0); 8]
   for k in 0..8 { (a[k], b[k]) = (votes[at + k], votes[at + 8 + k]) }
+  prove votes[at..at + 16] == a + b
   add_digits(edit sum, a, b)
 }
 
 inline fn count_bits(edit tally: Tally, words: [u64]) {
-  for word in words {
+  claim every bit in 0..64 { tally[bit] == ((old tally)[bit] + ayes(words, bit)) % 256 }
+
+  for at, word in words {
+    invariant every bit in 0..64 {
+      tally[bit] == ((old tally)[bit] + ayes(words[..at], bit)) % 256
+    }
+
     for bit in 0..64 { tally[bit] = tally[bit] +% u8(((word >> bit) & 1) != 0) }
   }
 }
