@@ -10,7 +10,7 @@ pub module
 import ./excerpts { Excerpts }
 import ./groups { Group, Groups }
 import ./index { Index }
-import ./normalize { Normalizer }
+import ./normalize { Normalizer, own_characters, spelled }
 import ./roster { Member }
 import ./sieve
 import ./simhash as hashing { Hasher }
@@ -117,8 +117,15 @@ pub type Detector<Id: Owned + Copy> {
       and @index.window.history[@first_serial + position] == comment.fingerprint
   }
 
+// Only one value passes this test, and it depends on nothing but the text's own letters.
+pub spec fn is_fingerprint_of(value: u64, text: Str, quoting: Quoting) -> Bool {
+  hashing.is_simhash(value, spelled(own_characters(text, quoting)))
+}
+
 // Returns the 64-bit SimHash of a text's letters and digits, outside its quotes.
 pub fn fingerprint(text: Str, quoting: Quoting = :marks) -> u64 {
+  claim is_fingerprint_of(result, text, quoting)
+
   var normalizer = Normalizer.new(), hasher = Hasher.new()
   _ = normalizer.read(text, quoting)
   hasher.simhash(normalizer.letters())
@@ -151,7 +158,7 @@ pub fn Detector.size(self) -> Size {
 
 // Adds a comment that arrived at `at`. Comments have to be added in order of time.
 pub fn Detector.add(edit self, take id: Id, text: Str, at: Moment) -> Verdict fails OutOfOrder {
-  spec is_short = length_of(text, (old @settings).quoting) < (old @settings).min_length
+  spec is_short = own_characters(text, (old @settings).quoting).size < (old @settings).min_length
 
   // A short comment leaves no trace, so it can't add to a later warning either.
   claim is_short == (succeeds and result is :too_short)
@@ -162,6 +169,7 @@ pub fn Detector.add(edit self, take id: Id, text: Str, at: Moment) -> Verdict fa
       and @held.last() is some(added)
       and identical(added.id, id)
       and added.at == at
+      and is_fingerprint_of(added.fingerprint, text, @settings.quoting)
       and added.excerpt == text.first_bytes(@settings.excerpt_bytes)
       and @is_after_adding(old self, added)
   }
@@ -388,11 +396,6 @@ fn Detector.drop_oldest(edit self, count: Size) {
   @index.drop_oldest(count)
   @groups.drop_oldest(count)
   @held = proof_only(@held[count..])
-}
-
-spec fn length_of(text: Str, quoting: Quoting) -> Size {
-  var normalizer = Normalizer.new()
-  normalizer.read(text, quoting)
 }
 
 spec fn Detector.has_expired(self, comment: Comment<Id>, now: Moment) -> Bool {

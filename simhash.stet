@@ -34,11 +34,56 @@ pub type Hasher {
   earlier: List<Stamp> = [],
   next_stamp: Stamp = 1,
 }
+  claim @next_stamp >= 1 and every stamp in @latest { stamp < @next_stamp }
+
+// The hash of each phrase, in order.
+pub spec fn hashes_of(letters: [Letter]) -> [u64] {
+  opaque
+
+  claim result.size == max(letters.size - phrase_size + 1, 0)
+  claim every at, hash in result {
+    hash == phrase_hash(
+      letters[at],
+      letters[at + 1],
+      letters[at + 2],
+      letters[at + 3],
+      letters[at + 4],
+    )
+  }
+
+  range_list(0, letters.size - phrase_size + 1).map(at => {
+    phrase_hash(letters[at], letters[at + 1], letters[at + 2], letters[at + 3], letters[at + 4])
+  })
+}
+
+spec fn phrase_hash(a: Letter, b: Letter, c: Letter, d: Letter, e: Letter) -> u64 {
+  opaque
+
+  splitmix.mix(followed_by(followed_by(followed_by(followed_by(followed_by(0, a), b), c), d), e))
+}
+
+spec fn followed_by(phrase: u64, letter: Letter) -> u64 { (phrase <<% letter_shift) +% u64(letter) }
+
+pub spec fn without_repeats(hashes: [u64]) -> [u64] {
+  claim result.size <= hashes.size
+    and every hash: u64 { result.count_of(hash) == Int(hashes.has(hash)) }
+
+  last = hashes.last() else return []
+  before = hashes[..hashes.size - 1]
+  without_repeats(before) + if before.has(last) { [] } else { [last] }
+}
+
+// A bit of a SimHash is set if it's set in most of the different hashes.
+pub spec fn is_simhash(fingerprint: u64, letters: [Letter]) -> Bool {
+  is_majority(fingerprint, without_repeats(hashes_of(letters)))
+}
 
 pub fn Hasher.new() -> Hasher { Hasher {} }
 
 // Returns 0 if the letters don't make a whole phrase.
 pub fn Hasher.simhash(edit self, letters: [Letter]) -> u64 {
+  claim is_simhash(result, letters)
+
   count = letters.size - phrase_size + 1
   if not (4 * row_size <= count < Stamp.max_value()) { return simhash_by_sorting(letters) }
 
@@ -59,20 +104,43 @@ pub fn Hasher.simhash(edit self, letters: [Letter]) -> u64 {
   hash_phrases(letters, first, edit hashes, edit earlier, edit @latest[..slots])
 
   // Each phrase votes once, or a long "hahahaha" would outvote the paragraph that it was added to.
-  repeats = blank_repeats(edit hashes, earlier, first) else return simhash_by_sorting(letters)
+  spec all = hashes_of(letters)
+  repeats = blank_repeats(edit hashes, earlier, first, proof_only(all), proof_only(slots))
+    else return simhash_by_sorting(letters)
+  prove every bit in 0..64 { ayes(hashes, bit) == ayes(without_repeats(all), bit) } by {
+    blanks_have_no_votes(all, hashes, hashes.size, bit)
+  }
+
+  proof blanks_have_no_votes(all, hashes, hashes.size, 0)
   bits_with_more_votes_than((count - repeats) / 2, hashes)
 }
 
 // This is for texts that are too short or too long for the table, or that defeat it.
 simd fn simhash_by_sorting(letters: [Letter]) -> u64 {
+  claim is_simhash(result, letters)
+
   if letters.size < phrase_size { return 0 }
 
+  spec all = hashes_of(letters)
   var hashes = List.filled(letters.size - phrase_size + 1, u64(0))
-  in_rows = hashes.size.round_down(row_size)
-  for at in 0..in_rows by row_size { hash_row(letters, at, edit hashes) }
-  for at in in_rows..hashes.size { hashes[at] = hash_at(letters, at) }
+  for row in 0..hashes.size / row_size {
+    invariant hashes.size == all.size
+      and every done in 0..row * row_size { hashes[done] == all[done] }
+
+    hash_row(letters, row * row_size, edit hashes)
+  }
+
+  for at in hashes.size.round_down(row_size)..hashes.size {
+    invariant hashes.size == all.size and every done in 0..at { hashes[done] == all[done] }
+
+    hashes[at] = hash_at(letters, at)
+  }
+
+  prove hashes == all
   numbers.sort_u64s(edit hashes)
+  proof dedup_leaves_one_of_each(hashes)
   hashes.dedup()
+  prove is_permutation(hashes, without_repeats(all))
   majority(hashes)
 }
 
@@ -80,23 +148,57 @@ simd fn simhash_by_sorting(letters: [Letter]) -> u64 {
 pub inline fn distance(a: u64, b: u64) -> Int { (a ^ b).count_ones() }
 
 inline fn hash_at(letters: [Letter], start: Size) -> u64 {
+  claim hashes_of(letters).get(start) == result
+
   var phrase: u64 = 0
   for k in 0..phrase_size {
     phrase = (phrase <<% letter_shift) +% u64(letters[start + k])
   }
 
+  proof unfold phrase_hash(
+    letters[start],
+    letters[start + 1],
+    letters[start + 2],
+    letters[start + 3],
+    letters[start + 4],
+  )
   splitmix.mix(phrase)
 }
 
 inline fn hash_row(letters: [Letter], at: Size, edit hashes: [u64]) {
+  claim hashes.size == old hashes.size and at + row_size <= hashes_of(letters).size
+  claim every other, hash in hashes {
+    hash
+      == if at <= other < at + row_size { hashes_of(letters)[other] } else { (old hashes)[other] }
+  }
+
   source = letters[at..at + row_size + phrase_size - 1]
   var row = [u64(0); row_size]
   for k in 0..row_size { row[k] = hash_at(source, k) }
   for k in 0..row_size { hashes[at + k] = row[k] }
 }
 
-inline fn chain(hash: u64, stamp: Stamp, edit latest: [Stamp]) -> Stamp {
-  replace(edit latest[Int(u32.wrap(hash)) & (latest.size - 1)], stamp)
+inline fn slot_of(hash: u64, slots: Size) -> Int { Int(u32.wrap(hash)) & (slots - 1) }
+
+// Makes a phrase the latest in its slot, and links it to the one before.
+inline fn chain(
+  at: Size,
+  first: Stamp,
+  hashes: [u64],
+  edit earlier: [Stamp],
+  edit latest: [Stamp],
+  all: ProofOnly<List<u64>>,
+) {
+  proved require at < all.size <= hashes.size and hashes[at] == all[at]
+  proved require are_chained(all, at, first, earlier, latest.size)
+    and are_latest(all, at, first, latest)
+  claim are_chained(all, at + 1, first, earlier, latest.size)
+    and are_latest(all, at + 1, first, latest)
+  claim earlier.size == old earlier.size and latest.size == old latest.size
+  claim every other in at + 1..earlier.size { earlier[other] == (old earlier)[other] }
+
+  earlier[at] = replace(edit latest[slot_of(hashes[at], latest.size)], Stamp(first + at))
+  proof unfold slot(all, at, latest.size)
 }
 
 // Fills in each phrase's hash and its link, and pads the last block with zeros.
@@ -111,6 +213,15 @@ simd fn hash_phrases(
   require letters.size - phrase_size + 1 <= hashes.size == earlier.size
   require letters.size - phrase_size + 1 + first <= Stamp.max_value(), hashes.size >= block_size
 
+  spec all = hashes_of(letters)
+  proved require hashes.size - block_size <= all.size and every stamp in latest { stamp < first }
+  claim hashes.size == old hashes.size
+    and earlier.size == old earlier.size
+    and latest.size == old latest.size
+  claim is_padded(hashes, earlier, all.size) and every at, hash in all { hashes[at] == hash }
+  claim are_chained(all, all.size, first, earlier, latest.size)
+  claim every stamp in latest { stamp < first + all.size }
+
   count = letters.size - phrase_size + 1
   for k in 0..block_size { hashes[hashes.size - block_size + k] = 0 }
   for k in 0..block_size { earlier[earlier.size - block_size + k] = 0 }
@@ -122,36 +233,82 @@ simd fn hash_phrases(
 
   var at: Size = 0
   while at + row_size <= count {
+    invariant at <= count and is_padded(hashes, earlier, count)
+    invariant every done in 0..min(at + lead, count) { hashes[done] == all[done] }
+    invariant are_chained(all, at, first, earlier, latest.size)
+      and are_latest(all, at, first, latest)
+
     hash_row(letters, min(at + lead, count - row_size), edit hashes)
     for k in 0..row_size {
-      earlier[at + k] = chain(hashes[at + k], Stamp(first + at + k), edit latest)
+      invariant is_padded(hashes, earlier, count)
+      invariant are_chained(all, at + k, first, earlier, latest.size)
+        and are_latest(all, at + k, first, latest)
+
+      chain(at + k, first, hashes, edit earlier, edit latest, proof_only(all))
     }
 
     at += row_size
   }
 
   for last in at..count {
-    earlier[last] = chain(hashes[last], Stamp(first + last), edit latest)
+    invariant is_padded(hashes, earlier, count)
+    invariant are_chained(all, last, first, earlier, latest.size)
+      and are_latest(all, last, first, latest)
+
+    chain(last, first, hashes, edit earlier, edit latest, proof_only(all))
   }
 }
 
 // Sets each hash that repeats an earlier one to 0, which votes for no bit, and returns how many
 // there were. It gives up if someone has chosen phrases that collide.
-simd fn blank_repeats(edit hashes: [u64], earlier: [Stamp], first: Stamp) -> Size? {
+simd fn blank_repeats(
+  edit hashes: [u64],
+  earlier: [Stamp],
+  first: Stamp,
+  all: ProofOnly<List<u64>>,
+  slots: ProofOnly<Size>,
+) -> Size? {
   require hashes.size == earlier.size
+
+  proved require first >= 1
+    and hashes.size % block_size == 0
+    and is_padded(hashes, earlier, all.size)
+  proved require are_chained(all, all.size, first, earlier, slots)
+    and are_blanked(all, hashes, hashes.size)
+  claim hashes.size == old hashes.size
+  claim if result is some(repeats) {
+    are_blanked(all, hashes, 0) and repeats == repeats_before(all, hashes.size)
+  }
 
   // This goes backward, so that a hash is only compared with ones that haven't been blanked.
   var repeats: Size = 0, detours = 0
   for block in reverse 0..earlier.size / block_size {
+    invariant hashes.size == earlier.size and are_blanked(all, hashes, block * block_size)
+    invariant repeats + repeats_before(all, block * block_size) == repeats_before(all, hashes.size)
+
     start = block * block_size
     var suspects = masks.bitmask_x64(k => earlier[start + k] >= first)
+    spec var done = start + block_size
     while suspects != 0 {
+      invariant start <= done <= start + block_size
+      invariant hashes.size == earlier.size and are_blanked(all, hashes, done)
+      invariant repeats + repeats_before(all, done) == repeats_before(all, hashes.size)
+      invariant every k in 0..block_size {
+        has_bit(suspects, k) == (start + k < done and earlier[start + k] >= first)
+      }
+
       k = suspects.bit_width() - 1
+      proof top_bit_comes_off(suspects)
       suspects ^= u64(1) << k
+      proof only_suspects_repeat(all, earlier, first, slots, start + k + 1, done)
+      spec done = start + k
       hash = hashes[start + k]
       var other = Int(earlier[start + k]) - first
+      proof same_hashes_share_a_slot(all, done, slots)
       while (hashes[other] != hash) & (earlier[other] >= first) {
         decreases hashes.size - detours
+        invariant 0 <= other < done and slot(all, other, slots) == slot(all, done, slots)
+        invariant every passed in other + 1..done { all[passed] != hash }
 
         if detours >= hashes.size { return none }
         detours += 1
@@ -159,11 +316,16 @@ simd fn blank_repeats(edit hashes: [u64], earlier: [Stamp], first: Stamp) -> Siz
       }
 
       is_repeat = hashes[other] == hash
+      prove is_repeat == repeats_at(all, done) by { unfold repeats_at(all, done) }
+      proof unfold repeats_before(all, done + 1)
       hashes[start + k] = hash * u64(not is_repeat)
       repeats += Int(is_repeat)
     }
+
+    proof only_suspects_repeat(all, earlier, first, slots, start, done)
   }
 
+  proof unfold repeats_before(all, 0)
   repeats
 }
 

@@ -94,6 +94,6 @@ test "phrases that were chosen to collide are given up on, and none of them is l
 
   hasher.latest.fill(0)
   hash_phrases(letters, 1, edit hasher.hashes, edit hasher.earlier, edit hasher.latest)
-  expect blank_repeats(edit hasher.hashes, hasher.earlier, 1)
+  expect blank_repeats(edit hasher.hashes, hasher.earlier, 1, proof_only([]), proof_only(0))
     == if colliding == 8 { 2 } else { none }
 }
