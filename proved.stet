@@ -1,0 +1,140 @@
+// Rules that compare two texts. They're about the default way of quoting, where a line break is
+// just spacing.
+
+part proofs/proved
+
+import ./flood { Quoting, fingerprint, is_fingerprint_of }
+import ./normalize {
+  Normalizer, closes, is_closed_in, opens, outside_marks, own_characters, spelled, spelling,
+}
+import ./simhash
+
+// So `add` holds the fingerprint that `fingerprint` returns.
+pub proof fn a_text_has_one_fingerprint(text: Str, quoting: Quoting, a: u64, b: u64) {
+  require is_fingerprint_of(a, text, quoting), is_fingerprint_of(b, text, quoting)
+
+  claim a == b
+
+  simhash.simhash_is_unique(a, b, spelled(own_characters(text, quoting)))
+}
+
+pub proof fn spacing_changes_nothing(a: Str, b: Str) {
+  require without_spaces(utf8_chars(a)) == without_spaces(utf8_chars(b))
+
+  claim if fingerprint(a) returns of_a and fingerprint(b) returns of_b { of_a == of_b }
+  claim own_characters(a, :marks).size == own_characters(b, :marks).size
+
+  spaces_are_passed_over(utf8_chars(a), none)
+  spaces_are_passed_over(utf8_chars(b), none)
+  same_letters_give_one_fingerprint(a, b)
+}
+
+// Any change of capitalization is a series of these. proved.tests tries `are_spelled_alike` on each
+// case of every character.
+pub proof fn capitalization_changes_nothing(
+  a: Str,
+  b: Str,
+  before: Str,
+  in_a: Str,
+  in_b: Str,
+  after: Str,
+) {
+  require a == before + in_a + after, b == before + in_b + after, are_spelled_alike(in_a, in_b)
+
+  claim if fingerprint(a) returns of_a and fingerprint(b) returns of_b { of_a == of_b }
+
+  chars_of_three(before, in_a, after)
+  chars_of_three(before, in_b, after)
+  respelling_keeps_letters(
+    utf8_chars(before),
+    utf8_chars(in_a),
+    utf8_chars(in_b),
+    utf8_chars(after),
+    none,
+  )
+  same_letters_give_one_fingerprint(a, b)
+}
+
+// Whether two texts have the same letters, and no quotation marks.
+pub fn are_spelled_alike(a: Str, b: Str) -> Bool {
+  claim if result {
+    has_no_marks(utf8_chars(a))
+      and has_no_marks(utf8_chars(b))
+      and spelled(utf8_chars(a)) == spelled(utf8_chars(b))
+  }
+
+  if a.char_list().any(c => is_mark(Int(c))) or b.char_list().any(c => is_mark(Int(c))) {
+    return false
+  }
+
+  var of_a = Normalizer.new(), of_b = Normalizer.new()
+  _ = of_a.read(a, :marks)
+  _ = of_b.read(b, :marks)
+  proof {
+    unmarked_text_is_spelled(utf8_chars(a), [], none)
+    unmarked_text_is_spelled(utf8_chars(b), [], none)
+    unfold outside_marks([], none)
+  }
+
+  of_a.letters() == of_b.letters()
+}
+
+// `quote` runs from an opening mark to the first mark that closes it.
+pub proof fn quotes_change_nothing(quoting: Str, plain: Str, before: Str, quote: Str, after: Str) {
+  spec chars = utf8_chars(quote)
+
+  require quoting == before + quote + after, plain == before + after
+  require closes_all_quotes(utf8_chars(before), none)
+  require chars.size >= 2,
+    closes(chars[0], chars[chars.size - 1]),
+    not is_closed_in(chars[1..chars.size - 1], chars[0])
+
+  claim if fingerprint(quoting) returns with_it and fingerprint(plain) returns without {
+    with_it == without
+  }
+
+  claim own_characters(quoting, :marks).size == own_characters(plain, :marks).size
+
+  chars_of_three(before, quote, after)
+  utf8_chars_join(before, after)
+  closed_quotes_end_there(utf8_chars(before), chars + utf8_chars(after), none)
+  closed_quotes_end_there(utf8_chars(before), utf8_chars(after), none)
+  prove (chars + utf8_chars(after))[1..] == chars[1..] + utf8_chars(after)
+  prove is_closed_in(chars[1..] + utf8_chars(after), chars[0]) by {
+    prove (chars[1..] + utf8_chars(after))[chars.size - 2] == chars[chars.size - 1]
+  }
+
+  unfold outside_marks(chars + utf8_chars(after), none)
+  quote_is_passed_over(chars[1..], utf8_chars(after), chars[0])
+  same_letters_give_one_fingerprint(quoting, plain)
+}
+
+spec fn is_space(code: Int) -> Bool {
+  0 <= code <= 0x10_ffff and Char.of(u32(code)) is some(c) and c.is_space()
+}
+
+spec fn without_spaces(chars: [Int]) -> [Int] { chars.filter(c => not is_space(c)) }
+
+fn is_mark(code: Int) -> Bool {
+  code is 0x22 | 0xab | 0xbb | 0x201c..=0x201e | 0x300c..=0x300f
+}
+
+spec fn has_no_marks(chars: [Int]) -> Bool {
+  every c in chars { not opens(c) and c != Int('」') and c != Int('』') }
+}
+
+spec fn closes_all_quotes(chars: [Int], opener: Int?) -> Bool {
+  decreases chars.size
+
+  if chars.size == 0 { return opener is none }
+  closes_all_quotes(
+    chars[1..],
+    if opener is some(mark) {
+      if closes(mark, chars[0]) { none } else { opener }
+    } else if opens(chars[0]) {
+      some(chars[0])
+    } else {
+      none
+    },
+  )
+}
