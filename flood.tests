@@ -151,3 +151,32 @@ test "a flood size that can never be reached lists nothing" {
   for n in 0..2 { expect detector.add(n, paragraph, minute(0)) == :no_flood }
   expect detector.floods(minute(0)).is_empty()
 }
+
+type Call = add(Text, Moment) | add_copy(u8, Moment) | expire(Moment) | look(Moment)
+
+// The claims are about calls that return, so this looks for one that doesn't.
+test "no settings, texts or times make a call panic" (settings: Settings, calls: List<Call>) {
+  var detector = Detector<Int>.new(settings)
+  for id, call in calls {
+    match call {
+      :add(text, at) => _ = detector.add(id, text, at) catch _ { :too_short }
+      :add_copy(n, at) => _ = detector.add(id, altered(paragraph, n), at) catch _ { :too_short }
+      :expire(now) => detector.expire(now)
+      :look(now) => {
+        expect detector.floods(now).sum(flood => flood.ids.size) <= detector.size()
+        expect detector.neighbors(fingerprint(paragraph), now).size <= detector.size()
+      }
+    }
+
+    expect detector.size() <= settings.capacity
+  }
+}
+
+test "nor does the longest window, from the first moment to the last" {
+  var detector =
+    Detector<Int>.new(Settings { window: Duration.from_ms(Int.max_value()), min_flood_size: 2 })
+  (first, last) = (Moment.from_ms(-560_000_000_000_000), Moment.from_ms(560_000_000_000_000))
+  expect detector.add(0, paragraph, first) == :no_flood
+  expect detector.add(1, paragraph, last) == :starts_flood(2)
+  expect detector.floods(each(first, last)).map(flood => flood.ids) == [[0, 1]]
+}
