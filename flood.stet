@@ -7,6 +7,8 @@
 
 pub module
 
+part proofs/flood
+
 import ./excerpts { Excerpts }
 import ./groups { Group, Groups }
 import ./index { Index }
@@ -240,6 +242,8 @@ pub fn Detector.floods(self, now: Moment) -> List<Flood<Id>> {
     }
   }
 
+  claim every at in 1..result.size { result[at - 1].ids.size >= result[at].ids.size }
+
   // A moderator is never shown a comment that has expired.
   claim every flood in result {
     not @has_expired(flood.example, now)
@@ -269,6 +273,7 @@ pub fn Detector.floods(self, now: Moment) -> List<Flood<Id>> {
   var floods = List<Flood<Id>>()
   for at, group in found {
     invariant floods.size == at
+    invariant every done, flood in floods { flood.ids.size == found[done].members().size }
     invariant every done, flood in floods { @describes(flood, serials_of(found[done].members())) }
 
     floods.push(@flood_of(group))
@@ -290,7 +295,7 @@ pub fn Detector.floods(self, now: Moment) -> List<Flood<Id>> {
 
 fn Detector.flood_of(self, group: Group) -> Flood<Id> {
   proved require every member in group.members() { @index.window.has(member) }
-  claim @describes(result, serials_of(group.members()))
+  claim @describes(result, serials_of(group.members())) and result.ids.size == group.members().size
 
   serials = group.serials()
   Flood {
@@ -464,38 +469,4 @@ spec fn Detector.describes(self, flood: Flood<Id>, serials: [Int]) -> Bool {
     and flood.first_at == @held[serials[0] - @first_serial].at
     and flood.last_at == @held[serials[serials.size - 1] - @first_serial].at
     and any serial in serials { identical(flood.example, @held[serial - @first_serial]) }
-}
-
-proof fn near_members_are_the_close_comments<Id: Owned + Copy>(
-  detector: Detector<Id>,
-  fingerprint: u64,
-  expired: Int,
-  live: [Member],
-) {
-  spec recent = detector.index.window.since(detector.first_serial + expired)
-
-  require 0 <= expired <= detector.held.size, roster.are_in_order(live)
-  require every member: Member { live.has(member) == recent.has_near(fingerprint, member) }
-  decreases detector.held.size - expired
-
-  spec close = detector.held[expired..].filter(comment => detector.is_close(comment, fingerprint))
-  claim close.size == live.size
-  claim every at, member in live {
-    identical(close[at], detector.held[member.serial - detector.first_serial])
-  }
-
-  prove every member in live { recent.has_near(fingerprint, member) }
-  if expired < detector.held.size {
-    oldest = detector.held[expired]
-    member = Member { serial: recent.first, fingerprint: oldest.fingerprint }
-    prove identical(detector.held[expired..], [oldest] + detector.held[expired + 1..])
-    if detector.is_close(oldest, fingerprint) {
-      prove live.has(member) and live[0] == member
-      near_members_are_the_close_comments(detector, fingerprint, expired + 1, live[1..])
-    } else {
-      near_members_are_the_close_comments(detector, fingerprint, expired + 1, live)
-    }
-  } else {
-    prove live.size == 0 or recent.has_near(fingerprint, live[0])
-  }
 }

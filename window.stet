@@ -65,6 +65,44 @@ pub spec fn Window.links(self, a: Int, b: Int) -> Bool {
   }
 }
 
+pub spec data Chain { serials: List<Int> }
+
+pub spec fn Window.leads(self, chain: Chain, from: Int, to: Int) -> Bool {
+  chain.serials.first() == from
+    and chain.serials.last() == to
+    and every at in 1..chain.serials.size { @are_close(chain.serials[at - 1], chain.serials[at]) }
+}
+
+pub proof fn links_are_chains(recent: Window, a: Int, b: Int) {
+  require 0 <= recent.first <= min(a, b), max(a, b) < recent.end()
+
+  claim recent.links(a, b) == any chain: Chain { recent.leads(chain, a, b) }
+
+  unfold recent.links(a, b)
+  prove every chain: Chain {
+    every split: Split {
+      if recent.leads(chain, a, b) and recent.is_spared_by(split) { split.side(a) == split.side(b) }
+    }
+  } by {
+    chains_stay_on_one_side(recent, chain, split)
+  }
+
+  reached = Split { is_left: range_list(0, recent.end()).map(to => reaches(recent, a, to)) }
+  prove recent.leads(Chain { serials: [a] }, a, a)
+  prove every x in recent.first..recent.end() {
+    every y in recent.first..recent.end() {
+      if recent.are_close(x, y) { reached.side(x) == reached.side(y) }
+    }
+  } by {
+    chains_go_on(recent, a, x, y)
+    chains_go_on(recent, a, y, x)
+  }
+
+  prove recent.is_spared_by(reached) by { unfold recent.is_spared_by(reached) }
+  unfold reaches(recent, a, a)
+  unfold reaches(recent, a, b)
+}
+
 // Whether `neighbors` are close to a fingerprint, and each other close comment is linked to one of
 // them for as long as it lasts.
 pub spec fn Window.are_enough(self, fingerprint: u64, neighbors: [Member]) -> Bool {

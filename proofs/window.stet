@@ -270,3 +270,33 @@ proof fn newest_joins_one(recent: Window, fingerprint: u64, neighbors: [Member],
     unfold grown.links(a, b)
   }
 }
+
+spec fn reaches(recent: Window, from: Int, to: Int) -> Bool {
+  opaque
+
+  any chain: Chain { recent.leads(chain, from, to) }
+}
+
+proof fn chains_go_on(recent: Window, from: Int, last: Int, next: Int) {
+  claim if reaches(recent, from, last) and recent.are_close(last, next) {
+    reaches(recent, from, next)
+  }
+
+  unfold reaches(recent, from, last)
+  unfold reaches(recent, from, next)
+  prove every chain: Chain {
+    if recent.leads(chain, from, last) and recent.are_close(last, next) {
+      recent.leads(Chain { serials: chain.serials + [next] }, from, next)
+    }
+  }
+}
+
+proof fn chains_stay_on_one_side(recent: Window, chain: Chain, split: Split) {
+  spec serials = chain.serials
+  claim if recent.is_spared_by(split)
+      and every at in 1..serials.size { recent.are_close(serials[at - 1], serials[at]) } {
+    every at in 0..serials.size { split.side(serials[at]) == split.side(serials[0]) }
+  }
+
+  unfold recent.is_spared_by(split)
+}
