@@ -54,7 +54,6 @@ pub inline fn Buckets.add(edit self, number: Size, tag: u32) {
 
   if @all[number].size % line_size == 0 { @make_room(number) }
   Bucket { first_line, size } = @all[number]
-  prove @owners[first_line + size / line_size] == number
   @lines[first_line + size / line_size][size % line_size] = tag
   @all[number].size += 1
   @tag_count += 1
@@ -158,7 +157,6 @@ pub fn Buckets.pack(edit self) {
 
   var packed: Size = 0
   for line in 0..@lines.size {
-    invariant packed <= line and @all.size == old @all.size
     invariant @lines[line..] == (old @lines)[line..] and @owners[line..] == (old @owners)[line..]
     invariant every number, was in old @all {
       now = @all[number]

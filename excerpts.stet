@@ -119,9 +119,6 @@ pub fn Excerpts.drop_oldest(edit self, count: Size) {
   oldest = if @starts.size == 0 { 0 } else { @starts.at(0) }
   while oldest - @base >= page_size {
     invariant are_packed(@pages.items(), @base, @end) and @base <= oldest
-    invariant every position, text in @texts {
-      is_at(@pages.items(), @starts.items()[position] - @base, text)
-    }
 
     @pages.pop_front()
     @base += page_size

@@ -380,7 +380,6 @@ fn Detector.expired_count(self, now: Moment) -> Size {
 
   prove @held[..low].filter(comment => not @has_expired(comment, now)).size == 0
   prove identical(@held[low..].filter(comment => not @has_expired(comment, now)), @held[low..])
-  prove identical(@held, @held[..low] + @held[low..])
   low
 }
 

@@ -116,15 +116,7 @@ inline fn Groups.renumber(edit self, members: [Member], group: u32) {
     @number_of(serial) == if lists(members, serial) { group } else { (old self).number_of(serial) }
   }
 
-  for at, member in members {
-    invariant @numbers.size == old @numbers.size
-    invariant every serial in @window().first..@window().end() {
-      @number_of(serial)
-        == if lists(members[..at], serial) { group } else { (old self).number_of(serial) }
-    }
-
-    @numbers.set(member.serial - @links.first_serial, group)
-  }
+  for member in members { @numbers.set(member.serial - @links.first_serial, group) }
 }
 
 // Adds a comment that's close to `neighbors`, which have to be given oldest first.
@@ -143,13 +135,8 @@ pub fn Groups.push(edit self, fingerprint: u64, neighbors: [Member]) -> Merge {
     @window().links(serial, before.end()) and before.group_of(serial).size == result.largest_before
   }
 
-  proof unfold @is_valid()
   newest = @links.push(fingerprint, neighbors)
   @numbers.push(alone)
-  prove every serial in before.first..before.end() {
-    @number_of(serial) == (old self).number_of(serial)
-  }
-
   prove @are_rosters_right() and @lists_all_but([])
   spec unmerged = self
   merge = if neighbors.is_empty() {
@@ -159,12 +146,9 @@ pub fn Groups.push(edit self, fingerprint: u64, neighbors: [Member]) -> Merge {
   }
 
   proof merging_follows_links(old self, unmerged, self, fingerprint, neighbors)
-  proof unfold @is_valid()
   proof sizes_are_right(self, newest.serial)
   prove every serial in before.first..before.end() {
     before.group_of(serial).size == unmerged.size_of(serial)
-  } by {
-    sizes_are_right(old self, serial)
   }
 
   merge
@@ -213,7 +197,6 @@ inline fn Groups.largest_group(self, members: [Member]) -> (u32, Size) {
 
   var group = alone, size: Size = 1
   for at, member in reverse members {
-    invariant size >= 1 and every done in members[at..] { @size_of(done.serial) <= size }
     invariant if group == alone {
       size == 1 and every done in members[at..] { @number_of(done.serial) == alone }
     } else {
@@ -223,7 +206,6 @@ inline fn Groups.largest_group(self, members: [Member]) -> (u32, Size) {
     }
 
     theirs = @number(member.serial)
-    prove @is_listed(member.serial)
     if theirs != alone and @rosters[theirs].size() >= size {
       (group, size) = (theirs, @rosters[theirs].size())
     }
@@ -239,16 +221,7 @@ inline fn Groups.gather(edit self, neighbors: [Member], group: u32) -> List<Memb
   claim identical(@links, old @links)
 
   var movers = List<Member>()
-  for at, neighbor in neighbors {
-    invariant identical(@links, old @links) and @are_waiting(movers, group)
-    invariant @has_moved(old self, neighbors[..at], group)
-
-    spec before = self
-    @move_with(neighbor, group, edit movers)
-    proof moves_add_up(old self, before, self, neighbors[..at], neighbor, group)
-    prove neighbors[..at + 1] == neighbors[..at] + [neighbor]
-  }
-
+  for neighbor in neighbors { @move_with(neighbor, group, edit movers) }
   movers
 }
 
@@ -268,20 +241,13 @@ inline fn Groups.move_with(edit self, neighbor: Member, group: u32, edit movers:
   if theirs == group { return }
 
   moved = movers.size
-  prove @is_listed(neighbor.serial)
   if theirs == alone {
     movers.push(neighbor)
   } else {
     movers.append(@close_group(theirs).members())
   }
 
-  prove every serial in @window().first..@window().end() {
-    lists(movers[moved..], serial) == (old self).are_together(serial, neighbor.serial)
-      and lists(movers, serial) == (lists(old movers, serial) or lists(movers[moved..], serial))
-  }
-
   @renumber(movers[moved..], group)
-  prove @are_rosters_right()
   prove every serial in @window().first..@window().end() {
     @is_listed(serial)
       == ((old self).is_listed(serial) and not (old self).are_together(serial, neighbor.serial))
@@ -299,10 +265,6 @@ inline fn Groups.enroll(edit self, group: u32, waiting: [Member], newest: Member
     @number_of(serial) == if serial == newest.serial { group } else { (old self).number_of(serial) }
   }
 
-  prove every member in waiting {
-    lists(waiting, member.serial) and not lists(@rosters[group].items, member.serial)
-  }
-
   @rosters[group].merge(waiting)
   @rosters[group].push(newest)
   prove every member: Member {
@@ -318,9 +280,6 @@ inline fn Groups.enroll(edit self, group: u32, waiting: [Member], newest: Member
   }
 
   @numbers.set(newest.serial - @links.first_serial, group)
-  prove every serial in @window().first..@window().end() {
-    @number_of(serial) == if serial == newest.serial { group } else { (old self).number_of(serial) }
-  }
 }
 
 fn Groups.open_group(edit self) -> u32 {
@@ -346,7 +305,6 @@ pub fn Groups.drop_oldest(edit self, count: Size) {
   proved require @is_valid()
   claim @is_valid() and @window() == before.since(before.first + count)
 
-  proof unfold @is_valid()
   var broken = List<u32>()
   for done in 0..count {
     invariant @is_valid_except(broken) and @window() == before.since(before.first + done)
@@ -355,7 +313,6 @@ pub fn Groups.drop_oldest(edit self, count: Size) {
   }
 
   if not broken.is_empty() { @split(broken) }
-  proof unfold @is_valid()
 }
 
 // Drops the oldest comment, and lists its group as broken if it may fall apart.
@@ -380,27 +337,12 @@ inline fn Groups.unlist_oldest(edit self) -> u32 {
     @number_of(serial) == (old self).number_of(serial)
   }
 
-  prove @numbers.size == 0 or @is_listed(before.first)
   @links.drop_oldest()
   group = @numbers.pop()
-  prove every serial in before.first + 1..before.end() {
-    @number_of(serial) == (old self).number_of(serial)
-  }
-
   if group == alone { return alone }
 
-  spec members = @rosters[group].items
-  prove members[0].serial == before.first
   @rosters[group].drop_oldest()
-  prove every serial in before.first + 1..before.end() {
-    lists(members[1..], serial) == lists(members, serial)
-  }
-
   if @rosters[group].size() == 0 { _ = @close_group(group) }
-  prove every serial in before.first + 1..before.end() {
-    (old self).is_listed(serial) and @is_listed(serial)
-  }
-
   group
 }
 
@@ -557,7 +499,6 @@ fn Groups.parts(
   part_count = @links.number_parts(serials, from, edit part_of)
   var parts = List.filled(part_count, Roster.new())
   for at in expired..whole.size() {
-    invariant parts.size == part_count
     invariant every number, part in parts {
       every member in part.items {
         whole.items[expired..at].has(member) and part_of[member.serial - oldest] == number
@@ -695,7 +636,6 @@ inline fn Groups.remains(
   }
 
   gone = whole.serials().partition_point(serial => serial < from)
-  prove every at, member in whole.items { (member.serial < from) == (at < gone) }
   proof groups_only_shrink(@window(), whole.items, from, gone)
   if whole.size() - gone < min_size { return [] }
 
@@ -708,7 +648,6 @@ inline fn Groups.remains(
   spec all = parts
   var found = List<Group>()
   for at, part in take parts {
-    invariant are_large_groups(recent, found, min_size)
     invariant every group in found {
       any done in 0..at { group.members() == all[done].items }
     }

@@ -97,10 +97,8 @@ pub simd fn Index.near(self, fingerprint: u64) -> List<Member> {
   claim every member: Member { result.has(member) == @window.has_near(fingerprint, member) }
   claim are_in_order(result)
 
-  proof unfold @is_valid()
   var found = @tables.near(fingerprint)
   for number, center in @centers {
-    invariant are_distinct(found)
     invariant every member: Member {
       found.has(member)
         == (@window.has_near(fingerprint, member)
@@ -133,7 +131,6 @@ inline fn add_near(crowd: Roster, fingerprint: u64, limit: Int, edit found: List
   }
 
   for at, other in crowd.fingerprints() {
-    invariant are_distinct(found)
     invariant every member: Member {
       found.has(member)
         == ((old found).has(member)
@@ -161,7 +158,6 @@ pub fn Index.push(edit self, fingerprint: u64) -> List<Member> {
   if home is none and neighbors.size >= crowd_size { home = @start_crowd(newest, neighbors) }
   if home is some(number) { @join(number, newest, neighbors) } else { @tables.file(newest) }
   prove @is_valid_up_to(@window.end())
-  proof unfold @is_valid()
 
   spec filed = neighbors
   if not in_crowds.is_empty() {
@@ -201,7 +197,6 @@ inline fn Index.search_crowds(self, fingerprint: u64) -> (List<Member>, Size?) {
 
   while last_within(@centers[..unseen], fingerprint, @horizon()) is some(number) {
     decreases unseen
-    invariant unseen <= @centers.size and are_distinct(found)
     invariant every member in found {
       are_within(fingerprint, member.fingerprint, @max_distance)
         and any seen in unseen..@crowds.size { @crowds[seen].items.has(member) }
@@ -209,10 +204,6 @@ inline fn Index.search_crowds(self, fingerprint: u64) -> (List<Member>, Size?) {
 
     invariant every seen in unseen..@crowds.size {
       has_newest_near(found, @crowds[seen].items, fingerprint, @max_distance)
-    }
-
-    invariant if home is some(at) {
-      at < @centers.size and @is_central(fingerprint, @centers[at])
     }
 
     unseen = number
@@ -256,7 +247,6 @@ fn Index.join(edit self, number: Size, newest: Member, neighbors: [Member]) {
   center = @centers[number]
   followers =
     neighbors.filter(member => distance(member.fingerprint, center) <= reach(@max_distance))
-  prove are_in_order(followers)
   unfile_all(edit @tables, followers)
   @crowds[number].merge(followers)
   @crowds[number].push(newest)
@@ -278,7 +268,6 @@ inline fn unfile_all(edit from: Tables, members: [Member]) {
   }
 
   for at, follower in reverse members {
-    invariant from.has_same_queue(old from)
     invariant every member: Member {
       from.has_filed(member) == ((old from).has_filed(member) and not members[at..].has(member))
     }
@@ -296,7 +285,6 @@ inline fn file_all(edit into: Tables, members: [Member]) {
   }
 
   for at, each in members {
-    invariant into.has_same_queue(old into)
     invariant every member: Member {
       into.has_filed(member) == ((old into).has_filed(member) or members[..at].has(member))
     }
@@ -328,11 +316,7 @@ inline fn Index.drop_one(edit self) {
     @tables.has_filed(member) == ((old @tables).has_filed(member) and member.serial != serial)
   }
 
-  if was_filed {
-    prove @is_valid_up_to(@window.end())
-    proof unfold @is_valid()
-    return
-  }
+  if was_filed { return }
 
   number = @crowds.find_where(crowd => crowd.serials()[0] == serial) else panic("it's in a crowd")
   proof dropping_keeps_rules(@crowds[number].items, @centers[number], @max_distance)
@@ -344,7 +328,6 @@ inline fn Index.drop_one(edit self) {
 
   prove @is_valid_up_to(@window.end())
   if @crowds[number].size() < min_crowd_size { @disband(number) }
-  proof unfold @is_valid()
 }
 
 fn Index.disband(edit self, number: Size) {
@@ -353,9 +336,6 @@ fn Index.disband(edit self, number: Size) {
 
   @centers.swap_remove(number)
   file_all(edit @tables, @crowds.swap_remove(number).members())
-  prove every other, crowd in old @crowds {
-    other == number or identical(@crowds[if other == @crowds.size { number } else { other }], crowd)
-  }
 }
 
 // Returns the position of the last of `fingerprints` that's within `limit` bits of `wanted`.
@@ -370,7 +350,6 @@ simd fn last_within(fingerprints: [u64], wanted: u64, limit: Int) -> Size? {
 
   var end: Size = fingerprints.size
   while end >= 8 {
-    invariant end <= fingerprints.size
     invariant every at in end..fingerprints.size { not are_within(wanted, fingerprints[at], limit) }
 
     end -= 8
@@ -384,10 +363,6 @@ simd fn last_within(fingerprints: [u64], wanted: u64, limit: Int) -> Size? {
   }
 
   for at in reverse 0..end {
-    invariant every later in at..fingerprints.size {
-      not are_within(wanted, fingerprints[later], limit)
-    }
-
     if distance(wanted, fingerprints[at]) <= limit { return at }
   }
 

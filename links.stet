@@ -89,10 +89,8 @@ pub inline fn Links.push(edit self, fingerprint: u64, neighbors: [Member]) -> Me
   @nodes.push(Node {})
   prove supports(@nodes.items(), @first_serial)
     == supports((old @nodes).items(), @first_serial) + [newest.serial - unlinked]
-  prove supports((old @nodes).items(), @first_serial).count_of(newest.serial) == 0
   spec unjoined = @nodes.items()
   for at, neighbor in reverse neighbors {
-    invariant @nodes.size == unjoined.size and are_well_formed(@nodes.items(), @first_serial)
     invariant every from in @first_serial..newest.serial + 2 {
       every split: Split {
         are_spared(@nodes.items(), @first_serial, from, split)
@@ -129,8 +127,6 @@ fn link_to_newest(edit nodes: Ring<Node>, neighbor: Size, first: ProofOnly<Size>
   newest = nodes.size - 1
   var at = neighbor, support = neighbor
   while at < newest {
-    invariant 0 <= support <= at <= newest and nodes.size == old nodes.size
-    invariant are_well_formed(nodes.items(), first)
     invariant are_alike(nodes.items(), at, support, (old nodes).items(), neighbor, first)
 
     spec before = nodes.items()
@@ -192,9 +188,7 @@ pub inline fn Links.may_split_at(self, serial: Size) -> Bool {
 pub fn Links.may_split_at_any(self, serials: [Size]) -> Bool {
   claim result or every serial in serials { @window.can_do_without(serial) }
 
-  for at, serial in serials {
-    invariant every done in serials[..at] { @window.can_do_without(done) }
-
+  for serial in serials {
     if @may_split_at(serial) { return true }
   }
 
@@ -239,15 +233,8 @@ pub fn Links.number_parts(self, serials: [Size], from: Size, edit part_of: List<
       }
     }
 
-    invariant every a in serials[done..] {
-      if @target(a, from) is some(target) {
-        serials[done..].has(target) and part_of[a - oldest] == part_of[target - oldest]
-      }
-    }
-
     node = @nodes.at(serial - @first_serial)
     at = serial - oldest
-    proof links_are_an_equivalence(recent)
     if node.support_gap <= serial - from {
       proof links_are_real(self, serial, from)
       prove serials[done + 1..].has(serial + node.target_gap)

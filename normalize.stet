@@ -257,10 +257,8 @@ inline fn Reading.add_block(
     entry = letter_table[codes[k]]
     if entry != uncommon {
       proof common_character_is_read(text, at + k, codes[k], @kept[..@size], @size - @extra)
-      spec before = @kept[..@size]
       @kept[@size] = entry
       @size += Int(entry != no_letter)
-      prove @kept[..@size] == before + if entry == no_letter { [] } else { [Letter(entry)] }
     } else if @add_uncommon(text, at + k, proof_only(codes[k])) is some(end) {
       return end
     }
@@ -278,7 +276,6 @@ inline fn Reading.add_uncommon(edit self, text: Str, at: Size, code: ProofOnly<u
   (c, width) = char_at(text, at)
   proof character_is_read(text, at, @kept[..@size], @size - @extra)
   if closers(c) is none {
-    proof unfold spelling(Int(c))
     size_before = @size
     spell(c, width, edit @kept, edit @size)
     @extra += max(@size - size_before - 1, 0)

@@ -14,8 +14,6 @@ pub proof fn a_text_has_one_fingerprint(text: Str, quoting: Quoting, a: u64, b: 
   require is_fingerprint_of(a, text, quoting), is_fingerprint_of(b, text, quoting)
 
   claim a == b
-
-  simhash.simhash_is_unique(a, b, spelled(own_characters(text, quoting)))
 }
 
 pub proof fn spacing_changes_nothing(a: Str, b: Str) {
@@ -26,7 +24,6 @@ pub proof fn spacing_changes_nothing(a: Str, b: Str) {
 
   spaces_are_passed_over(utf8_chars(a), none)
   spaces_are_passed_over(utf8_chars(b), none)
-  same_letters_give_one_fingerprint(a, b)
 }
 
 // Any change of capitalization is a series of these. proved.tests tries `are_spelled_alike` on each
@@ -43,8 +40,6 @@ pub proof fn capitalization_changes_nothing(
 
   claim if fingerprint(a) returns of_a and fingerprint(b) returns of_b { of_a == of_b }
 
-  chars_of_three(before, in_a, after)
-  chars_of_three(before, in_b, after)
   respelling_keeps_letters(
     utf8_chars(before),
     utf8_chars(in_a),
@@ -52,7 +47,6 @@ pub proof fn capitalization_changes_nothing(
     utf8_chars(after),
     none,
   )
-  same_letters_give_one_fingerprint(a, b)
 }
 
 // Whether two texts have the same letters, and no quotation marks.
@@ -73,7 +67,6 @@ pub fn are_spelled_alike(a: Str, b: Str) -> Bool {
   proof {
     unmarked_text_is_spelled(utf8_chars(a), [], none)
     unmarked_text_is_spelled(utf8_chars(b), [], none)
-    unfold outside_marks([], none)
   }
 
   of_a.letters() == of_b.letters()
@@ -100,13 +93,10 @@ pub proof fn quotes_change_nothing(quoting: Str, plain: Str, before: Str, quote:
   closed_quotes_end_there(utf8_chars(before), chars + utf8_chars(after), none)
   closed_quotes_end_there(utf8_chars(before), utf8_chars(after), none)
   prove (chars + utf8_chars(after))[1..] == chars[1..] + utf8_chars(after)
-  prove is_closed_in(chars[1..] + utf8_chars(after), chars[0]) by {
-    prove (chars[1..] + utf8_chars(after))[chars.size - 2] == chars[chars.size - 1]
-  }
+  prove is_closed_in(chars[1..] + utf8_chars(after), chars[0])
 
   unfold outside_marks(chars + utf8_chars(after), none)
   quote_is_passed_over(chars[1..], utf8_chars(after), chars[0])
-  same_letters_give_one_fingerprint(quoting, plain)
 }
 
 spec fn is_space(code: Int) -> Bool {

@@ -100,8 +100,6 @@ pub fn Roster.merge(edit self, others: [Member]) {
     spec left = @items[..unmoved - @dropped]
     spec start = unmoved + older_others
 
-    invariant @dropped <= unmoved <= old @all_serials.size
-    invariant @all_serials.size == @all_fingerprints.size == old @all_serials.size + others.size
     invariant are_laid_out(
       left,
       @all_serials[@dropped..unmoved],

@@ -172,11 +172,8 @@ fn flips_within(bits: Int, radius: Int) -> List<u16> {
 
   var flips: List<u16> = [0]
   for bit in 0..bits {
-    invariant has_flips(flips, bit, radius)
-
     spec lower = flips
     for at in 0..flips.size {
-      invariant lower.is_prefix_of(flips)
       invariant every flip in lower[..at] {
         if flip.count_ones() < radius { flips.has(flip | (u16(1) << bit)) }
       }
@@ -244,7 +241,6 @@ inline fn add_tag(edit all: Buckets, part: Part, member: Member, members: ProofO
     has_tags_of(members + [member], number, all.tags[number])
   } by {
     unfold has_tags_of(members, number, (old all).tags[number])
-    unfold has_tags_of(members + [member], number, all.tags[number])
   }
 }
 
@@ -267,9 +263,6 @@ inline fn remove_tag(
   all.remove(bucket_number(part, key(member.fingerprint, part)), tag(member.fingerprint, part))
   prove every number in part * (1 << part_size)..min((part + 1) * (1 << part_size), bucket_count) {
     has_tags_of(without(members, member), number, all.tags[number])
-  } by {
-    unfold has_tags_of(members, number, (old all).tags[number])
-    unfold has_tags_of(without(members, member), number, all.tags[number])
   }
 }
 
@@ -353,11 +346,7 @@ pub simd fn Sieve.clues(self, fingerprint: u64) -> List<Clue> {
 
   hits = @hits(fingerprint)
   var found = List<Clue>()
-  for at, hit in hits {
-    invariant every done in hits[..at] { @has_clues(found, fingerprint, done) }
-
-    @add_clues(fingerprint, hit, edit found)
-  }
+  for hit in hits { @add_clues(fingerprint, hit, edit found) }
 
   prove every member in @members {
     if distance(fingerprint, member.fingerprint) <= @max_distance {
@@ -390,12 +379,10 @@ inline fn Sieve.hits(self, fingerprint: u64) -> List<Hit> {
       every probe in @tables[done].probes { @has_all_hits(hits, done, fingerprint, probe) }
     }
 
-    spec earlier = hits
     own_key = key(fingerprint, part)
     own_tag = tag(fingerprint, part)
     var first: Size = 0
     while first < table.probes.size {
-      invariant first <= table.probes.size and every hit in earlier { hits.has(hit) }
       invariant every probe in table.probes[..first] {
         @has_all_hits(hits, part, fingerprint, probe)
       }
@@ -495,16 +482,9 @@ inline fn Sieve.search_long(
   claim every hit in old hits { hits.has(hit) }
   claim every probe in probes { @has_hits(hits, part, own_key, own_tag, probe, 1 << 32) }
 
-  for number, probe in probes {
-    invariant every hit in old hits { hits.has(hit) }
-    invariant every done in probes[..number] {
-      @has_hits(hits, part, own_key, own_tag, done, 1 << 32)
-    }
-
-    spec earlier = hits
+  for probe in probes {
     bucket = @buckets.all[bucket_number(part, own_key ^ probe.flip)]
     for line in bucket.first_line + lines_queued..bucket.first_line + lines_for(bucket.size) {
-      invariant every hit in earlier { hits.has(hit) }
       invariant @has_hits(hits, part, own_key, own_tag, probe, line - bucket.first_line)
 
       if @is_hit(line, own_tag, probe.limit) {
@@ -554,7 +534,6 @@ inline fn Sieve.add_clues(self, fingerprint: u64, hit: Hit, edit found: List<Clu
   line = @buckets.lines[hit.line]
   var left = passing(line, tag(fingerprint, hit.part), hit.limit, @tables[hit.part].prefixes)
   while left != 0 {
-    invariant every each in old found { found.has(each) }
     invariant every k in 0..line_size {
       if @clue_owed(fingerprint, hit, k) is some(owed) { has_bit(left, k) or found.has(owed) }
     }
@@ -563,7 +542,6 @@ inline fn Sieve.add_clues(self, fingerprint: u64, hit: Hit, edit found: List<Clu
     left = masks.clear_first_set_bit(left)
     number = @buckets.owners[hit.line]
     bucket = @buckets.all[number]
-    proof unfold @clue_owed(fingerprint, hit, k)
     if Int(hit.line - bucket.first_line) * line_size + k < bucket.size {
       found.push(clue(in_place(hit.part, number % (1 << part_size), line[k]), hit.part / 3))
     }
@@ -578,10 +556,6 @@ inline fn passing(line: Line, own_tag: u32, limit: u16, prefixes: [Prefix]) -> u
 
   var left = u64(within(line, own_tag, limit))
   for prefix in prefixes {
-    invariant every k in 0..line_size {
-      if passes(line[k], own_tag, limit, prefixes) { has_bit(left, k) }
-    }
-
     left &= masks.bitmask_x16(k => {
       u32(((line[k] ^ own_tag) & prefix.mask).count_ones()) +% prefix.margin <= u32(limit)
     })

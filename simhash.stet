@@ -155,13 +155,6 @@ inline fn hash_at(letters: [Letter], start: Size) -> u64 {
     phrase = (phrase <<% letter_shift) +% u64(letters[start + k])
   }
 
-  proof unfold phrase_hash(
-    letters[start],
-    letters[start + 1],
-    letters[start + 2],
-    letters[start + 3],
-    letters[start + 4],
-  )
   splitmix.mix(phrase)
 }
 
@@ -198,7 +191,6 @@ inline fn chain(
   claim every other in at + 1..earlier.size { earlier[other] == (old earlier)[other] }
 
   earlier[at] = replace(edit latest[slot_of(hashes[at], latest.size)], Stamp(first + at))
-  proof unfold slot(all, at, latest.size)
 }
 
 // Fills in each phrase's hash and its link, and pads the last block with zeros.
@@ -233,17 +225,14 @@ simd fn hash_phrases(
 
   var at: Size = 0
   while at + row_size <= count {
-    invariant at <= count and is_padded(hashes, earlier, count)
     invariant every done in 0..min(at + lead, count) { hashes[done] == all[done] }
+
+    // The chains skip no phrase of this text, and older stamps only end them.
     invariant are_chained(all, at, first, earlier, latest.size)
       and are_latest(all, at, first, latest)
 
     hash_row(letters, min(at + lead, count - row_size), edit hashes)
     for k in 0..row_size {
-      invariant is_padded(hashes, earlier, count)
-      invariant are_chained(all, at + k, first, earlier, latest.size)
-        and are_latest(all, at + k, first, latest)
-
       chain(at + k, first, hashes, edit earlier, edit latest, proof_only(all))
     }
 
@@ -251,10 +240,6 @@ simd fn hash_phrases(
   }
 
   for last in at..count {
-    invariant is_padded(hashes, earlier, count)
-    invariant are_chained(all, last, first, earlier, latest.size)
-      and are_latest(all, last, first, latest)
-
     chain(last, first, hashes, edit earlier, edit latest, proof_only(all))
   }
 }
@@ -283,7 +268,6 @@ simd fn blank_repeats(
   // This goes backward, so that a hash is only compared with ones that haven't been blanked.
   var repeats: Size = 0, detours = 0
   for block in reverse 0..earlier.size / block_size {
-    invariant hashes.size == earlier.size and are_blanked(all, hashes, block * block_size)
     invariant repeats + repeats_before(all, block * block_size) == repeats_before(all, hashes.size)
 
     start = block * block_size
@@ -316,8 +300,7 @@ simd fn blank_repeats(
       }
 
       is_repeat = hashes[other] == hash
-      prove is_repeat == repeats_at(all, done) by { unfold repeats_at(all, done) }
-      proof unfold repeats_before(all, done + 1)
+      prove is_repeat == repeats_at(all, done)
       hashes[start + k] = hash * u64(not is_repeat)
       repeats += Int(is_repeat)
     }
@@ -325,7 +308,6 @@ simd fn blank_repeats(
     proof only_suspects_repeat(all, earlier, first, slots, start, done)
   }
 
-  proof unfold repeats_before(all, 0)
   repeats
 }
 
@@ -374,7 +356,6 @@ simd fn bits_with_more_votes_than(limit: Size, votes: [u64]) -> u64 {
     batch = votes[done..min(done + batch_size, votes.size)]
     counts = count_batch(batch)
     for bit in 0..64 { totals[bit] += counts[bit] }
-    prove votes[..done + batch.size] == votes[..done] + batch
     done += batch.size
   }
 
@@ -412,12 +393,6 @@ inline fn count_batch(votes: [u64]) -> [u16; 64] {
     count_bits(edit rest, ones)
   }
 
-  spec in_blocks = votes.size / block_size * block_size
-  prove every bit in 0..64 {
-    rest[bit] <= 56 and 8 * Int(eights[bit]) + rest[bit] == ayes(votes[..in_blocks], bit)
-  }
-
-  prove votes == votes[..in_blocks] + votes[in_blocks..]
   count_bits(edit rest, votes[votes.size.round_down(block_size)..])
   var counts = [u16(0); 64]
   for bit in 0..64 { counts[bit] = 8 * u16(eights[bit]) + u16(rest[bit]) }
@@ -454,18 +429,13 @@ inline fn add_rows(edit sum: Digit, votes: [u64], at: Size) -> Digit {
 
   var a = [u64(0); 8], b = [u64(0); 8]
   for k in 0..8 { (a[k], b[k]) = (votes[at + k], votes[at + 8 + k]) }
-  prove votes[at..at + 16] == a + b
   add_digits(edit sum, a, b)
 }
 
 inline fn count_bits(edit tally: Tally, words: [u64]) {
   claim every bit in 0..64 { tally[bit] == ((old tally)[bit] + ayes(words, bit)) % 256 }
 
-  for at, word in words {
-    invariant every bit in 0..64 {
-      tally[bit] == ((old tally)[bit] + ayes(words[..at], bit)) % 256
-    }
-
+  for word in words {
     for bit in 0..64 { tally[bit] = tally[bit] +% u8(((word >> bit) & 1) != 0) }
   }
 }

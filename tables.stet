@@ -109,8 +109,13 @@ pub fn Tables.push(edit self, fingerprint: u64) -> Member {
   @chains.entries.push(Entry { fingerprint, older: [unfiled; 2] })
   @fingerprints = proof_only(@fingerprints + [fingerprint])
   @filed = proof_only(@filed + [false])
-  proof pushing_keeps_chains((old self).chains, @chains, 0)
-  proof pushing_keeps_chains((old self).chains, @chains, 1)
+
+  // No chain on either side has the new entry yet.
+  proof {
+    pushing_keeps_chains((old self).chains, @chains, 0)
+    pushing_keeps_chains((old self).chains, @chains, 1)
+  }
+
   Member { serial: @first_serial + @chains.entries.size - 1, fingerprint }
 }
 
@@ -146,13 +151,10 @@ inline fn Chains.link_in(edit self, side: Side, position: Size, fingerprint: u64
   claim @differ_at(old self, side, position)
   claim @are_whole(side) and @are_whole(1 - side)
 
-  proof unfold @are_whole(side)
   link = @link_to(position)
   older = @redirect(side, fingerprint, link, link)
   _ = @relink(link, side, older)
-  prove @differ_at(old self, side, position)
   proof other_side_is_kept(old self, self, side, position)
-  proof unfold @are_whole(side)
 }
 
 inline fn Chains.link_out(edit self, side: Side, position: Size, fingerprint: u64) {
@@ -167,9 +169,7 @@ inline fn Chains.link_out(edit self, side: Side, position: Size, fingerprint: u6
   link = @link_to(position)
   _ = @redirect(side, fingerprint, link, @entry(link).older[side])
   _ = @relink(link, side, unfiled)
-  prove @differ_at(old self, side, position)
   proof other_side_is_kept(old self, self, side, position)
-  proof unfold @are_whole(side)
 }
 
 // Finds the first link in a fingerprint's chain that's at most `limit`, and swaps it for `link`.
@@ -193,13 +193,8 @@ inline fn Chains.last_above(self, side: Side, own: Clue, limit: Link) -> Link {
   claim result > limit and @is_under(position, side, own)
   claim @entries.items()[position].older[side] <= limit
 
-  proof unfold @are_whole(side)
   var newer = @newest[own]
-  while @entry(newer).older[side] > limit {
-    invariant newer > limit and @is_under(Int(newer) - @dropped - 1, side, own)
-
-    newer = @entry(newer).older[side]
-  }
+  while @entry(newer).older[side] > limit { newer = @entry(newer).older[side] }
 
   newer
 }
@@ -221,7 +216,6 @@ pub fn Tables.drop_oldest(edit self) -> Bool {
   entry = @chains.pop()
   if @chains.entries.size > 0 { @sieve.prefetch(@chains.entries.at(0).fingerprint) }
   was_filed = entry.older[0] != unfiled
-  prove was_filed == @filed[0] and entry.fingerprint == @fingerprints[0]
   if was_filed {
     @sieve.remove(Member { serial: @first_serial, fingerprint: entry.fingerprint })
   }
@@ -242,8 +236,13 @@ inline fn Chains.pop(edit self) -> Entry {
 
   oldest = @entries.pop()
   @dropped += 1
-  proof popping_keeps_chains(old self, self, 0)
-  proof popping_keeps_chains(old self, self, 1)
+
+  // On either side, a link to the dropped entry now leads nowhere.
+  proof {
+    popping_keeps_chains(old self, self, 0)
+    popping_keeps_chains(old self, self, 1)
+  }
+
   if @dropped == max_size { @renumber() }
   oldest
 }
@@ -257,7 +256,6 @@ fn Chains.renumber(edit self) {
 
   dropped = replace(edit @dropped, 0)
   for position in 0..@entries.size {
-    invariant @entries.size == old @entries.size
     invariant every at, entry in @entries.items() {
       was = (old @entries).items()[at]
       entry == if at < position { renumbered(was, dropped) } else { was }
@@ -266,18 +264,13 @@ fn Chains.renumber(edit self) {
     @entries.set(position, renumbered(@entries.at(position), dropped))
   }
 
-  for each in 0..clue_count {
-    invariant @newest.size == clue_count
-    invariant every at in 0..clue_count {
-      @newest[at]
-        == if at < each { (old @newest)[at].saturating_sub(dropped) } else { (old @newest)[at] }
-    }
+  for each in 0..clue_count { @newest[each] = @newest[each].saturating_sub(dropped) }
 
-    @newest[each] = @newest[each].saturating_sub(dropped)
+  // On either side, each link leads where it did.
+  proof {
+    renumbering_keeps_chains(old self, self, 0)
+    renumbering_keeps_chains(old self, self, 1)
   }
-
-  proof renumbering_keeps_chains(old self, self, 0)
-  proof renumbering_keeps_chains(old self, self, 1)
 }
 
 inline fn renumbered(entry: Entry, dropped: Link) -> Entry {

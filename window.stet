@@ -78,7 +78,6 @@ pub proof fn links_are_chains(recent: Window, a: Int, b: Int) {
 
   claim recent.links(a, b) == any chain: Chain { recent.leads(chain, a, b) }
 
-  unfold recent.links(a, b)
   prove every chain: Chain {
     every split: Split {
       if recent.leads(chain, a, b) and recent.is_spared_by(split) { split.side(a) == split.side(b) }
@@ -95,12 +94,7 @@ pub proof fn links_are_chains(recent: Window, a: Int, b: Int) {
     }
   } by {
     chains_go_on(recent, a, x, y)
-    chains_go_on(recent, a, y, x)
   }
-
-  prove recent.is_spared_by(reached) by { unfold recent.is_spared_by(reached) }
-  unfold reaches(recent, a, a)
-  unfold reaches(recent, a, b)
 }
 
 // Whether `neighbors` are close to a fingerprint, and each other close comment is linked to one of

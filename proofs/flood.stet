@@ -24,14 +24,11 @@ proof fn near_members_are_the_close_comments<Id: Owned + Copy>(
   if expired < detector.held.size {
     oldest = detector.held[expired]
     member = Member { serial: recent.first, fingerprint: oldest.fingerprint }
-    prove identical(detector.held[expired..], [oldest] + detector.held[expired + 1..])
     if detector.is_close(oldest, fingerprint) {
       prove live.has(member) and live[0] == member
       near_members_are_the_close_comments(detector, fingerprint, expired + 1, live[1..])
     } else {
       near_members_are_the_close_comments(detector, fingerprint, expired + 1, live)
     }
-  } else {
-    prove live.size == 0 or recent.has_near(fingerprint, live[0])
   }
 }

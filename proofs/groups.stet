@@ -42,29 +42,6 @@ spec fn Groups.are_waiting(self, waiting: [Member], group: u32) -> Bool {
     and every member in waiting { @window().has(member) and @number_of(member.serial) == group }
 }
 
-proof fn moves_add_up(
-  start: Groups,
-  before: Groups,
-  after: Groups,
-  done: [Member],
-  neighbor: Member,
-  group: u32,
-) {
-  require identical(start.links, before.links), identical(start.links, after.links), group != alone
-  require before.has_moved(start, done, group), start.window().has(neighbor)
-  require every serial in start.window().first..start.window().end() {
-    after.number_of(serial)
-      == if before.are_together(serial, neighbor.serial) { group } else { before.number_of(serial) }
-  }
-
-  claim after.has_moved(start, done + [neighbor], group)
-
-  prove every serial in start.window().first..start.window().end() {
-    start.is_with_any(serial, done + [neighbor])
-      == (start.is_with_any(serial, done) or start.are_together(serial, neighbor.serial))
-  }
-}
-
 proof fn merging_follows_links(
   before: Groups,
   unmerged: Groups,
@@ -98,8 +75,6 @@ proof fn merging_follows_links(
   prove every a in recent.first..recent.end() {
     every b in recent.first..recent.end() { grown.links(a, b) == after.are_together(a, b) }
   }
-
-  window.links_are_an_equivalence(grown)
 }
 
 proof fn dropping_follows_links(before: Groups, after: Groups, was_broken: [u32], broken: [u32]) {
@@ -121,7 +96,6 @@ proof fn dropping_follows_links(before: Groups, after: Groups, was_broken: [u32]
   claim after.agrees_with_links(broken)
 
   window.expiry_makes_no_links(recent, oldest + 1)
-  prove every serial in oldest..recent.end() { before.is_listed(serial) }
   prove every a in oldest + 1..recent.end() {
     every b in oldest + 1..recent.end() {
       if after.are_together(a, b) and not broken.has(after.number_of(a)) {
@@ -129,11 +103,7 @@ proof fn dropping_follows_links(before: Groups, after: Groups, was_broken: [u32]
       }
     }
   } by {
-    if a == b {
-      unfold after.window().links(a, b)
-    } else {
-      window.stay_linked(recent, oldest + 1, a, b)
-    }
+    if a == b {} else { window.stay_linked(recent, oldest + 1, a, b) }
   }
 }
 
@@ -159,16 +129,12 @@ proof fn settling_follows_links(
   }
 
   claim after.agrees_with_links(broken)
-
-  window.links_are_an_equivalence(recent)
 }
 
 proof fn rosters_are_whole(all: Groups, group: Int, broken: [u32]) {
   require all.is_valid_except(broken)
 
   claim all.window().has_whole_groups(all.members_of(group))
-
-  prove every serial in all.window().first..all.window().end() { all.is_listed(serial) }
 }
 
 proof fn sizes_are_right(all: Groups, serial: Size) {
@@ -177,9 +143,6 @@ proof fn sizes_are_right(all: Groups, serial: Size) {
   claim all.window().group_of(serial).size == all.size_of(serial)
 
   recent = all.window()
-  prove every other in recent.first..recent.end() {
-    all.is_listed(other) and recent.links(serial, other) == all.are_together(serial, other)
-  }
 
   if all.number_of(serial) == alone {
     window.group_is_among(recent, [Member { serial, fingerprint: recent.history[serial] }], serial)
@@ -192,8 +155,6 @@ proof fn rosters_are_groups(all: Groups, group: Int) {
   require all.is_valid_except([])
 
   claim all.window().is_group(all.members_of(group))
-
-  prove every serial in all.window().first..all.window().end() { all.is_listed(serial) }
 }
 
 proof fn loners_stay_alone(all: Groups, from: Int, serial: Size) {
@@ -202,8 +163,6 @@ proof fn loners_stay_alone(all: Groups, from: Int, serial: Size) {
   claim all.number_of(serial) != alone or all.window().since(from).group_of(serial).size <= 1
 
   if all.number_of(serial) == alone {
-    window.expiry_makes_no_links(all.window(), from)
-    prove every other in from..all.window().end() { all.is_listed(other) }
     window.group_is_among(
       all.window().since(from),
       [Member { serial, fingerprint: all.window().history[serial] }],
@@ -227,7 +186,6 @@ proof fn groups_only_shrink(recent: Window, members: [Member], from: Int, gone: 
   }
 
   window.expiry_makes_no_links(recent, from)
-  prove every other in from..recent.end() { lists(members[gone..], other) == lists(members, other) }
   prove every member in members {
     member.serial < from or later.group_of(member.serial).size <= members.size - gone
   } by {

@@ -36,13 +36,11 @@ proof fn far_crowds_have_nothing(
       not are_within(fingerprint, member.fingerprint, max_distance)
     }
 
-  unfold is_crowd(members, center, max_distance)
+  // This is the triangle inequality.
   prove every member in members {
     (fingerprint ^ center).count_ones()
       <= (fingerprint ^ member.fingerprint).count_ones()
         + (member.fingerprint ^ center).count_ones()
-  } by {
-    triangle(fingerprint, member.fingerprint, center)
   }
 }
 
@@ -76,9 +74,6 @@ proof fn dropping_keeps_rules(members: [Member], center: u64, max_distance: BitD
   require is_crowd(members, center, max_distance), are_in_order(members), members.size > 0
 
   claim is_crowd(members[1..], center, max_distance)
-
-  unfold is_crowd(members, center, max_distance)
-  unfold is_crowd(members[1..], center, max_distance)
 }
 
 // A split that spares the window from some member of a crowd on has the rest of the crowd on one
@@ -98,7 +93,6 @@ proof fn crowd_is_on_one_side(recent: Window, members: [Member], split: Split, a
 
   if at < members.size - 1 {
     crowd_is_on_one_side(recent, members, split, at + 1)
-    unfold recent.is_spared_by(split)
     prove any newer in members[at + 1..] { recent.are_close(newer.serial, members[at].serial) }
   }
 }
@@ -119,8 +113,6 @@ proof fn crowd_stays_linked(
 
   claim recent.since(older.serial).links(older.serial, newer.serial)
 
-  unfold is_crowd(members, center, max_distance)
-  unfold recent.since(older.serial).links(older.serial, newer.serial)
   at = members.find(older) else 0
   prove every split: Split {
     if recent.since(older.serial).is_spared_by(split) {
@@ -172,8 +164,6 @@ proof fn neighbors_are_enough(
     }
   } by {
     member = Member { serial, fingerprint: recent.history[serial] }
-    prove recent.has(member)
-    unfold recent.since(serial).links(serial, serial)
     prove neighbors.has(member) or any crowd in index.crowds { crowd.items.has(member) }
   }
 }

@@ -68,16 +68,6 @@ proof fn links_are_real(all: Links, serial: Int, from: Int) {
   claim if all.target(serial, from) is some(target) {
     serial < target < all.window.end() and all.window.since(from).links(serial, target)
   }
-
-  if all.target(serial, from) is some(target) {
-    unfold obey_the_rule(all.nodes.items(), all.window)
-    unfold all.window.since(from).links(serial, target)
-    prove every split: Split {
-      if all.window.since(from).is_spared_by(split) { split.side(serial) == split.side(target) }
-    } by {
-      unfold are_spared(all.nodes.items(), all.first_serial, from, split)
-    }
-  }
 }
 
 proof fn parts_are_closed(all: Links, serials: [Int], from: Int, part_of: [u32], a: Int, b: Int) {
@@ -107,9 +97,6 @@ proof fn parts_are_closed(all: Links, serials: [Int], from: Int, part_of: [u32],
   }
 
   unfold are_spared(all.nodes.items(), all.first_serial, from, split)
-  unfold obey_the_rule(all.nodes.items(), all.window)
-  prove recent.is_spared_by(split)
-  unfold recent.links(a, b)
 }
 
 proof fn skipping_changes_nothing(
@@ -142,9 +129,6 @@ proof fn skipping_changes_nothing(
           joins(first + support, first + at, first + target + skip, from, split)
         }
     }
-  } by {
-    unfold are_spared(after, first, from, split)
-    unfold are_spared(before, first, from, split)
   }
 
   prove supports(after, first) == supports(before, first)
@@ -172,16 +156,6 @@ proof fn redirecting_leaves_the_old_target(
           ))
         == (are_spared(before, first, from, split)
           and joins(first + support, first + at, newest, from, split))
-    }
-  } by {
-    unfold are_spared(after, first, from, split)
-    unfold are_spared(before, first, from, split)
-    prove is_spared(after[at], first + at, from, split)
-      == joins(first + support, first + at, newest, from, split)
-    prove every other, node in after {
-      other == at
-        or is_spared(node, first + other, from, split)
-          == is_spared(before[other], first + other, from, split)
     }
   }
 }
@@ -215,36 +189,14 @@ proof fn pushing_keeps_the_rule(
       are_spared(after, recent.first, from, split) == grown.since(from).is_spared_by(split)
     }
   } by {
-    prove are_spared(unjoined, recent.first, from, split)
-        == recent.since(from).is_spared_by(split) by {
-      unfold are_spared(unjoined, recent.first, from, split)
-      unfold are_spared(before, recent.first, from, split)
-      if from > recent.end() { unfold recent.since(from).is_spared_by(split) }
-    }
-
     neighbors_stand_for_all(recent, fingerprint, neighbors, from, split)
   }
-
-  unfold obey_the_rule(after, grown)
 }
 
 proof fn dropping_keeps_the_rule(nodes: [Node], recent: Window) {
   require obey_the_rule(nodes, recent), nodes.size > 0
 
   claim obey_the_rule(nodes[1..], recent.since(recent.first + 1))
-
-  unfold obey_the_rule(nodes, recent)
-  prove every from in recent.first + 1..recent.end() + 1 {
-    every split: Split {
-      are_spared(nodes[1..], recent.first + 1, from, split)
-        == are_spared(nodes, recent.first, from, split)
-    }
-  } by {
-    unfold are_spared(nodes[1..], recent.first + 1, from, split)
-    unfold are_spared(nodes, recent.first, from, split)
-  }
-
-  unfold obey_the_rule(nodes[1..], recent.since(recent.first + 1))
 }
 
 // If a comment supports no other's link, a split of the newer ones can put it on its target's side.
@@ -258,13 +210,7 @@ proof fn unneeded_comments_can_go(all: Links, serial: Int) {
   first = all.first_serial
   target = serial + nodes[serial - first].target_gap
   prove not supports(nodes, first).has(serial)
-  prove every at, node in nodes {
-    node.support_gap == 0 or first + at - node.support_gap != serial
-  } by {
-    prove supports(nodes, first)[at] != serial
-  }
 
-  unfold obey_the_rule(nodes, recent)
   prove every a in serial + 1..recent.end() {
     every b in serial + 1..recent.end() {
       every split: Split {
@@ -279,21 +225,6 @@ proof fn unneeded_comments_can_go(all: Links, serial: Int) {
         .map(other => split.side(if other == serial { target } else { other })),
     }
 
-    prove are_spared(nodes, first, serial + 1, split)
-    unfold are_spared(nodes, first, serial + 1, split)
     prove every at, node in nodes { is_spared(node, first + at, serial, wider) }
-    unfold are_spared(nodes, first, serial, wider)
-    prove recent.since(serial).is_spared_by(wider)
-    unfold recent.since(serial).links(a, b)
   }
-
-  prove every a in serial + 1..recent.end() {
-    every b in serial + 1..recent.end() {
-      if recent.since(serial).links(a, b) { recent.since(serial + 1).links(a, b) }
-    }
-  } by {
-    unfold recent.since(serial + 1).links(a, b)
-  }
-
-  unfold recent.can_do_without(serial)
 }

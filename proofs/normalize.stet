@@ -105,7 +105,6 @@ proof fn ranks_add_up(mask: u64, eighth: Int) {
     rank_within_byte(mask, eighth, bit - 8 * eighth)
   }
 
-  bytes_count_their_bits(mask, eighth, 0)
   rank_within_byte(mask, eighth, 8)
 }
 
@@ -117,10 +116,7 @@ proof fn rank_within_byte(mask: u64, eighth: Int, k: Int) {
     == rank(mask, 8 * eighth) + rank_in_byte(u8.wrap(mask >> (8 * eighth)), k)
 
   bytes_count_their_bits(mask, eighth, max(k - 1, 0))
-  if k > 0 {
-    rank_within_byte(mask, eighth, k - 1)
-    unfold rank(mask, 8 * eighth + k)
-  }
+  if k > 0 { rank_within_byte(mask, eighth, k - 1) }
 }
 
 // The prover tries each of these in the table that the build makes.
@@ -139,19 +135,6 @@ proof fn table_is_right() {
 
 proof fn codes_are_right(text: [u8], at: Int) {
   claim is_code_at(text, at, code_of(padded(text, at), padded(text, at + 1), padded(text, at + 2)))
-
-  code_is_arithmetic(padded(text, at), padded(text, at + 1), padded(text, at + 2))
-}
-
-proof fn code_is_arithmetic(first: u8, second: u8, third: u8) {
-  spec code = Int(code_of(first, second, third))
-  claim if 192 <= first < 224 and 128 <= second < 192 {
-    code == (Int(first) - 192) * 64 + second - 128
-  } by bits
-
-  claim if 224 <= first < 240 and 128 <= second < 192 and 128 <= third < 192 {
-    code == (Int(first) - 224) * 4096 + (Int(second) - 128) * 64 + third - 128
-  } by bits
 }
 
 // One step of the plain version, which passes over any byte that begins no character.
@@ -186,7 +169,6 @@ proof fn never_closed_has_no_closer(text: [u8], at: Int, opener: Int) {
 
   claim not is_closed_in(chars_from(text, at), opener)
 
-  unfold chars_from(text, at)
   if at < text.size { never_closed_has_no_closer(text, at + 1, opener) }
 }
 
@@ -223,10 +205,6 @@ proof fn blanks_are_read(text: [u8], from: Int, to: Int, kept: [Letter], length:
     blanks_are_read(text, from, to - 1, kept, length)
     character_is_read(text, to - 1, kept, length)
     table_is_right()
-    if point_at(text, to - 1) is some(c) {
-      prove c < 128 or 0x2000 <= c < 0x201c
-      unfold spelling(c)
-    }
   }
 }
 
@@ -256,7 +234,6 @@ proof fn plain_block_is_read(
   spec end = size + rank(plain, count)
   claim has_read(text, at + count, kept[..end], end - extra)
 
-  unfold rank(plain, count)
   if count > 0 {
     plain_block_is_read(text, at, plain, kept, size, extra, count - 1)
     before = size + rank(plain, count - 1)
@@ -264,7 +241,6 @@ proof fn plain_block_is_read(
       byte = padded(text, at + count - 1)
       character_is_read(text, at + count - 1, kept[..before], before - extra)
       plain_bytes_are_lowered(byte)
-      prove kept[..end] == kept[..before] + [Letter(byte) | 0x20]
     } else {
       blanks_are_read(text, at + count - 1, at + count, kept[..before], before - extra)
     }
@@ -300,28 +276,7 @@ proof fn quote_ends_at(text: [u8], from: Int, at: Int, opener: Int) {
   claim outside_marks(chars_from(text, from), opener)
     == outside_marks(chars_from(text, at + utf8_width(text[at])), none)
 
-  unfold chars_from(text, from)
-  if point_at(text, from) is some(c) {
-    prove chars_from(text, from)[0] == c
-      and chars_from(text, from)[1..] == chars_from(text, from + 1)
-    unfold outside_marks(chars_from(text, from), opener)
-  }
-
-  if from < at {
-    quote_ends_at(text, from + 1, at, opener)
-  } else {
-    rest_of_character_is_passed(text, at)
-  }
-}
-
-proof fn rest_of_character_is_passed(text: [u8], at: Int) {
-  require point_at(text, at) is not none
-
-  claim chars_from(text, at + 1) == chars_from(text, at + utf8_width(text[at]))
-
-  unfold chars_from(text, at + 1)
-  unfold chars_from(text, at + 2)
-  unfold chars_from(text, at + 3)
+  if from < at { quote_ends_at(text, from + 1, at, opener) }
 }
 
 proof fn quote_is_read(text: [u8], at: Int, end: Int, kept: [Letter], length: Int) {
@@ -332,13 +287,6 @@ proof fn quote_is_read(text: [u8], at: Int, end: Int, kept: [Letter], length: In
     and outside_marks(chars_from(text, at + 1), c) == outside_marks(chars_from(text, end), none)
 
   claim has_read(text, end, kept, length)
-
-  unfold has_read(text, at, kept, length)
-  unfold has_read(text, end, kept, length)
-  unfold chars_from(text, at)
-  prove chars_from(text, at)[0] == utf8_point(text, at)
-    and chars_from(text, at)[1..] == chars_from(text, at + 1)
-  unfold outside_marks(chars_from(text, at), none)
 }
 
 proof fn all_is_read(text: Str, at: Int, kept: [Letter], length: Int) {
@@ -347,9 +295,6 @@ proof fn all_is_read(text: Str, at: Int, kept: [Letter], length: Int) {
   spec own = outside_marks(utf8_chars(text), none)
   claim kept == spelled(own) and length == own.size
 
-  unfold has_read(text, at, kept, length)
-  unfold chars_from(text, at)
-  unfold outside_marks([], none)
   chars_from_a_boundary(text, 0)
 }
 
@@ -359,13 +304,5 @@ proof fn chars_from_a_boundary(text: [u8], at: Int) {
 
   claim chars_from(text, at) == utf8_chars(text[at..])
 
-  unfold chars_from(text, at)
-  unfold utf8_chars(text[at..])
-  if at < text.size {
-    utf8_rest(text[at..])
-    prove point_at(text, at) == utf8_point(text[at..], 0)
-    prove text[at..][utf8_width(text[at])..] == text[at + utf8_width(text[at])..]
-    rest_of_character_is_passed(text, at)
-    chars_from_a_boundary(text, at + utf8_width(text[at]))
-  }
+  if at < text.size { chars_from_a_boundary(text, at + utf8_width(text[at])) }
 }

@@ -2,32 +2,14 @@
 
 part of proved
 
-proof fn same_letters_give_one_fingerprint(a: Str, b: Str) {
-  require spelled(own_characters(a, :marks)) == spelled(own_characters(b, :marks))
-
-  claim every of_a: u64 {
-    every of_b: u64 {
-      if is_fingerprint_of(of_a, a, :marks) and is_fingerprint_of(of_b, b, :marks) { of_a == of_b }
-    }
-  } by {
-    a_text_has_one_fingerprint(a, :marks, of_a, of_b)
-  }
-}
-
 proof fn chars_of_three(a: Str, b: Str, c: Str) {
   claim utf8_chars(a + b + c) == utf8_chars(a) + utf8_chars(b) + utf8_chars(c)
-
-  utf8_chars_join(a, b + c)
-  utf8_chars_join(b, c)
-  prove a + b + c == a + (b + c)
 }
 
 proof fn spaces_have_no_letters(code: Int) {
   require is_space(code)
 
   claim spelling(code) == [] and not opens(code) and code != Int('」') and code != Int('』')
-
-  unfold spelling(code)
 }
 
 proof fn spaces_are_passed_over(chars: [Int], opener: Int?) {
@@ -44,13 +26,10 @@ proof fn spaces_are_passed_over(chars: [Int], opener: Int?) {
     spaces_are_passed_over(rest, opener)
     spaces_are_passed_over(rest, none)
     spaces_are_passed_over(rest, c)
-    unfold outside_marks(chars, opener)
     if is_space(c) {
       spaces_have_no_letters(c)
     } else {
       prove without_spaces(chars) == [c] + without_spaces(rest)
-      prove without_spaces(chars)[1..] == without_spaces(rest)
-      unfold outside_marks(without_spaces(chars), opener)
     }
   }
 }
@@ -101,7 +80,6 @@ proof fn closed_quotes_end_there(chars: [Int], after: [Int], opener: Int?) {
     == outside_marks(chars, opener) + outside_marks(after, none)
   claim if opener is some(mark) { is_closed_in(chars, mark) }
 
-  unfold outside_marks(chars, opener)
   if chars.size > 0 {
     (c, rest) = (chars[0], chars[1..])
     next = if opener is some(mark) {
@@ -113,8 +91,6 @@ proof fn closed_quotes_end_there(chars: [Int], after: [Int], opener: Int?) {
     }
 
     closed_quotes_end_there(rest, after, next)
-    prove (chars + after)[1..] == rest + after and chars == [c] + rest
-    unfold outside_marks(chars + after, opener)
   }
 }
 
@@ -126,8 +102,5 @@ proof fn quote_is_passed_over(inside: [Int], after: [Int], opener: Int) {
 
   claim outside_marks(inside + after, opener) == outside_marks(after, none)
 
-  prove (inside + after)[1..] == inside[1..] + after
-
-  unfold outside_marks(inside + after, opener)
   if inside.size > 1 { quote_is_passed_over(inside[1..], after, opener) }
 }

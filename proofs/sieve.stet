@@ -18,12 +18,6 @@ proof fn bucket_has_tag(members: [Member], member: Member, part: Part, tags: [u3
   require has_tags_of(members, bucket_number(part, key(member.fingerprint, part)), tags)
 
   claim tags.has(tag(member.fingerprint, part))
-
-  number = bucket_number(part, key(member.fingerprint, part))
-  its_tag = tag(member.fingerprint, part)
-  unfold has_tags_of(members, number, tags)
-  prove gives(member.fingerprint, number, its_tag)
-  prove members.count(each => gives(each.fingerprint, number, its_tag)) > 0
 }
 
 // A member that meets a search in some table is in a line that's hit, and passes there.

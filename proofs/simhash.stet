@@ -114,9 +114,6 @@ proof fn same_hashes_share_a_slot(all: [u64], at: Int, slots: Size) {
 
   claim every other in 0..at {
     if all[other] == all[at] { slot(all, other, slots) == slot(all, at, slots) }
-  } by {
-    unfold slot(all, other, slots)
-    unfold slot(all, at, slots)
   }
 }
 
@@ -137,9 +134,6 @@ proof fn only_suspects_repeat(
 
   if from < to {
     only_suspects_repeat(all, earlier, first, slots, from, to - 1)
-    unfold repeats_at(all, to - 1)
-    unfold repeats_before(all, to)
-    if to - 1 < all.size { same_hashes_share_a_slot(all, to - 1, slots) }
   }
 }
 
@@ -151,15 +145,10 @@ proof fn blanks_have_no_votes(all: [u64], hashes: [u64], end: Int, bit: Int) {
   claim ayes(hashes[..end], bit) == ayes(voters, bit)
   claim voters.size == min(end, all.size) - repeats_before(all, end)
 
-  unfold repeats_before(all, end)
   if end > 0 {
     blanks_have_no_votes(all, hashes, end - 1, bit)
-    zero_has_no_bits()
-    unfold repeats_at(all, end - 1)
     if end <= all.size {
-      prove all[..end][..end - 1] == all[..end - 1]
       prove repeats_at(all, end - 1) == all[..end - 1].has(all[end - 1])
-      unfold without_repeats(all[..end])
     }
   }
 }
@@ -183,10 +172,4 @@ pub proof fn simhash_is_unique(a: u64, b: u64, letters: [Letter]) {
   require is_simhash(a, letters), is_simhash(b, letters)
 
   claim a == b
-
-  same_bits_are_equal(a, b)
-}
-
-proof fn same_bits_are_equal(a: u64, b: u64) {
-  claim if every bit in 0..64 { has_bit(a, bit) == has_bit(b, bit) } { a == b } by bits
 }

@@ -66,16 +66,12 @@ proof fn pushing_keeps_chains(before: Chains, after: Chains, side: Side) {
   claim after.are_whole(side)
 
   unfold before.are_whole(side)
-  unfold after.are_whole(side)
 }
 
 proof fn other_side_is_kept(before: Chains, after: Chains, side: Side, position: Int) {
   require before.are_whole(1 - side), after.differ_at(before, side, position)
 
   claim after.are_whole(1 - side)
-
-  unfold before.are_whole(1 - side)
-  unfold after.are_whole(1 - side)
 }
 
 proof fn popping_keeps_chains(before: Chains, after: Chains, side: Side) {

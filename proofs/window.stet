@@ -4,12 +4,9 @@ part of window
 
 pub proof fn links_are_an_equivalence(recent: Window) {
   spec (first, end) = (recent.first, recent.end())
-  claim every a in first..end { recent.links(a, a) } by { unfold recent.links(a, a) }
+  claim every a in first..end { recent.links(a, a) }
   claim every a in first..end {
     every b in first..end { recent.links(a, b) == recent.links(b, a) }
-  } by {
-    unfold recent.links(a, b)
-    unfold recent.links(b, a)
   }
 
   claim every a in first..end {
@@ -18,10 +15,6 @@ pub proof fn links_are_an_equivalence(recent: Window) {
         if recent.links(a, b) and recent.links(b, c) { recent.links(a, c) }
       }
     }
-  } by {
-    unfold recent.links(a, b)
-    unfold recent.links(b, c)
-    unfold recent.links(a, c)
   }
 }
 
@@ -41,18 +34,6 @@ pub proof fn neighbors_stand_for_all(
       neighbor.serial < from or split.side(neighbor.serial) == split.side(recent.end())
     })
 
-  unfold grown.is_spared_by(split)
-  unfold recent.since(from).is_spared_by(split)
-  prove every a in from..recent.end() {
-    every b in from..recent.end() { grown.are_close(a, b) == recent.since(from).are_close(a, b) }
-  }
-
-  prove every a in from..recent.end() {
-    grown.are_close(recent.end(), a)
-        == are_within(fingerprint, recent.history[a], recent.max_distance)
-      and grown.are_close(a, recent.end()) == grown.are_close(recent.end(), a)
-  }
-
   if recent.since(from).is_spared_by(split) {
     prove every serial in from..recent.end() {
       every neighbor in neighbors {
@@ -62,7 +43,6 @@ pub proof fn neighbors_stand_for_all(
       }
     } by {
       unfold recent.since(serial).is_spared_by(split)
-      unfold recent.since(serial).links(serial, neighbor.serial)
     }
   }
 }
@@ -100,15 +80,6 @@ pub proof fn expiry_makes_no_links(recent: Window, from: Int) {
     every b in from..recent.end() {
       if recent.since(from).links(a, b) { recent.links(a, b) }
     }
-  } by {
-    unfold recent.links(a, b)
-    unfold recent.since(from).links(a, b)
-    prove every split: Split {
-      if recent.is_spared_by(split) { recent.since(from).is_spared_by(split) }
-    } by {
-      unfold recent.is_spared_by(split)
-      unfold recent.since(from).is_spared_by(split)
-    }
   }
 }
 
@@ -116,13 +87,6 @@ pub proof fn close_comments_are_linked(recent: Window) {
   claim every a in recent.first..recent.end() {
     every b in recent.first..recent.end() {
       if recent.are_close(a, b) { recent.links(a, b) }
-    }
-  } by {
-    unfold recent.links(a, b)
-    prove every split: Split {
-      if recent.is_spared_by(split) { split.side(a) == split.side(b) }
-    } by {
-      unfold recent.is_spared_by(split)
     }
   }
 }
@@ -141,9 +105,7 @@ pub proof fn stay_linked(recent: Window, from: Int, a: Int, b: Int) {
   if from > recent.first {
     stay_linked(recent, from - 1, a, b)
     before = recent.since(from - 1)
-    if recent.can_do_without(from - 1) {
-      unfold recent.can_do_without(from - 1)
-    } else {
+    if recent.can_do_without(from - 1) {} else {
       expiry_makes_no_links(recent, from - 1)
       strangers_can_go(before, a, b)
     }
@@ -167,16 +129,8 @@ proof fn strangers_can_go(recent: Window, a: Int, b: Int) {
         .map(other => recent.links(a, other) and split.side(other) == split.side(a)),
     }
 
-    unfold later.is_spared_by(split)
-    prove every x in later.first..recent.end() {
-      every y in later.first..recent.end() { recent.are_close(x, y) == later.are_close(x, y) }
-    }
-
-    prove recent.is_spared_by(with_a) by { unfold recent.is_spared_by(with_a) }
-    unfold recent.links(a, b)
+    prove recent.is_spared_by(with_a)
   }
-
-  unfold later.links(a, b)
 }
 
 pub spec fn Window.links_to_any(self, serial: Int, members: [Member]) -> Bool {
@@ -223,26 +177,16 @@ proof fn newest_joins_one(recent: Window, fingerprint: u64, neighbors: [Member],
 
   prove every b in recent.first..newest {
     if recent.links(a, b) { grown.links(a, b) }
-  } by {
-    unfold recent.links(a, b)
-    unfold grown.links(a, b)
   }
 
   prove every b in recent.first..newest {
     every neighbor in neighbors {
       if recent.links(b, neighbor.serial) { grown.links(b, newest) }
     }
-  } by {
-    unfold recent.links(b, neighbor.serial)
-    unfold grown.links(b, newest)
   }
 
   prove every b in recent.first..newest {
     if grown.links(a, newest) and grown.links(b, newest) { grown.links(a, b) }
-  } by {
-    unfold grown.links(a, newest)
-    unfold grown.links(b, newest)
-    unfold grown.links(a, b)
   }
 
   // Nothing else is linked to `a`, since these can be split from the rest.
@@ -257,17 +201,11 @@ proof fn newest_joins_one(recent: Window, fingerprint: u64, neighbors: [Member],
     }),
   }
 
-  prove recent.is_spared_by(with_a) by {
-    close_comments_are_linked(recent)
-    unfold recent.is_spared_by(with_a)
-  }
+  prove recent.is_spared_by(with_a) by { close_comments_are_linked(recent) }
 
   prove every neighbor in neighbors { with_a.side(neighbor.serial) == is_joined }
-  prove grown.is_spared_by(with_a) and with_a.side(a)
   prove every b in recent.first..newest + 1 {
     if grown.links(a, b) { with_a.side(b) }
-  } by {
-    unfold grown.links(a, b)
   }
 }
 
@@ -282,8 +220,6 @@ proof fn chains_go_on(recent: Window, from: Int, last: Int, next: Int) {
     reaches(recent, from, next)
   }
 
-  unfold reaches(recent, from, last)
-  unfold reaches(recent, from, next)
   prove every chain: Chain {
     if recent.leads(chain, from, last) and recent.are_close(last, next) {
       recent.leads(Chain { serials: chain.serials + [next] }, from, next)
@@ -297,6 +233,4 @@ proof fn chains_stay_on_one_side(recent: Window, chain: Chain, split: Split) {
       and every at in 1..serials.size { recent.are_close(serials[at - 1], serials[at]) } {
     every at in 0..serials.size { split.side(serials[at]) == split.side(serials[0]) }
   }
-
-  unfold recent.is_spared_by(split)
 }
