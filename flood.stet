@@ -251,45 +251,17 @@ pub fn Detector.floods(self, now: Moment) -> List<Flood<Id>> {
   }
 
   var found = @groups.list(@expired_count(now), @settings.min_flood_size)
+  spec listed = found
   found.sort_by(group => (-group.serials().size, group.serials()[0]))
-  prove every group in found {
-    recent.is_group(group.members()) and group.members().size >= @settings.min_flood_size
-  }
-
-  prove every serial in recent.first..recent.end() {
-    if @is_flood(recent, serial) {
-      any group in found { lists(group.members(), serial) }
-    }
-  }
-
-  prove every group in found {
-    every member in group.members() {
-      recent.group_of(member.serial) == serials_of(group.members())
-    }
-  } by {
-    window.group_is_among(recent, group.members(), member.serial)
-  }
-
+  proof sorting_keeps_groups(recent, listed, found, @settings.min_flood_size)
   var floods = List<Flood<Id>>()
   for at, group in found {
-    invariant floods.size == at
-    invariant every done, flood in floods { flood.ids.size == found[done].members().size }
-    invariant every done, flood in floods { @describes(flood, serials_of(found[done].members())) }
+    invariant floods.size == at and @are_floods_of(floods, found)
 
     floods.push(@flood_of(group))
   }
 
-  prove every at, flood in floods {
-    serial = found[at].members()[0].serial
-    recent.first <= serial < recent.end()
-      and @is_flood(recent, serial)
-      and @describes(flood, recent.group_of(serial))
-      and not @has_expired(flood.example, now)
-      and now.micros() < flood.first_at.micros() + @settings.window.micros()
-  } by {
-    unfold @describes(flood, serials_of(found[at].members()))
-  }
-
+  proof floods_are_the_groups(self, now, found, floods)
   floods
 }
 
@@ -344,12 +316,7 @@ pub fn Detector.neighbors(self, fingerprint: u64, now: Moment) -> List<Neighbor<
   expired = @expired_count(now)
   first_live = @first_serial + expired
   live = found[found.partition_point(member => member.serial < first_live)..]
-  prove every member in found { @index.window.has_near(fingerprint, member) }
-  prove every member: Member {
-    live.has(member) == (found.has(member) and member.serial >= first_live)
-  }
-
-  proof near_members_are_the_close_comments(self, fingerprint, expired, live)
+  proof live_members_are_the_close_comments(self, fingerprint, expired, found, live.size)
   live.map(member => Neighbor {
     id: @comments[member.serial - @first_serial].id,
     distance: distance(member.fingerprint, fingerprint),

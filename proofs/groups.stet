@@ -207,3 +207,76 @@ proof fn group_stays_whole(recent: Window, members: [Member], from: Int, gone: I
     window.stay_linked(recent, from, a.serial, b.serial)
   }
 }
+
+// Two comments have the same number exactly when they're linked, except that the `broken` groups
+// may have yet to be split.
+spec fn Groups.is_valid_except(self, broken: [u32]) -> Bool {
+  @are_rosters_right() and @lists_all_but([]) and @agrees_with_links(broken)
+}
+
+spec fn Groups.number_of(self, serial: Int) -> u32 {
+  @numbers.items().get(serial - @links.first_serial) else alone
+}
+
+spec fn Groups.are_together(self, a: Int, b: Int) -> Bool {
+  a == b or @number_of(a) == @number_of(b) and @number_of(a) != alone
+}
+
+spec fn Groups.members_of(self, group: Int) -> [Member] {
+  if 0 <= group < @rosters.size { @rosters[group].items } else { [] }
+}
+
+// Whether a comment is alone, or is in its group's roster.
+spec fn Groups.is_listed(self, serial: Int) -> Bool {
+  @number_of(serial) == alone or lists(@members_of(@number_of(serial)), serial)
+}
+
+spec fn Groups.lists_all_but(self, waiting: [Member]) -> Bool {
+  every serial in @window().first..@window().end() { @is_listed(serial) != lists(waiting, serial) }
+}
+
+// A roster only has comments that are in the window, and that have its number.
+spec fn Groups.are_rosters_right(self) -> Bool {
+  @numbers.size == @window().end() - @window().first
+    and @rosters.size <= alone
+    and (every group, roster in @rosters {
+      every member in roster.items { @window().has(member) and @number_of(member.serial) == group }
+    })
+    and every later, group in @vacant {
+      group < @rosters.size
+        and @rosters[group].items == []
+        and every earlier in 0..later { @vacant[earlier] != group }
+    }
+}
+
+spec fn Groups.agrees_with_links(self, broken: [u32]) -> Bool {
+  recent = @window()
+  every a in recent.first..recent.end() {
+    every b in recent.first..recent.end() {
+      if @is_listed(a) and @is_listed(b) {
+        if recent.links(a, b) {
+          @are_together(a, b)
+        } else {
+          not @are_together(a, b) or broken.has(@number_of(a))
+        }
+      }
+    }
+  }
+}
+
+spec fn Groups.size_of(self, serial: Int) -> Int {
+  if @number_of(serial) == alone { 1 } else { @members_of(@number_of(serial)).size }
+}
+
+// Whether `parts` are groups, and have each of `members` once.
+spec fn are_parts_of(recent: Window, parts: [Roster], members: [Member]) -> Bool {
+  (every part in parts {
+    recent.is_group(part.items) and every member in part.items { members.has(member) }
+  })
+    and (every member in members {
+      any part in parts { part.items.has(member) }
+    })
+    and every later, part in parts {
+      every earlier in 0..later { have_none_in_common(part.items, parts[earlier].items) }
+    }
+}
