@@ -12,6 +12,8 @@
 5. What a comment quotes has no effect on its fingerprint or its length.
 6. The detector never holds more comments than its capacity, however many arrive.
 7. A flood's example is one of its own comments, and is still in the window.
+8. An unexpired comment is only dropped to make room in a full detector. It's the oldest, and it's counted.
+9. A comment that's too short or out of order changes nothing, and no comment affects the length or fingerprint of another.
 
 ## Other rules
 - Accents, punctuation, emoji and invisible characters are ignored, and styled letters such as 𝐟 or ｆ count as plain ones. Look-alikes from other scripts, such as a Cyrillic о, are different letters.

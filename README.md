@@ -74,16 +74,21 @@ In the first load the detector peaks at about 47 MB. Three quarters of that is e
 Splitting a group takes time in proportion to its size. That's rare unless `max_distance` is so large that unrelated comments chain together, as they do at about 16 in a full window.
 
 ## What's proved, and what's tested
-Proved, for calls that return:
-- A detector never holds more comments than its capacity.
-- A comment whose length is below the minimum gets `:too_short` and changes nothing but a scratch buffer, so it isn't held and can't count later. Measuring that length is only tested, and so is that what's left in the buffer has no effect.
-- After a comment is accepted, or after `expire`, no expired comment is held. The point at which `floods` and `neighbors` cut off expired comments is exact. That the groups and the tables then leave them out is only tested.
-- `add` fails only for a comment that's out of order, and then changes nothing but that buffer.
-- Any two fingerprints within the chosen distance are within the limits of at least one of the six tables, and the bits that a table keeps are enough to look the fingerprint up. That a search applies those limits, finds the copies that a flood keeps outside the tables, and returns nothing too far, is only tested.
+The proofs are about the code that runs, vector code included, and cover every call that returns. They're checked here for `Int` ids. The detector's claims are in flood.stet, what a group is in window.stet, and the rules that compare two texts in proved.stet.
 
-Tested:
-- Verdicts, floods, examples and neighbors are compared with a plain list that's searched from scratch, and searches with a scan of a full window. The answers to the five-hour load are checked against a digest from the slower version before this one.
-- Capitalization and spacing never change a fingerprint. That's tried on every Unicode character that has a case or is a space, and on generated texts. With `:marks_and_lines`, line breaks decide which text is quoted, so moving one can change it.
-- Quoted text has no effect, and the fast normalizer and SimHash agree with plain ones.
+Proved:
+- **Nothing close is missed.** `neighbors` returns exactly the unexpired comments within `max_distance` bits, oldest first, each with its distance.
+- **Comments are kept until they expire.** `expire` drops exactly the expired ones. So does `add` when it accepts a comment, which it then holds with its id, time, excerpt and fingerprint. It evicts one only if the unexpired comments fill the detector. That one is the oldest, and `evicted` counts it. So a detector never holds more than its capacity.
+- **A short or out-of-order comment changes nothing.** A comment gets `:too_short` exactly when its length is below the minimum, and otherwise `add` fails exactly when it's out of order.
+- **Expired comments count for nothing, not even as a link.** A verdict is right for the group that chains of close, unexpired comments make: its size, and whether part of it was already a flood. `floods` lists every such group that's large enough and no other, largest first, each with its ids, its times, and one of its own comments as the example. Which one is chosen is only tested, and so are the order of floods of one size, and that none is listed twice.
+- **A comment's length and fingerprint depend only on its text and `quoting`,** and not on earlier comments. The length counts the characters outside quotes that have letters, and the fingerprint is the majority vote of the different phrases that those spell. Which letters a character has is only tested, and so is which lines `:marks_and_lines` leaves out.
+- **With the default `quoting`, spacing and quoted text never change a fingerprint or a length.** That covers adding or removing any Unicode space, and any quote that doesn't follow an unclosed quotation mark.
+- **With the default `quoting`, replacing part of a text by one with the same letters never changes a fingerprint,** if neither part has a quotation mark. Capitalization is such a change. That every character has the same letters in upper, lower and title case isn't proved, but a test tries every one in Unicode.
 
-Indexes and sums that aren't proved are checked at run time.
+Only tested, besides the parts named above:
+- With `:marks_and_lines`, capitalization, spacing and quoted text don't change a fingerprint. But line breaks then decide which text is quoted, so moving one can change it.
+- A light edit moves a fingerprint only a little.
+- Calls end, and don't panic. Indexes and sums that aren't proved are checked at run time.
+- Memory stays bounded as the window turns over. The proved limit is on the number of comments.
+
+Tests also compare verdicts, floods, examples and neighbors with a plain list that's searched from scratch, searches with a scan of a full window, and the fast normalizer and SimHash with plain ones. The answers to the five-hour load are checked against a digest from before the package was tuned.
