@@ -291,12 +291,9 @@ fn Groups.split(edit self, take broken: List<u32>) {
   proved require @is_valid_except(broken)
   claim @is_valid_except([]) and identical(@links, old @links)
 
-  broken.sort()
-  broken.dedup()
-  broken.retain(group => @rosters[group].size() > 0)
+  keep_occupied(edit broken, @rosters)
   prove every serial in @window().first..@window().end() {
-    @number_of(serial) == alone
-      or broken.has(@number_of(serial)) == (old broken).has(@number_of(serial))
+    @number_of(serial) == alone or @members_of(@number_of(serial)).size > 0
   } by {
     prove @is_listed(serial)
   }
@@ -310,6 +307,18 @@ fn Groups.split(edit self, take broken: List<u32>) {
   }
 
   @part_of = part_of
+}
+
+// Leaves one of each group that still has members.
+fn keep_occupied(edit numbers: List<u32>, rosters: [Roster]) {
+  claim every group in old numbers {
+    if group < rosters.size and rosters[group].items.size > 0 { numbers.has(group) }
+  }
+
+  numbers.sort()
+  numbers.dedup()
+  prove every group in old numbers { numbers.has(group) }
+  numbers.retain(group => rosters[group].size() > 0)
 }
 
 fn Groups.regroup(
