@@ -74,7 +74,7 @@ In the first load the detector peaks at about 47 MB. Three quarters of that is e
 Splitting a group takes time in proportion to its size. That's rare unless `max_distance` is so large that unrelated comments chain together, as they do at about 16 in a full window.
 
 ## What's proved, and what's tested
-The proofs are about the code that runs, vector code included, and cover every call that returns. They're checked here for `Int` ids. The detector's claims are in flood.stet, what a group is in window.stet, and the rules that compare two texts in proved.stet.
+The proofs are about the code that runs, vector code included, and cover every call that returns. They're checked here for `Int` ids. A program that imports the package proves some of them again for its own ids, which adds about a minute to its first `stet prove`. The detector's claims are in flood.stet, what a group is in window.stet, and the rules that compare two texts in proved.stet.
 
 Proved:
 - **Nothing close is missed.** `neighbors` returns exactly the unexpired comments within `max_distance` bits, oldest first, each with its distance.
