@@ -189,10 +189,6 @@ inline fn Groups.move_with(edit self, neighbor: Member, group: u32, edit movers:
   }
 
   @renumber(movers[moved..], group)
-  prove every serial in @window().first..@window().end() {
-    @is_listed(serial)
-      == ((old self).is_listed(serial) and not (old self).are_together(serial, neighbor.serial))
-  }
 }
 
 // Puts the newest comment in a group's roster, with those that were waiting for it.
@@ -317,7 +313,6 @@ fn keep_occupied(edit numbers: List<u32>, rosters: [Roster]) {
 
   numbers.sort()
   numbers.dedup()
-  prove every group in old numbers { numbers.has(group) }
   numbers.retain(group => rosters[group].size() > 0)
 }
 

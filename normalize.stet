@@ -206,7 +206,6 @@ simd fn Normalizer.read_outside_marks(edit self, text: Str) -> Size {
     if unusual == 0 {
       spec before = reading
       reading.size += pack_ascii(view, plain, edit reading.kept[reading.size..][..block_size])
-      prove reading.kept[..before.size] == before.kept[..before.size]
       proof plain_block_is_read(
         text, at, plain, reading.kept, before.size, reading.extra, block_size,
       )

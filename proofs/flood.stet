@@ -56,10 +56,6 @@ proof fn live_members_are_the_close_comments<Id: Owned + Copy>(
     identical(close[at], detector.held[member.serial - detector.first_serial])
   }
 
-  prove every member: Member {
-    live.has(member) == (found.has(member) and member.serial >= first_live)
-  }
-
   near_members_are_the_close_comments(detector, fingerprint, expired, live)
 }
 

@@ -91,10 +91,7 @@ proof fn crowd_is_on_one_side(recent: Window, members: [Member], split: Split, a
     split.side(member.serial) == split.side(members[members.size - 1].serial)
   }
 
-  if at < members.size - 1 {
-    crowd_is_on_one_side(recent, members, split, at + 1)
-    prove any newer in members[at + 1..] { recent.are_close(newer.serial, members[at].serial) }
-  }
+  if at < members.size - 1 { crowd_is_on_one_side(recent, members, split, at + 1) }
 }
 
 proof fn crowd_stays_linked(

@@ -95,8 +95,6 @@ proof fn parts_are_closed(all: Links, serials: [Int], from: Int, part_of: [u32],
   } by {
     links_are_real(all, all.first_serial + at, from)
   }
-
-  unfold are_spared(all.nodes.items(), all.first_serial, from, split)
 }
 
 proof fn skipping_changes_nothing(
@@ -183,7 +181,6 @@ proof fn pushing_keeps_the_rule(
   claim obey_the_rule(after, recent.with_newest(fingerprint))
 
   grown = recent.with_newest(fingerprint)
-  unfold obey_the_rule(before, recent)
   prove every from in recent.first..recent.end() + 2 {
     every split: Split {
       are_spared(after, recent.first, from, split) == grown.since(from).is_spared_by(split)

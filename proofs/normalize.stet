@@ -104,8 +104,6 @@ proof fn ranks_add_up(mask: u64, eighth: Int) {
     bytes_count_their_bits(mask, eighth, bit - 8 * eighth)
     rank_within_byte(mask, eighth, bit - 8 * eighth)
   }
-
-  rank_within_byte(mask, eighth, 8)
 }
 
 proof fn rank_within_byte(mask: u64, eighth: Int, k: Int) {

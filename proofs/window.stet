@@ -41,8 +41,6 @@ pub proof fn neighbors_stand_for_all(
           split.side(serial) == split.side(neighbor.serial)
         }
       }
-    } by {
-      unfold recent.since(serial).is_spared_by(split)
     }
   }
 }
