@@ -32,6 +32,17 @@ test "capitalization, spacing and quotes leave a fingerprint as it was" {
   expect fingerprint(variant) == fingerprint(paragraph)
 }
 
+test "readers who quote a passage with a quote inside it don't start a flood" {
+  (open, close) = each(("“", "”"), ("„", "“"), ("«", "»"), ("「", "」"))
+  quote = "{open}They call it {open}modernizing{close}. {paragraph}{close}"
+  var detector = Detector<Int>.new()
+  for n, reply in ["Exactly.", "Rubbish!", "Says who?", "Well put.", "I'll be there."] {
+    expect detector.add(n, "{quote} {reply}", minute(n)) == :too_short
+  }
+
+  expect fingerprint("{quote} {other_paragraph} {quote}") == fingerprint(other_paragraph)
+}
+
 test "a light edit moves a fingerprint a little, and other words move it a lot" {
   expect distance(fingerprint(altered(paragraph, each(0..10))), fingerprint(paragraph)) <= 10
   expect distance(fingerprint(other_paragraph), fingerprint(paragraph)) >= 20
