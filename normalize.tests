@@ -1,4 +1,4 @@
-import random
+import random { Rng }
 import sim
 import unicode
 import ./letters { fold_slowly }
@@ -90,6 +90,35 @@ test "what's quoted has no effect" (quoted: List<Piece>, own: List<Piece>) {
 
   line = text_of(quoted).replace("\n", "")
   expect normalize("> {line}\n{reply}", :marks_and_lines) == normalize(reply, :marks_and_lines)
+}
+
+// Writes a quote between one of `pairs` of marks, with quotes inside it up to `depth` in all.
+fn any_quote(edit rng: Rng, pairs: [Text], depth: Int) -> Text {
+  pair = pairs[rng.below(pairs.size)].char_list()
+  var quote = "{pair[0]}"
+  for _ in 0..rng.below(5) {
+    quote.add(
+      if depth > 1 and rng.chance(0.5) {
+        any_quote(edit rng, pairs, depth - 1)
+      } else {
+        "it’s theirs, ".repeat(rng.below(7))
+      }
+    )
+  }
+
+  "{quote}{pair[1]}"
+}
+
+// This knows which words are the author's because it wrote them, and not by reading the marks.
+test "just the author's words are kept, whatever the quotes around them quote" (seed: u64) {
+  var rng = random.new(seed), text = "", own = ""
+  pairs: List<Text> = [["“”", "„“", "„”"][rng.below(3)], "«»", "「」", "『』"]
+  for n in 0..1 + rng.below(4) {
+    text.add("{any_quote(edit rng, pairs[..1 + rng.below(4)], 8)} mine {n} ")
+    own.add("mine{n}")
+  }
+
+  expect own_words(text, each(Quoting.all)) == own
 }
 
 test "quotes that are never closed don't take quadratic time" {

@@ -72,15 +72,19 @@ pub fn are_spelled_alike(a: Str, b: Str) -> Bool {
   of_a.letters() == of_b.letters()
 }
 
-// `quote` runs from an opening mark to the first mark that closes it.
+// `quote` runs from an opening mark to a closing one. Marks of the same kind inside it come in
+// pairs. Or else they only open, as at each paragraph of a long quote, and nothing later pairs up.
 pub proof fn quotes_change_nothing(quoting: Str, plain: Str, before: Str, quote: Str, after: Str) {
   spec chars = utf8_chars(quote)
 
   require quoting == before + quote + after, plain == before + after
   require closes_all_quotes(utf8_chars(before), none)
-  require chars.size >= 2,
-    closes(chars[0], chars[chars.size - 1]),
-    not is_closed_in(chars[1..chars.size - 1], chars[0])
+  require chars.size >= 2, closes(chars[0], chars[chars.size - 1])
+
+  spec inside = chars[1..chars.size - 1]
+
+  require are_paired(inside, chars[0])
+    or not is_closed_in(inside, chars[0]) and has_no_stray_closer(utf8_chars(after), chars[0])
 
   claim if fingerprint(quoting) returns with_it and fingerprint(plain) returns without {
     with_it == without
@@ -111,6 +115,21 @@ fn is_mark(code: Int) -> Bool {
 
 spec fn has_no_marks(chars: [Int]) -> Bool {
   every c in chars { not opens(c) and c != Int('」') and c != Int('』') }
+}
+
+// How many more opening marks there are than closing ones.
+spec fn still_open(chars: [Int], opener: Int) -> Int {
+  chars.sum(c => if closes(opener, c) { -1 } else { Int(c == opener) })
+}
+
+spec fn has_no_stray_closer(chars: [Int], opener: Int) -> Bool {
+  every end in 0..=chars.size { still_open(chars[..end], opener) >= 0 }
+}
+
+// With the quote that they're in, the pairs go at most eight deep.
+spec fn are_paired(chars: [Int], opener: Int) -> Bool {
+  still_open(chars, opener) == 0
+    and every end in 0..=chars.size { 0 <= still_open(chars[..end], opener) < 8 }
 }
 
 spec fn closes_all_quotes(chars: [Int], opener: Int?) -> Bool {
