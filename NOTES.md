@@ -17,6 +17,7 @@
 
 ## Other rules
 - Accents, punctuation, emoji and invisible characters are ignored, and styled letters such as 𝐟 or ｆ count as plain ones. Look-alikes from other scripts, such as a Cyrillic о, are different letters.
+- A quote ends at its opening mark's partner, and marks of one kind are paired up to eight deep. If it has no partner, as when each paragraph opens the quote again, it ends at the first closing mark.
 - A quotation mark that's never closed quotes nothing, and nor do single quotation marks.
 - A phrase votes once, however often a comment repeats it.
 - A text with fewer than five letters has the fingerprint 0, so `min_length` can't be below 5.

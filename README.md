@@ -44,7 +44,9 @@ demo/main.stet is a longer example, which `stet build demo/main.stet -o tmp/demo
 | `excerpt_bytes` | 2,000 | How much of each comment is kept for review. |
 | `quoting` | `:marks` | Text in "…", “…”, „…“, «…» or 「…」 is ignored. With `:marks_and_lines`, so are lines that begin with `>`. |
 
-Pass plain text, and not HTML. Two comments are in one group if a chain of close, unexpired comments leads from one to the other.
+Pass plain text, and not HTML. A quote may hold others. But where one mark both opens and closes, as in "a "b" c", that reads as two quotes, and b counts as the author's own.
+
+Two comments are in one group if a chain of close, unexpired comments leads from one to the other.
 
 ## Choosing a distance
 These are the median distances between a passage of English and a copy with some words replaced. Unrelated passages are about 32 bits apart.
@@ -82,7 +84,7 @@ Proved:
 - **A short or out-of-order comment changes nothing.** A comment gets `:too_short` exactly when its length is below the minimum, and otherwise `add` fails exactly when it's out of order.
 - **Expired comments count for nothing, not even as a link.** A verdict is right for the group that chains of close, unexpired comments make: its size, and whether part of it was already a flood. `floods` lists every such group that's large enough and no other, largest first, each with its ids, its times, and one of its own comments as the example. Which one is chosen is only tested, and so are the order of floods of one size, and that none is listed twice.
 - **A comment's length and fingerprint depend only on its text and `quoting`,** and not on earlier comments. The length counts the characters outside quotes that have letters, and the fingerprint is the majority vote of the different phrases that those spell. Which letters a character has is only tested, and so is which lines `:marks_and_lines` leaves out.
-- **With the default `quoting`, spacing and quoted text never change a fingerprint or a length.** That covers adding or removing any Unicode space, and any quote that doesn't follow an unclosed quotation mark.
+- **With the default `quoting`, spacing and quoted text never change a fingerprint or a length.** That covers adding or removing any Unicode space. It covers a quote if each one before it has paired marks, and marks of its own kind inside it come in pairs too, up to eight deep. A quote that opens again at each paragraph is covered unless a stray closing mark follows it.
 - **With the default `quoting`, replacing part of a text by one with the same letters never changes a fingerprint,** if neither part has a quotation mark. Capitalization is such a change. That every character has the same letters in upper, lower and title case isn't proved, but a test tries every one in Unicode.
 
 Only tested, besides the parts named above:

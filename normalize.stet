@@ -13,6 +13,10 @@ pub type Quoting = marks | marks_and_lines
 // A normalizer lets go of its buffer after a text that needed more room than this.
 const max_spare_letters = 1 << 16
 
+// Marks are paired up to this deep. With no limit, a text could make each of its opening marks
+// search to the end for a partner.
+const max_nesting = 8
+
 // Holds the letters of the last text that it read, at the start of `buffer`.
 pub type Normalizer { buffer: List<Letter> = [], size: Size = 0 } where size <= buffer.size
 
@@ -48,23 +52,47 @@ pub spec fn own_characters(text: Str, quoting: Quoting) -> [Int] {
   }
 }
 
-// `opener` is the mark that began the quote that the characters start in, if there is one.
-pub spec fn outside_marks(chars: [Int], opener: Int?) -> [Int] {
+// `inside` is the quote that the characters start in, if there is one.
+pub spec fn outside_marks(chars: [Int], inside: Quote?) -> [Int] {
   opaque
 
   decreases chars.size
 
   if chars.size == 0 { return [] }
   (c, rest) = (chars[0], chars[1..])
-  if opener is some(mark) {
-    return outside_marks(rest, if closes(mark, c) { none } else { opener })
-  }
-
-  if opens(c) {
-    return outside_marks(rest, if is_closed_in(rest, c) { some(c) } else { none })
-  }
+  if inside is some(quote) { return outside_marks(rest, quote.after(c)) }
+  if opens(c) { return outside_marks(rest, quote_begun_by(c, rest)) }
 
   (if spelling(c).size == 0 { [] } else { [c] }) + outside_marks(rest, none)
+}
+
+// A quote that has yet to end. It takes `depth` more closing marks, and if it `nests`, another for
+// each time that its opening mark comes again.
+pub spec data Quote { opener: Int, nests: Bool, depth: Int = 1 }
+
+pub spec fn Quote.after(self, c: Int) -> Quote? {
+  if closes(@opener, c) {
+    if @depth > 1 { Quote { ..self, depth: @depth - 1 } } else { none }
+  } else {
+    Quote { ..self, depth: @depth + Int(@nests and c == @opener) }
+  }
+}
+
+pub spec fn Quote.ends_in(self, chars: [Int]) -> Bool {
+  opaque
+
+  decreases chars.size
+
+  if chars.size == 0 or @depth > max_nesting { return false }
+  if @after(chars[0]) is some(next) { next.ends_in(chars[1..]) } else { true }
+}
+
+// A quote ends at its opening mark's partner. If there's none, it ends at the first closing mark,
+// as a quote of several paragraphs opens each of them and only closes the last.
+pub spec fn quote_begun_by(opener: Int, rest: [Int]) -> Quote? {
+  nested = Quote { opener, nests: true }
+  flat = Quote { opener, nests: false }
+  if nested.ends_in(rest) { nested } else if flat.ends_in(rest) { flat } else { none }
 }
 
 pub spec fn opens(c: Int) -> Bool {
@@ -87,8 +115,6 @@ pub spec fn closes(opener: Int, c: Int) -> Bool {
     or opener == Int('「') and c == Int('」')
     or opener == Int('『') and c == Int('』')
 }
-
-pub spec fn is_closed_in(chars: [Int], opener: Int) -> Bool { chars.any(c => closes(opener, c)) }
 
 // The letters that a code point stands for, which never depend on what's around it.
 pub spec fn spelling(code: Int) -> [Letter] {
@@ -282,7 +308,9 @@ inline fn Reading.add_uncommon(edit self, text: Str, at: Size, code: ProofOnly<u
   }
 
   if @never_closed.has(c) { return none }
-  if end_of_quote(text, at + 1, c) is some(end) {
+  found =
+    end_of_quote(text, at + 1, c, nests: true) else end_of_quote(text, at + 1, c, nests: false)
+  if found is some(end) {
     proof quote_is_read(text, at, end, @kept[..@size], @size - @extra)
     return end
   }
@@ -382,34 +410,44 @@ inline fn code_of(first: u8, second: u8, third: u8) -> u16 {
   }
 }
 
-// Returns the offset just past the first mark at or after `from` that closes a quote. The marks
-// that close one kind of quote all begin with the same byte.
-fn end_of_quote(text: Str, from: Size, opener: Char) -> Size? {
+// Returns the offset just past the mark that ends a quote, whose text begins at `from`. The marks
+// that open and close one kind of quote all begin with the same byte.
+fn end_of_quote(text: Str, from: Size, opener: Char, nests: Bool) -> Size? {
+  spec quote = Quote { opener: Int(opener), nests }
+  claim (result is not none) == quote.ends_in(chars_from(text, from))
   claim if result is some(end) {
     from < end <= text.size
-      and is_closed_in(chars_from(text, from), Int(opener))
-      and outside_marks(chars_from(text, from), Int(opener))
-        == outside_marks(chars_from(text, end), none)
+      and outside_marks(chars_from(text, from), quote) == outside_marks(chars_from(text, end), none)
   } else {
-    is_never_closed(text, from, Int(opener))
+    nests or is_never_closed(text, from, Int(opener))
   }
 
-  marks = try closers(opener)
-  var at = from
-  while at < text.size {
-    invariant from <= at and every done in from..at { not closes_at(text, done, Int(opener)) }
+  marks = closers(opener) else panic("the mark opens a quote")
+  var at = from, depth = 1
+  while at < text.size and depth <= max_nesting {
+    invariant from <= at and depth >= 1
+    invariant goes_on(text, from, quote, at, Quote { ..quote, depth })
+    invariant nests
+      or depth == 1 and every done in from..at { not closes_at(text, done, Int(opener)) }
 
     proof closers_are_right(opener, marks, text)
-    at += try text.bytes[at..].find(marks[0])
-    (c, size) = char_at(text, at)
-    if is_among(c, marks) {
-      proof quote_ends_at(text, from, at, Int(opener))
-      return at + size
-    }
+    spec start = at
+    at += text.bytes[at..].find_or_end(marks[0])
+    proof other_bytes_are_passed_over(text, start, at, Quote { ..quote, depth })
+    if at == text.size { break }
 
+    (c, size) = char_at(text, at)
+    proof quoted_character_is_read(text, at, Quote { ..quote, depth })
     at += size
+    if is_among(c, marks) {
+      if depth == 1 { return at }
+      depth -= 1
+    } else if nests and c == opener {
+      depth += 1
+    }
   }
 
+  proof unfold Quote { ..quote, depth }.ends_in(chars_from(text, at))
   none
 }
 

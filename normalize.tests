@@ -32,6 +32,10 @@ test own_words {
   "a「b『c』d」e『f』"           => "ae"
   `a “b "c" d” e`                => "ae"
   "a “b\n\nc” d"                 => "ad"
+  "a “b “c” d” e “f”"            => "ae"
+  "a “b\n\n“c” d “e “f” g” h"    => "adh"
+  "a “b „c“ d” e"                => "ae"
+  `a "b "c" d" e`                => "ace"
   "don't, it’s 'fine'"           => "dontitsfine"
   `a 5" nail, “quoted” and kept` => "a5nailandkept"
   "“never closed «but» this is"  => "neverclosedthisis"
@@ -84,8 +88,11 @@ test "spacing changes nothing, even inside a word" (pieces: List<Piece>, gaps: [
 }
 
 test "what's quoted has no effect" (quoted: List<Piece>, own: List<Piece>) {
-  quote = text_of(quoted).replace("”", "")
+  var quote = text_of(quoted).replace("”", "")
   reply = text_of(own)
+
+  // A stray ” in the reply would pair up with a “ in the quote, and so make a longer one.
+  if partner(reply.char_list(), '“', "”") is not none { quote = quote.replace("“", "") }
   expect normalize("“{quote}”{reply}", :marks) == normalize(reply, :marks)
 
   line = text_of(quoted).replace("\n", "")
@@ -125,11 +132,31 @@ test "quotes that are never closed don't take quadratic time" {
   expect normalize("“a«b「c".repeat(50_000), :marks).length == 150_000
 }
 
+test "nor do opening marks that outnumber the closing ones" {
+  expect normalize("“a“b”c".repeat(50_000), :marks).length == 50_000
+}
+
+test "marks are paired eight deep, and a deeper quote ends at its first closing mark" {
+  expect own_words("{"「a".repeat(8)}{"b」".repeat(8)}c") == "c"
+  expect own_words("{"「a".repeat(9)}{"b」".repeat(9)}c") == "bbbbbbbbc"
+}
+
 test "where > quotes a line, only line breaks matter" (pieces: List<Piece>, space: u8) {
   text = text_of(pieces)
   gap = [" ", "\t", "\r", "\u{a0}"][space % 4]
   respaced = text.char_list().map(c => if c.is_space() and c != '\n' { "" } else { "{gap}{c}" })
   expect normalize(respaced.join(""), :marks_and_lines) == normalize(text, :marks_and_lines)
+}
+
+fn partner(chars: [Char], opener: Char, ends: Str) -> Size? {
+  var depth = 1
+  for at, c in chars {
+    depth += if ends.contains("{c}") { -1 } else { Int(c == opener) }
+    if depth == 0 { return at }
+    if depth > 8 { break }
+  }
+
+  none
 }
 
 fn plain_normalize(text: Str) -> Normalized {
@@ -143,7 +170,9 @@ fn plain_normalize(text: Str) -> Normalized {
     if not spelled.is_empty() {
       length += 1
     } else if closers(c) is some(ends) {
-      if chars[at..].find_where(other => ends.contains("{other}")) is some(gap) { at += gap + 1 }
+      rest = chars[at..]
+      end = partner(rest, c, ends) else rest.find_where(other => ends.contains("{other}"))
+      if end is some(gap) { at += gap + 1 }
     }
   }
 

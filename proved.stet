@@ -5,7 +5,8 @@ part proofs/proved
 
 import ./flood { Quoting, fingerprint, is_fingerprint_of }
 import ./normalize {
-  Normalizer, closes, is_closed_in, opens, outside_marks, own_characters, spelled, spelling,
+  Normalizer, Quote, closes, opens, outside_marks, own_characters, quote_begun_by, spelled,
+  spelling,
 }
 import ./simhash
 
@@ -96,11 +97,8 @@ pub proof fn quotes_change_nothing(quoting: Str, plain: Str, before: Str, quote:
   utf8_chars_join(before, after)
   closed_quotes_end_there(utf8_chars(before), chars + utf8_chars(after), none)
   closed_quotes_end_there(utf8_chars(before), utf8_chars(after), none)
-  prove (chars + utf8_chars(after))[1..] == chars[1..] + utf8_chars(after)
-  prove is_closed_in(chars[1..] + utf8_chars(after), chars[0])
-
-  unfold outside_marks(chars + utf8_chars(after), none)
-  quote_is_passed_over(chars[1..], utf8_chars(after), chars[0])
+  prove chars == [chars[0]] + inside + [chars[chars.size - 1]]
+  quote_is_passed_over(chars[0], inside, chars[chars.size - 1], utf8_chars(after))
 }
 
 spec fn is_space(code: Int) -> Bool {
@@ -117,6 +115,8 @@ spec fn has_no_marks(chars: [Int]) -> Bool {
   every c in chars { not opens(c) and c != Int('」') and c != Int('』') }
 }
 
+spec fn is_closed_in(chars: [Int], opener: Int) -> Bool { chars.any(c => closes(opener, c)) }
+
 // How many more opening marks there are than closing ones.
 spec fn still_open(chars: [Int], opener: Int) -> Int {
   chars.sum(c => if closes(opener, c) { -1 } else { Int(c == opener) })
@@ -132,18 +132,15 @@ spec fn are_paired(chars: [Int], opener: Int) -> Bool {
     and every end in 0..=chars.size { 0 <= still_open(chars[..end], opener) < 8 }
 }
 
-spec fn closes_all_quotes(chars: [Int], opener: Int?) -> Bool {
+// Whether each mark that begins a quote has its partner.
+spec fn closes_all_quotes(chars: [Int], inside: Quote?) -> Bool {
   decreases chars.size
 
-  if chars.size == 0 { return opener is none }
-  closes_all_quotes(
-    chars[1..],
-    if opener is some(mark) {
-      if closes(mark, chars[0]) { none } else { opener }
-    } else if opens(chars[0]) {
-      some(chars[0])
-    } else {
-      none
-    },
-  )
+  if chars.size == 0 { return inside is none }
+  (c, rest) = (chars[0], chars[1..])
+  if inside is some(quote) {
+    return quote.depth <= 8 and closes_all_quotes(rest, quote.after(c))
+  }
+
+  closes_all_quotes(rest, if opens(c) { Quote { opener: c, nests: true } } else { none })
 }

@@ -32,6 +32,17 @@ spec fn closes_at(text: [u8], at: Int, opener: Int) -> Bool {
   point_at(text, at) is some(c) and closes(opener, c)
 }
 
+spec fn is_mark_at(text: [u8], at: Int, opener: Int) -> Bool {
+  point_at(text, at) == opener or closes_at(text, at, opener)
+}
+
+// Whether reading on from `at`, inside `now`, comes to the same as from `from`, inside `quote`.
+spec fn goes_on(text: [u8], from: Int, quote: Quote, at: Int, now: Quote?) -> Bool {
+  (all, rest) = (chars_from(text, from), chars_from(text, at))
+  outside_marks(all, quote) == outside_marks(rest, now)
+    and quote.ends_in(all) == if now is some(open) { open.ends_in(rest) } else { true }
+}
+
 spec fn is_never_closed(text: [u8], from: Int, opener: Int) -> Bool {
   every at in from..text.size { not closes_at(text, at, opener) }
 }
@@ -157,17 +168,25 @@ proof fn character_is_read(text: [u8], at: Int, kept: [Letter], length: Int) {
     prove chars_from(text, at)[0] == c and chars_from(text, at)[1..] == chars_from(text, at + 1)
     unfold outside_marks(chars_from(text, at), none)
     unfold has_read(text, at + 1, kept + spelling(c), length + min(spelling(c).size, 1))
-    if is_never_closed(text, at + 1, c) { never_closed_has_no_closer(text, at + 1, c) }
+    if is_never_closed(text, at + 1, c) {
+      unclosed_quote_never_ends(text, at + 1, Quote { opener: c, nests: true })
+      unclosed_quote_never_ends(text, at + 1, Quote { opener: c, nests: false })
+    }
   }
 }
 
-proof fn never_closed_has_no_closer(text: [u8], at: Int, opener: Int) {
-  require is_never_closed(text, at, opener)
+proof fn unclosed_quote_never_ends(text: [u8], at: Int, quote: Quote) {
+  require is_never_closed(text, at, quote.opener)
   decreases text.size - at
 
-  claim not is_closed_in(chars_from(text, at), opener)
+  claim not quote.ends_in(chars_from(text, at))
 
-  if at < text.size { never_closed_has_no_closer(text, at + 1, opener) }
+  unfold chars_from(text, at)
+  unfold quote.ends_in(chars_from(text, at))
+  if at < text.size {
+    next = if point_at(text, at) is some(c) { quote.after(c) else quote } else { quote }
+    unclosed_quote_never_ends(text, at + 1, next)
+  }
 }
 
 proof fn common_character_is_read(text: Str, at: Int, code: u16, kept: [Letter], length: Int) {
@@ -260,29 +279,48 @@ proof fn closers_are_right(opener: Char, marks: Str, text: [u8]) {
 
   claim every c: Int { utf8_chars(marks).has(c) == closes(Int(opener), c) }
   claim marks.size > 0 and every at in 0..text.size {
-    if closes_at(text, at, Int(opener)) { text[at] == marks[0] }
+    if is_mark_at(text, at, Int(opener)) { text[at] == marks[0] }
   }
 }
 
-proof fn quote_ends_at(text: [u8], from: Int, at: Int, opener: Int) {
-  require 0 <= from <= at,
-    closes_at(text, at, opener),
-    every done in from..at { not closes_at(text, done, opener) }
-  decreases at - from
+proof fn other_bytes_are_passed_over(text: [u8], from: Int, to: Int, quote: Quote) {
+  require 0 <= from <= to <= text.size, quote.depth <= max_nesting
+  require every at in from..to { not is_mark_at(text, at, quote.opener) }
+  decreases to - from
 
-  claim is_closed_in(chars_from(text, from), opener)
-  claim outside_marks(chars_from(text, from), opener)
-    == outside_marks(chars_from(text, at + utf8_width(text[at])), none)
+  claim goes_on(text, from, quote, to, quote)
 
-  if from < at { quote_ends_at(text, from + 1, at, opener) }
+  if from < to {
+    other_bytes_are_passed_over(text, from + 1, to, quote)
+    unfold chars_from(text, from)
+    unfold outside_marks(chars_from(text, from), quote)
+    unfold quote.ends_in(chars_from(text, from))
+  }
+}
+
+proof fn quoted_character_is_read(text: [u8], at: Int, quote: Quote) {
+  require quote.depth <= max_nesting
+
+  claim if point_at(text, at) is some(c) {
+    goes_on(text, at, quote, at + utf8_width(text[at]), quote.after(c))
+  }
+
+  if point_at(text, at) is some(c) {
+    prove chars_from(text, at) == [c] + chars_from(text, at + utf8_width(text[at])) by {
+      unfold chars_from(text, at) 4
+    }
+
+    unfold outside_marks(chars_from(text, at), quote)
+    unfold quote.ends_in(chars_from(text, at))
+  }
 }
 
 proof fn quote_is_read(text: [u8], at: Int, end: Int, kept: [Letter], length: Int) {
   require has_read(text, at, kept, length)
   require point_at(text, at) is some(c)
     and opens(c)
-    and is_closed_in(chars_from(text, at + 1), c)
-    and outside_marks(chars_from(text, at + 1), c) == outside_marks(chars_from(text, end), none)
+    and outside_marks(chars_from(text, at + 1), quote_begun_by(c, chars_from(text, at + 1)))
+      == outside_marks(chars_from(text, end), none)
 
   claim has_read(text, end, kept, length)
 }

@@ -12,20 +12,33 @@ proof fn spaces_have_no_letters(code: Int) {
   claim spelling(code) == [] and not opens(code) and code != Int('」') and code != Int('』')
 }
 
-proof fn spaces_are_passed_over(chars: [Int], opener: Int?) {
+// Where a reader is after `c`, if `rest` follows it.
+spec fn next_place(inside: Quote?, c: Int, rest: [Int]) -> Quote? {
+  if inside is some(quote) {
+    quote.after(c)
+  } else if opens(c) {
+    quote_begun_by(c, rest)
+  } else {
+    none
+  }
+}
+
+spec fn is_place(inside: Quote?) -> Bool {
+  if inside is some(quote) { opens(quote.opener) } else { true }
+}
+
+proof fn spaces_end_no_quote(chars: [Int], quote: Quote) {
+  require opens(quote.opener)
   decreases chars.size
 
-  claim outside_marks(without_spaces(chars), opener) == outside_marks(chars, opener)
-  claim every mark: Int {
-    is_closed_in(without_spaces(chars), mark) == is_closed_in(chars, mark)
-  }
+  claim quote.ends_in(without_spaces(chars)) == quote.ends_in(chars)
 
+  unfold quote.ends_in(chars)
+  unfold quote.ends_in(without_spaces(chars))
   if chars.size > 0 {
     (c, rest) = (chars[0], chars[1..])
     prove chars == [c] + rest
-    spaces_are_passed_over(rest, opener)
-    spaces_are_passed_over(rest, none)
-    spaces_are_passed_over(rest, c)
+    spaces_end_no_quote(rest, quote.after(c) else quote)
     if is_space(c) {
       spaces_have_no_letters(c)
     } else {
@@ -34,73 +47,216 @@ proof fn spaces_are_passed_over(chars: [Int], opener: Int?) {
   }
 }
 
-proof fn unmarked_text_is_spelled(chars: [Int], after: [Int], opener: Int?) {
+proof fn spaces_are_passed_over(chars: [Int], inside: Quote?) {
+  require is_place(inside)
   decreases chars.size
 
-  claim if has_no_marks(chars) {
-    spelled(outside_marks(chars + after, opener))
-      == (if opener is none { spelled(chars) } else { [] }) + spelled(outside_marks(after, opener))
-  }
-
-  if chars.size > 0 {
-    unmarked_text_is_spelled(chars[1..], after, opener)
-    prove chars == [chars[0]] + chars[1..] and (chars + after)[1..] == chars[1..] + after
-    unfold outside_marks(chars + after, opener)
-  }
-}
-
-proof fn respelling_keeps_letters(before: [Int], a: [Int], b: [Int], after: [Int], opener: Int?) {
-  require has_no_marks(a), has_no_marks(b), spelled(a) == spelled(b)
-  decreases before.size
-
-  claim spelled(outside_marks(before + a + after, opener))
-    == spelled(outside_marks(before + b + after, opener))
-
-  if before.size == 0 {
-    unmarked_text_is_spelled(a, after, opener)
-    unmarked_text_is_spelled(b, after, opener)
-  } else {
-    (c, rest) = (before[0], before[1..])
-    respelling_keeps_letters(rest, a, b, after, opener)
-    respelling_keeps_letters(rest, a, b, after, none)
-    respelling_keeps_letters(rest, a, b, after, c)
-    prove (before + a + after)[1..] == rest + a + after
-      and (before + b + after)[1..] == rest + b + after
-    prove is_closed_in(rest + a + after, c) == is_closed_in(rest + b + after, c)
-    unfold outside_marks(before + a + after, opener)
-    unfold outside_marks(before + b + after, opener)
-  }
-}
-
-proof fn closed_quotes_end_there(chars: [Int], after: [Int], opener: Int?) {
-  require closes_all_quotes(chars, opener)
-  decreases chars.size
-
-  claim outside_marks(chars + after, opener)
-    == outside_marks(chars, opener) + outside_marks(after, none)
-  claim if opener is some(mark) { is_closed_in(chars, mark) }
+  claim outside_marks(without_spaces(chars), inside) == outside_marks(chars, inside)
 
   if chars.size > 0 {
     (c, rest) = (chars[0], chars[1..])
-    next = if opener is some(mark) {
-      if closes(mark, c) { none } else { opener }
-    } else if opens(c) {
-      some(c)
+    prove chars == [c] + rest
+    spaces_are_passed_over(rest, next_place(inside, c, rest))
+    unfold outside_marks(chars, inside)
+    if is_space(c) {
+      spaces_have_no_letters(c)
     } else {
-      none
+      prove without_spaces(chars) == [c] + without_spaces(rest)
+      unfold outside_marks(without_spaces(chars), inside)
+      if opens(c) {
+        spaces_end_no_quote(rest, Quote { opener: c, nests: true })
+        spaces_end_no_quote(rest, Quote { opener: c, nests: false })
+      }
     }
-
-    closed_quotes_end_there(rest, after, next)
   }
 }
 
-proof fn quote_is_passed_over(inside: [Int], after: [Int], opener: Int) {
-  require inside.size > 0,
-    closes(opener, inside[inside.size - 1]),
-    not is_closed_in(inside[..inside.size - 1], opener)
+proof fn unmarked_text_is_spelled(chars: [Int], after: [Int], inside: Quote?) {
+  require is_place(inside)
+  decreases chars.size
+
+  claim if has_no_marks(chars) {
+    spelled(outside_marks(chars + after, inside))
+      == (if inside is none { spelled(chars) } else { [] }) + spelled(outside_marks(after, inside))
+  }
+
+  if chars.size > 0 {
+    unmarked_text_is_spelled(chars[1..], after, inside)
+    prove chars == [chars[0]] + chars[1..] and (chars + after)[1..] == chars[1..] + after
+    unfold outside_marks(chars + after, inside)
+  }
+}
+
+proof fn unmarked_text_ends_no_quote(before: [Int], chars: [Int], after: [Int], quote: Quote) {
+  require opens(quote.opener), has_no_marks(chars)
+  decreases before.size + chars.size
+
+  claim quote.ends_in(before + chars + after) == quote.ends_in(before + after)
+
+  unfold quote.ends_in(before + chars + after)
+  unfold quote.ends_in(before + after)
+  if before.size > 0 {
+    unmarked_text_ends_no_quote(before[1..], chars, after, quote.after(before[0]) else quote)
+    prove (before + chars + after)[1..] == before[1..] + chars + after
+    prove (before + after)[1..] == before[1..] + after
+  } else if chars.size > 0 {
+    unmarked_text_ends_no_quote(before, chars[1..], after, quote)
+    prove (before + chars + after)[1..] == before + chars[1..] + after
+  }
+}
+
+proof fn respelling_keeps_letters(before: [Int], a: [Int], b: [Int], after: [Int], inside: Quote?) {
+  require has_no_marks(a), has_no_marks(b), spelled(a) == spelled(b), is_place(inside)
+  decreases before.size
+
+  claim spelled(outside_marks(before + a + after, inside))
+    == spelled(outside_marks(before + b + after, inside))
+
+  if before.size == 0 {
+    unmarked_text_is_spelled(a, after, inside)
+    unmarked_text_is_spelled(b, after, inside)
+  } else {
+    (c, rest) = (before[0], before[1..])
+    respelling_keeps_letters(rest, a, b, after, next_place(inside, c, rest + a + after))
+    prove (before + a + after)[1..] == rest + a + after
+      and (before + b + after)[1..] == rest + b + after
+    prove next_place(inside, c, rest + a + after) == next_place(inside, c, rest + b + after) by {
+      if opens(c) {
+        unmarked_text_ends_no_quote(rest, a, after, Quote { opener: c, nests: true })
+        unmarked_text_ends_no_quote(rest, a, after, Quote { opener: c, nests: false })
+        unmarked_text_ends_no_quote(rest, b, after, Quote { opener: c, nests: true })
+        unmarked_text_ends_no_quote(rest, b, after, Quote { opener: c, nests: false })
+      }
+    }
+
+    unfold outside_marks(before + a + after, inside)
+    unfold outside_marks(before + b + after, inside)
+  }
+}
+
+proof fn closed_quotes_end_there(chars: [Int], after: [Int], inside: Quote?) {
+  require closes_all_quotes(chars, inside)
+  decreases chars.size
+
+  claim outside_marks(chars + after, inside)
+    == outside_marks(chars, inside) + outside_marks(after, none)
+  claim if inside is some(quote) { quote.ends_in(chars) and quote.ends_in(chars + after) }
+
+  if chars.size > 0 {
+    (c, rest) = (chars[0], chars[1..])
+    prove (chars + after)[1..] == rest + after
+    unfold outside_marks(chars + after, inside)
+    unfold outside_marks(chars, inside)
+    if inside is some(quote) {
+      closed_quotes_end_there(rest, after, quote.after(c))
+      unfold quote.ends_in(chars)
+      unfold quote.ends_in(chars + after)
+    } else {
+      closed_quotes_end_there(
+        rest,
+        after,
+        if opens(c) { Quote { opener: c, nests: true } } else { none },
+      )
+    }
+  }
+}
+
+proof fn pairs_are_passed_over(inside: [Int], closer: Int, after: [Int], quote: Quote) {
+  require quote.nests, closes(quote.opener, closer)
+  require quote.depth + still_open(inside, quote.opener) == 1
+  require every end in 0..=inside.size {
+    1 <= quote.depth + still_open(inside[..end], quote.opener) <= 8
+  }
+
   decreases inside.size
 
-  claim outside_marks(inside + after, opener) == outside_marks(after, none)
+  spec all = inside + [closer] + after
+  claim quote.ends_in(all) and outside_marks(all, quote) == outside_marks(after, none)
 
-  if inside.size > 1 { quote_is_passed_over(inside[1..], after, opener) }
+  prove still_open(inside[..0], quote.opener) == 0
+  unfold quote.ends_in(all)
+  unfold outside_marks(all, quote)
+  if inside.size > 0 {
+    counts_begin_with_the_first(inside, quote.opener)
+    prove all[1..] == inside[1..] + [closer] + after
+    pairs_are_passed_over(inside[1..], closer, after, quote.after(inside[0]) else quote)
+  }
+}
+
+proof fn counts_begin_with_the_first(chars: [Int], opener: Int) {
+  require chars.size > 0
+
+  spec first = if closes(opener, chars[0]) { -1 } else { Int(chars[0] == opener) }
+  claim still_open(chars[..1], opener) == first
+  claim still_open(chars, opener) == first + still_open(chars[1..], opener)
+  claim every end in 0..chars.size {
+    still_open(chars[1..][..end], opener) == still_open(chars[..end + 1], opener) - first
+  } by {
+    prove chars[..end + 1] == [chars[0]] + chars[1..][..end]
+  }
+}
+
+proof fn first_closer_ends_a_flat_quote(inside: [Int], closer: Int, after: [Int], opener: Int) {
+  require closes(opener, closer), not is_closed_in(inside, opener)
+  decreases inside.size
+
+  spec (all, quote) = (inside + [closer] + after, Quote { opener, nests: false })
+  claim quote.ends_in(all) and outside_marks(all, quote) == outside_marks(after, none)
+
+  unfold quote.ends_in(all)
+  unfold outside_marks(all, quote)
+  if inside.size > 0 {
+    prove all[1..] == inside[1..] + [closer] + after
+    first_closer_ends_a_flat_quote(inside[1..], closer, after, opener)
+  }
+}
+
+proof fn too_few_closers_end_no_quote(chars: [Int], quote: Quote) {
+  require quote.nests
+  require every end in 0..=chars.size { quote.depth + still_open(chars[..end], quote.opener) >= 1 }
+  decreases chars.size
+
+  claim not quote.ends_in(chars)
+
+  unfold quote.ends_in(chars)
+  if chars.size > 0 {
+    counts_begin_with_the_first(chars, quote.opener)
+    too_few_closers_end_no_quote(chars[1..], quote.after(chars[0]) else quote)
+  }
+}
+
+proof fn nothing_later_is_a_partner(inside: [Int], closer: Int, after: [Int], quote: Quote) {
+  require quote.nests, quote.depth >= 1, closes(quote.opener, closer)
+  require not is_closed_in(inside, quote.opener), has_no_stray_closer(after, quote.opener)
+  decreases inside.size
+
+  spec all = inside + [closer] + after
+  claim if quote.ends_in(all) { outside_marks(all, quote) == outside_marks(after, none) }
+
+  unfold quote.ends_in(all)
+  unfold outside_marks(all, quote)
+  if inside.size > 0 {
+    prove all[1..] == inside[1..] + [closer] + after
+    nothing_later_is_a_partner(inside[1..], closer, after, quote.after(inside[0]) else quote)
+  } else if quote.after(closer) is some(outer) {
+    too_few_closers_end_no_quote(after, outer)
+  }
+}
+
+proof fn quote_is_passed_over(opener: Int, inside: [Int], closer: Int, after: [Int]) {
+  require closes(opener, closer)
+  require are_paired(inside, opener)
+    or not is_closed_in(inside, opener) and has_no_stray_closer(after, opener)
+
+  spec all = [opener] + inside + [closer] + after
+  claim outside_marks(all, none) == outside_marks(after, none)
+
+  prove all[1..] == inside + [closer] + after
+  unfold outside_marks(all, none)
+  if are_paired(inside, opener) {
+    pairs_are_passed_over(inside, closer, after, Quote { opener, nests: true })
+  } else {
+    nothing_later_is_a_partner(inside, closer, after, Quote { opener, nests: true })
+    first_closer_ends_a_flat_quote(inside, closer, after, opener)
+  }
 }
