@@ -81,6 +81,22 @@ test "short comments never warn, however they're padded" {
   expect detector.size() == 0
 }
 
+test "accents outside the Latin alphabet don't make a short comment long, or disguise a copy" {
+  (plain, ornate) = each(
+    (
+      "بسم الله الرحمن الرحيم، السلام عليكم ورحمة الله",
+      "بِسْمِ اللَّهِ الرَّحْمَٰنِ الرَّحِيمِ، السَّلَامُ عَلَيْكُمْ وَرَحْمَةُ اللَّهِ",
+    ),
+    ("המקום ינחם אתכם בתוך שאר אבלי ציון וירושלים", "הַמָּקוֹם יְנַחֵם אֶתְכֶם בְּתוֹךְ שְׁאָר אֲבֵלֵי צִיּוֹן וִירוּשָׁלַיִם"),
+    ("مبروك", "مب{"\u{640}".repeat(60)}روك"),
+    ("Thanks", "Tha{"\u{489}".repeat(60)}nks"),
+  )
+
+  var detector = Detector<Int>.new()
+  for n in 0..5 { expect detector.add(n, ornate, minute(n)) == :too_short }
+  expect fingerprint(ornate) == fingerprint(plain)
+}
+
 test "a comment of exactly the minimum length counts" {
   var detector = Detector<Text>.new(Settings { min_length: 5, min_flood_size: 2 })
   expect detector.add("first", "Hello", minute(0)) == :no_flood
