@@ -51,3 +51,34 @@ test "the shortcuts agree with folding slowly" {
     expect letters == fold_slowly(c)
   }
 }
+
+fn is_mark(c: Char) -> Bool { unicode.category(c).label[0] == 'M' }
+
+fn is_diacritic(c: Char) -> Bool {
+  ranges = unicode.property_ranges("Diacritic") else panic("Unicode has that property")
+  ranges.chunks(2).any(range => range[0] <= Int(c) <= range[1])
+}
+
+// These are the blocks from Latin to Arabic and Syriac, with their extensions and other forms.
+fn is_from_an_alphabet(c: Char) -> Bool {
+  Int(c) is 0..=0x77f | 0x860..=0x8ff | 0x1ab0..=0x1aff | 0x1dc0..=0x20ff | 0x2de0..=0x2dff
+    or Int(c) is 0xa640..=0xa67e | 0xa69e | 0xa69f | 0xfb00..=0xfeff | 0x10ec0..=0x10eff
+}
+
+// The Greek iota subscript is a letter, since its capital is one.
+test "in an alphabet, no mark or accent has a letter, in any of its forms" {
+  every_character(c => if is_from_an_alphabet(c) {
+    parts = unicode.nfkd("{c}").replace(" ", "").char_list()
+    if not parts.has('\u{345}') and parts.all(part => is_mark(part) or is_diacritic(part)) {
+      expect folded("{c}") == ""
+    }
+  })
+}
+
+test "the marks that spell words in South Asia and Japan stay" {
+  every_character(c => {
+    if Int(c) is 0x780..=0x7bf | 0x900..=0x94f | 0x955..=0x109f | 0x3099 | 0x309a and is_mark(c) {
+      expect folded("{c}") == unicode.nfkd("{c}")
+    }
+  })
+}
