@@ -16,7 +16,8 @@
 9. A comment that's too short or out of order changes nothing, and no comment affects the length or fingerprint of another.
 
 ## Other rules
-- Accents, punctuation, emoji and invisible characters are ignored, and styled letters such as 𝐟 or ｆ count as plain ones. Look-alikes from other scripts, such as a Cyrillic о, are different letters.
+- Accents, punctuation, symbols and invisible characters are ignored, and so are Arabic and Hebrew vowel points, and the tatweel. The marks of scripts such as Devanagari and Thai count as letters.
+- A character that Unicode defines as a form of some letters counts as those, as 𝐟, ｆ and ™ do. Other emoji are ignored, even 🅵. Look-alikes, such as a Cyrillic о, are different letters.
 - A quote ends at its opening mark's partner, and marks of one kind are paired up to eight deep. If it has no partner, as when each paragraph opens the quote again, it ends at the first closing mark.
 - A quotation mark that's never closed quotes nothing, and nor do single quotation marks.
 - A phrase votes once, however often a comment repeats it.

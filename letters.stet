@@ -12,8 +12,8 @@ pub type Letter = u32
 pub const no_letter: u16 = 0
 pub const uncommon: u16 = 1
 
-// Folding slowly takes about a microsecond, and these are everyday characters in German, Arabic,
-// Japanese and the languages of South Asia.
+// Folding slowly takes about a microsecond, and these are everyday characters in German, Japanese
+// and the languages of South Asia.
 const two_letters: Map<Char, [Letter; 2]> = pairs_below(0x3100)
 
 // Gives each letter that `c` stands for to `emit`. Spaces, punctuation, symbols and accents have
@@ -103,13 +103,20 @@ pub fn fold_slowly(c: Char) -> List<Letter> {
 }
 
 fn is_kept(c: Char) -> Bool {
-  if unicode.is_default_ignorable(c) or is_accent(c) { return false }
+  if unicode.is_default_ignorable(c) { return false }
 
-  // Other marks stay, because they're the vowels of scripts such as Devanagari and Thai.
-  unicode.category(c).label[0] is 'L' | 'N' | 'M'
+  category = unicode.category(c).label
+  if category[0] == 'M' or category == "Lm" { spells_words(c) } else { category[0] is 'L' | 'N' }
 }
 
-// These are Unicode's blocks of combining diacritical marks.
-fn is_accent(c: Char) -> Bool {
-  Int(c) is 0x300..=0x36f | 0x1ab0..=0x1aff | 0x1dc0..=0x1dff | 0x20d0..=0x20ff | 0xfe20..=0xfe2f
+// Marks and modifier letters are the vowels of scripts such as Devanagari and Thai. In the scripts
+// listed here they're accents or ornaments, which a writer may well leave out.
+fn spells_words(c: Char) -> Bool {
+  match unicode.script(c) {
+    :greek | :coptic | :cyrillic | :armenian | :hebrew | :arabic | :syriac => false
+
+    // So are those that several scripts share, apart from Japanese ones such as ー.
+    :common | :inherited => c is '\u{3031}'..='\u{30ff}'
+    else => true
+  }
 }

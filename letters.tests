@@ -19,6 +19,8 @@ test folded {
   "ｆｒｅｅ 𝐟𝐫𝐞𝐞 ﬁ"            => "freefreefi"
   "fr\u{200b}e\u{ad}e\u{3164}" => "free"
   "हिंदी 中文"                  => "हिंदी中文"
+  "أَهْـلاً don\u{2bc}t"          => "اهلاdont"
+  "ビール ﾋﾞｰﾙ 人々"           => "ヒ\u{3099}ールヒ\u{3099}ール人々"
   "… 👍 $ \u{0}"               => ""
 }
 
