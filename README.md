@@ -67,13 +67,14 @@ test/newspaper.stet and test/full_window.stet time these loads, with the default
 |-|-|
 | Five hours of 100,000 comments, with 102 floods, and a listing after every 1,000 comments | 1.3 s |
 | Adding a comment to a window of 100,000 | 2 to 2.5 µs |
-| Adding a copy, in a flood of any size from 500 to 100,000 | 1 to 2 µs |
+| Adding a copy with one word replaced, in a flood of any size from 500 to 100,000 | 1 to 2 µs |
+| Adding a copy with ten of its sixty words replaced, in a flood that fills the window | 50 to 100 µs |
 | Listing the floods | about 10 ns for each comment in them |
 | Adding a comment of 11 MB | 0.2 s |
 
 In the first load the detector peaks at about 47 MB. Three quarters of that is excerpts, which `excerpt_bytes` can shorten.
 
-Splitting a group takes time in proportion to its size. That's rare unless `max_distance` is so large that unrelated comments chain together, as they do at about 16 in a full window.
+Copies that are only just close to each other are the slow case, and each takes longer the more of them there are. A search has to look through many of them, and their group keeps splitting as they expire, which takes time in proportion to its size. With a `max_distance` of 3, even light edits do that, and a full window of them took 400 µs a copy. Groups also split often if `max_distance` is so large that unrelated comments chain together, as they do at about 16 in a full window.
 
 ## What's proved, and what's tested
 The proofs are about the code that runs, vector code included, and cover every call that returns. They're checked here for `Int` ids. A program that imports the package proves some of them again for its own ids, which adds about a minute to its first `stet prove`. The detector's claims are in flood.stet, what a group is in window.stet, and the rules that compare two texts in proved.stet.

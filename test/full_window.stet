@@ -68,6 +68,25 @@ fn nothing_but_copies(edit rng: Rng, count: Size) {
   check(sizes == [count], "the copies make one flood")
 }
 
+// Many of these copies hang on to the flood by one other, so it keeps splitting as they expire.
+fn heavily_edited_copies(edit rng: Rng) {
+  pasted = any_paragraph(edit rng)
+  texts = List.filled_by(120_000, _ => {
+    var words = copy pasted
+    for _ in 0..10 { words[rng.below(words.size)] = any_word(edit rng) }
+    words.join(" ")
+  })
+
+  detector = add_all("heavily edited copies", texts)
+  now = Moment.from_ms(texts.size)
+  members = Set.of(detector.floods(now)[0].ids)
+  for id in 20_000..texts.size by 20 {
+    neighbors = detector.neighbors(flood.fingerprint(texts[id]), now)
+    is_near_a_member = neighbors.any(near => near.id != id and members.has(near.id))
+    check(members.has(id) == is_near_a_member, "the flood has just the copies that are close to it")
+  }
+}
+
 fn long_comments(edit rng: Rng) {
   text = List.filled_by(2_000_000, _ => any_word(edit rng)).join(" ")
   detector = add_all("comments of {text.size} bytes", List.filled(5, text))
@@ -81,5 +100,6 @@ fn main() {
   nothing_but_copies(edit rng, 500)
   nothing_but_copies(edit rng, 10_000)
   nothing_but_copies(edit rng, 100_000)
+  heavily_edited_copies(edit rng)
   long_comments(edit rng)
 }
