@@ -214,7 +214,6 @@ simd fn Normalizer.read_outside_marks(edit self, text: Str) -> Size {
   var tail = [u8(0); 2 * view_size]
   tail[..text.size - tail_start].copy_from(text.bytes[tail_start..])
 
-  proof unfold has_read(text, 0, [], 0)
   var at: Size = 0
   while at < text.size {
     decreases text.size - at
@@ -447,7 +446,6 @@ fn end_of_quote(text: Str, from: Size, opener: Char, nests: Bool) -> Size? {
     }
   }
 
-  proof unfold Quote { ..quote, depth }.ends_in(chars_from(text, at))
   none
 }
 

@@ -23,6 +23,7 @@ pub proof fn spacing_changes_nothing(a: Str, b: Str) {
   claim if fingerprint(a) returns of_a and fingerprint(b) returns of_b { of_a == of_b }
   claim own_characters(a, :marks).size == own_characters(b, :marks).size
 
+  // Each text reads as it would without its spaces.
   spaces_are_passed_over(utf8_chars(a), none)
   spaces_are_passed_over(utf8_chars(b), none)
 }
@@ -94,10 +95,8 @@ pub proof fn quotes_change_nothing(quoting: Str, plain: Str, before: Str, quote:
   claim own_characters(quoting, :marks).size == own_characters(plain, :marks).size
 
   chars_of_three(before, quote, after)
-  utf8_chars_join(before, after)
   closed_quotes_end_there(utf8_chars(before), chars + utf8_chars(after), none)
   closed_quotes_end_there(utf8_chars(before), utf8_chars(after), none)
-  prove chars == [chars[0]] + inside + [chars[chars.size - 1]]
   quote_is_passed_over(chars[0], inside, chars[chars.size - 1], utf8_chars(after))
 }
 

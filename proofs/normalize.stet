@@ -181,8 +181,6 @@ proof fn unclosed_quote_never_ends(text: [u8], at: Int, quote: Quote) {
 
   claim not quote.ends_in(chars_from(text, at))
 
-  unfold chars_from(text, at)
-  unfold quote.ends_in(chars_from(text, at))
   if at < text.size {
     next = if point_at(text, at) is some(c) { quote.after(c) else quote } else { quote }
     unclosed_quote_never_ends(text, at + 1, next)
@@ -203,12 +201,10 @@ proof fn common_character_is_read(text: Str, at: Int, code: u16, kept: [Letter],
 
   table_is_right()
   character_is_read(text, at, kept, length)
-  prove text.is_boundary(at)
   utf8_chars_cut(text, at)
   utf8_rest(text.bytes[at..])
   prove utf8_whole(text, at)
   prove point_at(text, at) == Int(code)
-  unfold spelling(code)
 }
 
 proof fn blanks_are_read(text: [u8], from: Int, to: Int, kept: [Letter], length: Int) {
@@ -290,12 +286,7 @@ proof fn other_bytes_are_passed_over(text: [u8], from: Int, to: Int, quote: Quot
 
   claim goes_on(text, from, quote, to, quote)
 
-  if from < to {
-    other_bytes_are_passed_over(text, from + 1, to, quote)
-    unfold chars_from(text, from)
-    unfold outside_marks(chars_from(text, from), quote)
-    unfold quote.ends_in(chars_from(text, from))
-  }
+  if from < to { other_bytes_are_passed_over(text, from + 1, to, quote) }
 }
 
 proof fn quoted_character_is_read(text: [u8], at: Int, quote: Quote) {
@@ -306,12 +297,7 @@ proof fn quoted_character_is_read(text: [u8], at: Int, quote: Quote) {
   }
 
   if point_at(text, at) is some(c) {
-    prove chars_from(text, at) == [c] + chars_from(text, at + utf8_width(text[at])) by {
-      unfold chars_from(text, at) 4
-    }
-
-    unfold outside_marks(chars_from(text, at), quote)
-    unfold quote.ends_in(chars_from(text, at))
+    prove chars_from(text, at) == [c] + chars_from(text, at + utf8_width(text[at]))
   }
 }
 

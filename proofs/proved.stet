@@ -23,6 +23,7 @@ spec fn next_place(inside: Quote?, c: Int, rest: [Int]) -> Quote? {
   }
 }
 
+// Whether a reader could be there.
 spec fn is_place(inside: Quote?) -> Bool {
   if inside is some(quote) { opens(quote.opener) } else { true }
 }
@@ -33,17 +34,9 @@ proof fn spaces_end_no_quote(chars: [Int], quote: Quote) {
 
   claim quote.ends_in(without_spaces(chars)) == quote.ends_in(chars)
 
-  unfold quote.ends_in(chars)
-  unfold quote.ends_in(without_spaces(chars))
   if chars.size > 0 {
     (c, rest) = (chars[0], chars[1..])
-    prove chars == [c] + rest
     spaces_end_no_quote(rest, quote.after(c) else quote)
-    if is_space(c) {
-      spaces_have_no_letters(c)
-    } else {
-      prove without_spaces(chars) == [c] + without_spaces(rest)
-    }
   }
 }
 
@@ -93,15 +86,10 @@ proof fn unmarked_text_ends_no_quote(before: [Int], chars: [Int], after: [Int], 
 
   claim quote.ends_in(before + chars + after) == quote.ends_in(before + after)
 
-  unfold quote.ends_in(before + chars + after)
-  unfold quote.ends_in(before + after)
   if before.size > 0 {
     unmarked_text_ends_no_quote(before[1..], chars, after, quote.after(before[0]) else quote)
-    prove (before + chars + after)[1..] == before[1..] + chars + after
-    prove (before + after)[1..] == before[1..] + after
   } else if chars.size > 0 {
     unmarked_text_ends_no_quote(before, chars[1..], after, quote)
-    prove (before + chars + after)[1..] == before + chars[1..] + after
   }
 }
 
@@ -144,13 +132,8 @@ proof fn closed_quotes_end_there(chars: [Int], after: [Int], inside: Quote?) {
 
   if chars.size > 0 {
     (c, rest) = (chars[0], chars[1..])
-    prove (chars + after)[1..] == rest + after
-    unfold outside_marks(chars + after, inside)
-    unfold outside_marks(chars, inside)
     if inside is some(quote) {
       closed_quotes_end_there(rest, after, quote.after(c))
-      unfold quote.ends_in(chars)
-      unfold quote.ends_in(chars + after)
     } else {
       closed_quotes_end_there(
         rest,
@@ -173,12 +156,8 @@ proof fn pairs_are_passed_over(inside: [Int], closer: Int, after: [Int], quote: 
   spec all = inside + [closer] + after
   claim quote.ends_in(all) and outside_marks(all, quote) == outside_marks(after, none)
 
-  prove still_open(inside[..0], quote.opener) == 0
-  unfold quote.ends_in(all)
-  unfold outside_marks(all, quote)
   if inside.size > 0 {
     counts_begin_with_the_first(inside, quote.opener)
-    prove all[1..] == inside[1..] + [closer] + after
     pairs_are_passed_over(inside[1..], closer, after, quote.after(inside[0]) else quote)
   }
 }
@@ -191,8 +170,6 @@ proof fn counts_begin_with_the_first(chars: [Int], opener: Int) {
   claim still_open(chars, opener) == first + still_open(chars[1..], opener)
   claim every end in 0..chars.size {
     still_open(chars[1..][..end], opener) == still_open(chars[..end + 1], opener) - first
-  } by {
-    prove chars[..end + 1] == [chars[0]] + chars[1..][..end]
   }
 }
 
@@ -203,10 +180,7 @@ proof fn first_closer_ends_a_flat_quote(inside: [Int], closer: Int, after: [Int]
   spec (all, quote) = (inside + [closer] + after, Quote { opener, nests: false })
   claim quote.ends_in(all) and outside_marks(all, quote) == outside_marks(after, none)
 
-  unfold quote.ends_in(all)
-  unfold outside_marks(all, quote)
   if inside.size > 0 {
-    prove all[1..] == inside[1..] + [closer] + after
     first_closer_ends_a_flat_quote(inside[1..], closer, after, opener)
   }
 }
@@ -218,7 +192,6 @@ proof fn too_few_closers_end_no_quote(chars: [Int], quote: Quote) {
 
   claim not quote.ends_in(chars)
 
-  unfold quote.ends_in(chars)
   if chars.size > 0 {
     counts_begin_with_the_first(chars, quote.opener)
     too_few_closers_end_no_quote(chars[1..], quote.after(chars[0]) else quote)
@@ -233,10 +206,7 @@ proof fn nothing_later_is_a_partner(inside: [Int], closer: Int, after: [Int], qu
   spec all = inside + [closer] + after
   claim if quote.ends_in(all) { outside_marks(all, quote) == outside_marks(after, none) }
 
-  unfold quote.ends_in(all)
-  unfold outside_marks(all, quote)
   if inside.size > 0 {
-    prove all[1..] == inside[1..] + [closer] + after
     nothing_later_is_a_partner(inside[1..], closer, after, quote.after(inside[0]) else quote)
   } else if quote.after(closer) is some(outer) {
     too_few_closers_end_no_quote(after, outer)
@@ -251,8 +221,6 @@ proof fn quote_is_passed_over(opener: Int, inside: [Int], closer: Int, after: [I
   spec all = [opener] + inside + [closer] + after
   claim outside_marks(all, none) == outside_marks(after, none)
 
-  prove all[1..] == inside + [closer] + after
-  unfold outside_marks(all, none)
   if are_paired(inside, opener) {
     pairs_are_passed_over(inside, closer, after, Quote { opener, nests: true })
   } else {
