@@ -12,6 +12,10 @@ const other_paragraph = """
   ride to school beside me. Credit where it is due, for once, to the highways department.
   """
 
+// Its length is 71.
+const appeal =
+  "The plan to close the Mill Street library is a disgrace. Write to your councillor today."
+
 fn minute(n: Int) -> Moment { Moment.epoch() + n * 1m }
 
 // The nth copy has another word changed, and its own signature.
@@ -41,6 +45,38 @@ test "readers who quote a passage with a quote inside it don't start a flood" {
   }
 
   expect fingerprint("{quote} {other_paragraph} {quote}") == fingerprint(other_paragraph)
+}
+
+test "nor do readers who close a quote with another kind of mark" {
+  (open, close) = each(("„", `"`), ("“", `"`), (`"`, "”"))
+  var detector = Detector<Int>.new()
+  for n in 0..5 {
+    expect detector.add(n, "{open}{appeal}{close} Exactly.", minute(0)) == :too_short
+  }
+}
+
+test "copies between two such quotes do start one" {
+  text = `„Ja" ` + appeal + ` „Nein"`
+  var detector = Detector<Int>.new()
+  for n in 0..4 { expect detector.add(n, text, minute(0)) == :no_flood }
+  expect detector.add(4, text, minute(0)) == :starts_flood(5)
+  expect fingerprint(text) == fingerprint(appeal)
+}
+
+test "a mark that's never closed by its own kind goes by the next double mark" {
+  (text, own) = each(
+    (`“He said "no" to us” P`, "P"),
+    ("“First. “Second.” P “Third”", "P"),
+    (`My 32" screen broke. “Buy another” P`, "My 32 screen broke. P"),
+    ("“Never closed. P", "Never closed. P"),
+    (`“Never closed "one" P`, "one P"),
+    (`„Ja" sagt er „Nein“ P`, "P"),
+    ("‘Yes’ P", "Yes P"),
+    (`”Ja" P`, "Ja P"),
+  )
+
+  expect fingerprint(text.replace("P", appeal), each(Quoting.all))
+    == fingerprint(own.replace("P", appeal))
 }
 
 test "a light edit moves a fingerprint a little, and other words move it a lot" {
