@@ -128,6 +128,35 @@ test "just the author's words are kept, whatever the quotes around them quote" (
   expect own_words(text, each(Quoting.all)) == own
 }
 
+// Each opening mark, with the closing marks of its own.
+const kinds: List<(Text, Text)> = [
+  (`"`, `"`),
+  ("“", "”"),
+  ("„", "“”"),
+  ("”", "”"),
+  ("«", "»"),
+  ("»", "«»"),
+  ("「", "」"),
+]
+
+// The comment is written from its end, so that it's known which marks come after each quote.
+test "so are they when readers close their quotes with whichever mark is at hand" (seed: u64) {
+  var rng = random.new(seed), text = "", own = ""
+  for n in 0..1 + rng.below(6) {
+    (opener, own_closers) = kinds[rng.below(kinds.size)]
+    var ends = own_closers.char_list()
+    if `"“„`.contains(opener) and not ends.any(end => text.contains("{end}")) {
+      ends.extend(['"', '”'])
+    }
+
+    quoted = "it’s 『theirs』 – ‘all’ €5… ".repeat(rng.below(5))
+    text = "{opener}{quoted}{ends[rng.below(ends.size)]} mine {n} {text}"
+    own = "mine{n}{own}"
+  }
+
+  expect normalize(text, each(Quoting.all)) == normalize(own, :marks)
+}
+
 test "quotes that are never closed don't take quadratic time" {
   expect normalize("“a«b「c".repeat(50_000), :marks).length == 150_000
 }

@@ -100,6 +100,39 @@ pub proof fn quotes_change_nothing(quoting: Str, plain: Str, before: Str, quote:
   quote_is_passed_over(chars[0], inside, chars[chars.size - 1], utf8_chars(after))
 }
 
+// `quote` runs from a “, „ or " to a " or ”, with none of those four between, and no closing mark
+// of its own comes after its opening one. To cover several quotes, take them out from the left.
+pub proof fn mismatched_quotes_change_nothing(
+  quoting: Str,
+  plain: Str,
+  before: Str,
+  quote: Str,
+  after: Str,
+) {
+  spec chars = utf8_chars(quote)
+
+  require quoting == before + quote + after, plain == before + after
+  require closes_all_quotes(utf8_chars(before), none)
+  require chars.size >= 2
+
+  spec (opener, inside, closer) = (chars[0], chars[1..chars.size - 1], chars[chars.size - 1])
+
+  require opener == Int('“') or opener == Int('„') or opener == '"'
+  require closer == '"' or closer == Int('”')
+  require has_no_double_marks(inside)
+  require not closes(opener, closer), not is_closed_in(utf8_chars(after), opener)
+
+  claim if fingerprint(quoting) returns with_it and fingerprint(plain) returns without {
+    with_it == without
+  }
+
+  claim own_characters(quoting, :marks).size == own_characters(plain, :marks).size
+
+  chars_of_three(before, quote, after)
+  closed_quotes_end_there(utf8_chars(before), chars + utf8_chars(after), none)
+  closed_quotes_end_there(utf8_chars(before), utf8_chars(after), none)
+}
+
 spec fn is_space(code: Int) -> Bool {
   0 <= code <= 0x10_ffff and Char.of(u32(code)) is some(c) and c.is_space()
 }
@@ -112,6 +145,10 @@ fn is_mark(code: Int) -> Bool {
 
 spec fn has_no_marks(chars: [Int]) -> Bool {
   every c in chars { not opens(c) and c != Int('」') and c != Int('』') }
+}
+
+spec fn has_no_double_marks(chars: [Int]) -> Bool {
+  every c in chars { c != '"' and c != Int('“') and c != Int('”') and c != Int('„') }
 }
 
 spec fn is_closed_in(chars: [Int], opener: Int) -> Bool { chars.any(c => closes(opener, c)) }
