@@ -44,9 +44,14 @@ demo/main.stet is a longer example, which `stet build demo/main.stet -o tmp/demo
 | `excerpt_bytes` | 2,000 | How much of each comment is kept for review. |
 | `quoting` | `:marks` | Text in "…", “…”, „…“, «…» or 「…」 is ignored. With `:marks_and_lines`, so are lines that begin with `>`. |
 
-Pass plain text, and not HTML. A quote may hold others. But where one mark both opens and closes, as in "a "b" c", that reads as two quotes, and b counts as the author's own.
+Pass plain text, and not HTML. Two comments are in one group if a chain of close, unexpired comments leads from one to the other.
 
-Two comments are in one group if a chain of close, unexpired comments leads from one to the other.
+## What counts as a quote
+A quote may hold others. But where one mark both opens and closes, as in `"a "b" c"`, that reads as two quotes, and b counts as the author's own.
+
+A quote's marks needn't match, as in `„…"`, `“…"` and `"…”`. A `“`, `„` or `"` that has no closing mark of its own anywhere after it looks at the next of the four marks `"`, `“`, `”` and `„`. If that's `"` or `”`, the quote ends there. Otherwise the mark quotes nothing. That holds with either `quoting`, and it sometimes guesses wrong:
+- A stray mark can take the start of a later quote for its end, or a mark inside one. In `“Never closed "one" two`, the author's own words are taken to be "one two".
+- A mark's own closing mark always wins, however far off it is. In `„Ja" sagt er „Nein“`, everything is quoted.
 
 ## Choosing a distance
 These are the median distances between a passage of English and a copy with some words replaced. Unrelated passages are about 32 bits apart.
@@ -85,11 +90,12 @@ Proved:
 - **A short or out-of-order comment changes nothing.** A comment gets `:too_short` exactly when its length is below the minimum, and otherwise `add` fails exactly when it's out of order.
 - **Expired comments count for nothing, not even as a link.** A verdict is right for the group that chains of close, unexpired comments make: its size, and whether part of it was already a flood. `floods` lists every such group that's large enough and no other, largest first, each with its ids, its times, and one of its own comments as the example. Which one is chosen is only tested, and so are the order of floods of one size, and that none is listed twice.
 - **A comment's length and fingerprint depend only on its text and `quoting`,** and not on earlier comments. The length counts the characters outside quotes that have letters, and the fingerprint is the majority vote of the different phrases that those spell. Which letters a character has is only tested, and so is which lines `:marks_and_lines` leaves out.
-- **With the default `quoting`, spacing and quoted text never change a fingerprint or a length.** That covers adding or removing any Unicode space. It covers a quote if each one before it has paired marks, and marks of its own kind inside it come in pairs too, up to eight deep. A quote that opens again at each paragraph is covered unless a stray closing mark follows it.
+- **With the default `quoting`, spacing and quoted text never change a fingerprint or a length.** That covers adding or removing any Unicode space. It covers a quote if each one before it has paired marks, and marks of its own kind inside it come in pairs too, up to eight deep. A quote that opens again at each paragraph is covered unless a stray closing mark follows it. A quote whose marks don't match is covered too, if each one before it has paired marks.
 - **With the default `quoting`, replacing part of a text by one with the same letters never changes a fingerprint,** if neither part has a quotation mark. Capitalization is such a change. That every character has the same letters in upper, lower and title case isn't proved, but a test tries every one in Unicode.
 
 Only tested, besides the parts named above:
 - With `:marks_and_lines`, capitalization, spacing and quoted text don't change a fingerprint. But line breaks then decide which text is quoted, so moving one can change it.
+- Reading a text takes time in proportion to its size, whatever marks it has.
 - A light edit moves a fingerprint only a little.
 - Calls end, and don't panic. Indexes and sums that aren't proved are checked at run time.
 - Memory stays bounded as the window turns over. The proved limit is on the number of comments.

@@ -92,7 +92,29 @@ pub spec fn Quote.ends_in(self, chars: [Int]) -> Bool {
 pub spec fn quote_begun_by(opener: Int, rest: [Int]) -> Quote? {
   nested = Quote { opener, nests: true }
   flat = Quote { opener, nests: false }
-  if nested.ends_in(rest) { nested } else if flat.ends_in(rest) { flat } else { none }
+  if nested.ends_in(rest) { return nested }
+  if flat.ends_in(rest) { flat } else { mismatched_quote(opener, rest) }
+}
+
+// With no closing mark of its own, a “, „ or " goes by the next double mark. Both " and ” close
+// themselves, so the quote reads as if that mark had opened it.
+pub spec fn mismatched_quote(opener: Int, rest: [Int]) -> Quote? {
+  if opener != Int('“') and opener != Int('„') and opener != '"' { return none }
+  mark = try first_double_mark(rest)
+  if mark == '"' or mark == Int('”') { Quote { opener: mark, nests: false } } else { none }
+}
+
+pub spec fn first_double_mark(chars: [Int]) -> Int? {
+  opaque
+
+  decreases chars.size
+
+  if chars.size == 0 { return none }
+  if is_double_mark(chars[0]) { chars[0] } else { first_double_mark(chars[1..]) }
+}
+
+pub spec fn is_double_mark(c: Int) -> Bool {
+  c == '"' or c == Int('“') or c == Int('”') or c == Int('„')
 }
 
 pub spec fn opens(c: Int) -> Bool {
@@ -306,16 +328,25 @@ inline fn Reading.add_uncommon(edit self, text: Str, at: Size, code: ProofOnly<u
     return none
   }
 
-  if @never_closed.has(c) { return none }
-  found =
-    end_of_quote(text, at + 1, c, nests: true) else end_of_quote(text, at + 1, c, nests: false)
-  if found is some(end) {
-    proof quote_is_read(text, at, end, @kept[..@size], @size - @extra)
-    return end
+  if not @never_closed.has(c) {
+    found =
+      end_of_quote(text, at + 1, c, nests: true) else end_of_quote(text, at + 1, c, nests: false)
+    if found is some(end) {
+      proof quote_is_read(text, at, end, @kept[..@size], @size - @extra)
+      return end
+    }
+
+    @never_closed.push(c)
   }
 
-  @never_closed.push(c)
-  none
+  proof {
+    unclosed_quote_never_ends(text, at + 1, Quote { opener: Int(c), nests: true })
+    unclosed_quote_never_ends(text, at + 1, Quote { opener: Int(c), nests: false })
+  }
+
+  found = end_of_mismatched_quote(text, at + 1, c)
+  proof quote_is_read(text, at, found else at + 1, @kept[..@size], @size - @extra)
+  found
 }
 
 inline fn ascii_letters_and_digits(view: [u8]) -> u64 {
@@ -446,6 +477,31 @@ fn end_of_quote(text: Str, from: Size, opener: Char, nests: Bool) -> Size? {
     }
   }
 
+  none
+}
+
+// Returns the offset just past the end of a quote whose opening mark has no closing mark of its own
+// after it, or none if that mark quotes nothing.
+fn end_of_mismatched_quote(text: Str, from: Size, opener: Char) -> Size? {
+  spec rest = chars_from(text, from)
+  claim if result is some(end) { from < end <= text.size }
+  claim outside_marks(rest, mismatched_quote(Int(opener), rest))
+    == outside_marks(chars_from(text, result else from), none)
+
+  if opener is not '“' | '„' | '"' { return none }
+
+  // This stops at the next mark that could start such a search, so no two of them overlap.
+  for at in from..text.size {
+    invariant has_no_double_mark(text, from, at)
+
+    if text[at] is not '"' | 0xe2 { continue }  // Each double mark begins with one of these.
+    (c, size) = char_at(text, at)
+    proof first_double_mark_is_found(text, from, at)
+    if c is '"' | '”' { return at + size }
+    if c is '“' | '„' { return none }
+  }
+
+  proof first_double_mark_is_found(text, from, max(from, text.size))
   none
 }
 

@@ -36,6 +36,11 @@ test own_words {
   "a “b\n\n“c” d “e “f” g” h"    => "adh"
   "a “b „c“ d” e"                => "ae"
   `a "b "c" d" e`                => "ace"
+  `a „b" c “d" e`                => "ade"
+  `a „b „c" d`                   => "abd"
+  `a «b" c`                      => "abc"
+  `a ”b" c`                      => "abc"
+  `a 5" nail ”b” c`              => "a5bc"
   "don't, it’s 'fine'"           => "dontitsfine"
   `a 5" nail, “quoted” and kept` => "a5nailandkept"
   "“never closed «but» this is"  => "neverclosedthisis"
@@ -46,6 +51,11 @@ test own_words {
 test "a site can have lines that begin with > count as quoted" {
   text = "> one\r\n \u{a0}>> two \"\nmine > yours\n“three”\n>"
   expect own_words(text, :marks_and_lines) == "mineyours"
+}
+
+test "a mark in such a line has no say in where another quote ends" {
+  expect own_words("“one\n> two ” „\nthree\" mine", :marks_and_lines) == "mine"
+  expect own_words("„mine\n> two \"\nalso", :marks_and_lines) == "minealso"
 }
 
 test "the length counts typed letters and digits, outside quotes" {
@@ -165,6 +175,11 @@ test "nor do opening marks that outnumber the closing ones" {
   expect normalize("“a“b”c".repeat(50_000), :marks).length == 50_000
 }
 
+test "nor do marks that look for a closing mark of another kind" {
+  (piece, length) = each((`„a"b`, 1), (`“a"b`, 1), (`“a“b"c`, 2), ("„a’", 1))
+  expect normalize(piece.repeat(50_000), :marks).length == 50_000 * length
+}
+
 test "marks are paired eight deep, and a deeper quote ends at its first closing mark" {
   expect own_words("{"「a".repeat(8)}{"b」".repeat(8)}c") == "c"
   expect own_words("{"「a".repeat(9)}{"b」".repeat(9)}c") == "bbbbbbbbc"
@@ -188,6 +203,11 @@ fn partner(chars: [Char], opener: Char, ends: Str) -> Size? {
   none
 }
 
+fn mismatched_closer(chars: [Char], opener: Char) -> Size? {
+  next = try chars.find_where(c => `"“”„`.contains("{c}"))
+  if `“„"`.contains("{opener}") and `"”`.contains("{chars[next]}") { next } else { none }
+}
+
 fn plain_normalize(text: Str) -> Normalized {
   chars = text.char_list()
   var kept = List<Letter>(), length: Size = 0, at: Size = 0
@@ -201,7 +221,7 @@ fn plain_normalize(text: Str) -> Normalized {
     } else if closers(c) is some(ends) {
       rest = chars[at..]
       end = partner(rest, c, ends) else rest.find_where(other => ends.contains("{other}"))
-      if end is some(gap) { at += gap + 1 }
+      if (end else mismatched_closer(rest, c)) is some(gap) { at += gap + 1 }
     }
   }
 
@@ -234,12 +254,22 @@ test "so is a character or a quote that crosses the end of a block" {
     "»a«",
     "「あ」",
     "“",
+    `„a’b"`,
+    `"a”`,
   )
   for before in 58..=66 {
     for after in [0, 1, 2, 3, 61, 62, 63, 64, 65, 66, 67] {
       text = "{"x".repeat(before)}{odd}{"Y".repeat(after)}"
       expect normalize(text, :marks) == plain_normalize(text)
     }
+  }
+}
+
+test "so is every order of up to five marks" {
+  var texts: List<Text> = ["a"]
+  for letter in "bcdef".chars {
+    texts = texts.flat_map(text => `"“”„«»`.char_list().map(mark => "{text}{mark}{letter}"))
+    for text in texts { expect normalize(text, :marks) == plain_normalize(text) }
   }
 }
 

@@ -5,8 +5,8 @@ part proofs/proved
 
 import ./flood { Quoting, fingerprint, is_fingerprint_of }
 import ./normalize {
-  Normalizer, Quote, closes, opens, outside_marks, own_characters, quote_begun_by, spelled,
-  spelling,
+  Normalizer, Quote, closes, first_double_mark, opens, outside_marks, own_characters,
+  quote_begun_by, spelled, spelling,
 }
 import ./simhash
 
@@ -131,6 +131,7 @@ pub proof fn mismatched_quotes_change_nothing(
   chars_of_three(before, quote, after)
   closed_quotes_end_there(utf8_chars(before), chars + utf8_chars(after), none)
   closed_quotes_end_there(utf8_chars(before), utf8_chars(after), none)
+  mismatched_quote_is_passed_over(opener, inside, closer, utf8_chars(after))
 }
 
 spec fn is_space(code: Int) -> Bool {
@@ -148,7 +149,9 @@ spec fn has_no_marks(chars: [Int]) -> Bool {
 }
 
 spec fn has_no_double_marks(chars: [Int]) -> Bool {
-  every c in chars { c != '"' and c != Int('“') and c != Int('”') and c != Int('„') }
+  every c in chars {
+    c != '"' and c != Int('“') and c != Int('”') and c != Int('„')
+  }
 }
 
 spec fn is_closed_in(chars: [Int], opener: Int) -> Bool { chars.any(c => closes(opener, c)) }

@@ -47,6 +47,10 @@ spec fn is_never_closed(text: [u8], from: Int, opener: Int) -> Bool {
   every at in from..text.size { not closes_at(text, at, opener) }
 }
 
+spec fn has_no_double_mark(text: [u8], from: Int, to: Int) -> Bool {
+  every at in from..to { not (point_at(text, at) is some(c) and is_double_mark(c)) }
+}
+
 spec fn padded(text: [u8], at: Int) -> u8 { text.get(at) else 0 }
 
 spec fn is_view(view: [u8], text: [u8], at: Int) -> Bool {
@@ -151,11 +155,7 @@ proof fn character_is_read(text: [u8], at: Int, kept: [Letter], length: Int) {
   require 0 <= at, has_read(text, at, kept, length)
 
   claim if point_at(text, at) is some(c) {
-    if opens(c) {
-      if is_never_closed(text, at + 1, c) { has_read(text, at + 1, kept, length) }
-    } else {
-      has_read(text, at + 1, kept + spelling(c), length + min(spelling(c).size, 1))
-    }
+    opens(c) or has_read(text, at + 1, kept + spelling(c), length + min(spelling(c).size, 1))
   } else {
     has_read(text, at + 1, kept, length)
   }
@@ -168,10 +168,6 @@ proof fn character_is_read(text: [u8], at: Int, kept: [Letter], length: Int) {
     prove chars_from(text, at)[0] == c and chars_from(text, at)[1..] == chars_from(text, at + 1)
     unfold outside_marks(chars_from(text, at), none)
     unfold has_read(text, at + 1, kept + spelling(c), length + min(spelling(c).size, 1))
-    if is_never_closed(text, at + 1, c) {
-      unclosed_quote_never_ends(text, at + 1, Quote { opener: c, nests: true })
-      unclosed_quote_never_ends(text, at + 1, Quote { opener: c, nests: false })
-    }
   }
 }
 
@@ -298,6 +294,27 @@ proof fn quoted_character_is_read(text: [u8], at: Int, quote: Quote) {
 
   if point_at(text, at) is some(c) {
     prove chars_from(text, at) == [c] + chars_from(text, at + utf8_width(text[at]))
+  }
+}
+
+proof fn first_double_mark_is_found(text: [u8], from: Int, at: Int) {
+  require 0 <= from <= at, has_no_double_mark(text, from, at)
+  decreases at - from
+
+  spec rest = chars_from(text, from)
+  claim if at >= text.size { first_double_mark(rest) is none }
+  claim if point_at(text, at) is some(c) and is_double_mark(c) { first_double_mark(rest) == c }
+  claim if point_at(text, at) is some(c) and (c == '"' or c == Int('”')) {
+    outside_marks(rest, Quote { opener: c, nests: false })
+      == outside_marks(chars_from(text, at + utf8_width(text[at])), none)
+  }
+
+  unfold chars_from(text, from)
+  unfold first_double_mark(rest)
+  if from < at { first_double_mark_is_found(text, from + 1, at) }
+  if point_at(text, at) is some(c) {
+    unfold outside_marks(rest, Quote { opener: c, nests: false })
+    quoted_character_is_read(text, at, Quote { opener: c, nests: false })
   }
 }
 

@@ -40,6 +40,14 @@ proof fn spaces_end_no_quote(chars: [Int], quote: Quote) {
   }
 }
 
+proof fn spaces_hide_no_double_mark(chars: [Int]) {
+  decreases chars.size
+
+  claim first_double_mark(without_spaces(chars)) == first_double_mark(chars)
+
+  if chars.size > 0 { spaces_hide_no_double_mark(chars[1..]) }
+}
+
 proof fn spaces_are_passed_over(chars: [Int], inside: Quote?) {
   require is_place(inside)
   decreases chars.size
@@ -59,6 +67,7 @@ proof fn spaces_are_passed_over(chars: [Int], inside: Quote?) {
       if opens(c) {
         spaces_end_no_quote(rest, Quote { opener: c, nests: true })
         spaces_end_no_quote(rest, Quote { opener: c, nests: false })
+        spaces_hide_no_double_mark(rest)
       }
     }
   }
@@ -93,6 +102,19 @@ proof fn unmarked_text_ends_no_quote(before: [Int], chars: [Int], after: [Int], 
   }
 }
 
+proof fn unmarked_text_hides_no_double_mark(before: [Int], chars: [Int], after: [Int]) {
+  require has_no_double_marks(chars)
+  decreases before.size + chars.size
+
+  claim first_double_mark(before + chars + after) == first_double_mark(before + after)
+
+  if before.size > 0 {
+    unmarked_text_hides_no_double_mark(before[1..], chars, after)
+  } else if chars.size > 0 {
+    unmarked_text_hides_no_double_mark(before, chars[1..], after)
+  }
+}
+
 proof fn respelling_keeps_letters(before: [Int], a: [Int], b: [Int], after: [Int], inside: Quote?) {
   require has_no_marks(a), has_no_marks(b), spelled(a) == spelled(b), is_place(inside)
   decreases before.size
@@ -114,6 +136,8 @@ proof fn respelling_keeps_letters(before: [Int], a: [Int], b: [Int], after: [Int
         unmarked_text_ends_no_quote(rest, a, after, Quote { opener: c, nests: false })
         unmarked_text_ends_no_quote(rest, b, after, Quote { opener: c, nests: true })
         unmarked_text_ends_no_quote(rest, b, after, Quote { opener: c, nests: false })
+        unmarked_text_hides_no_double_mark(rest, a, after)
+        unmarked_text_hides_no_double_mark(rest, b, after)
       }
     }
 
@@ -227,4 +251,30 @@ proof fn quote_is_passed_over(opener: Int, inside: [Int], closer: Int, after: [I
     nothing_later_is_a_partner(inside, closer, after, Quote { opener, nests: true })
     first_closer_ends_a_flat_quote(inside, closer, after, opener)
   }
+}
+
+proof fn no_closer_ends_no_quote(chars: [Int], quote: Quote) {
+  require not is_closed_in(chars, quote.opener)
+  decreases chars.size
+
+  claim not quote.ends_in(chars)
+
+  if chars.size > 0 {
+    no_closer_ends_no_quote(chars[1..], quote.after(chars[0]) else quote)
+  }
+}
+
+proof fn mismatched_quote_is_passed_over(opener: Int, inside: [Int], closer: Int, after: [Int]) {
+  require opener == Int('“') or opener == Int('„') or opener == '"'
+  require closer == '"' or closer == Int('”')
+  require has_no_double_marks(inside), not closes(opener, closer), not is_closed_in(after, opener)
+
+  spec all = [opener] + inside + [closer] + after
+  claim outside_marks(all, none) == outside_marks(after, none)
+
+  rest = inside + [closer] + after
+  no_closer_ends_no_quote(rest, Quote { opener, nests: true })
+  no_closer_ends_no_quote(rest, Quote { opener, nests: false })
+  unmarked_text_hides_no_double_mark([], inside, [closer] + after)
+  first_closer_ends_a_flat_quote(inside, closer, after, closer)
 }
