@@ -94,6 +94,17 @@ fn long_comments(edit rng: Rng) {
   check(examples == [Settings {}.excerpt_bytes], "only an excerpt is kept")
 }
 
+// If each of these marks searched the rest of the text, one comment would take many minutes.
+fn long_comments_full_of_marks() {
+  for piece in [`„a"b`, `“a"b`, `“a“b"c`, `„a’«b`, `“a“b”c`] {
+    text = piece.repeat(11_000_000 / piece.size)
+    start = Clock.monotonic()
+    detector = add_all("{text.size} bytes of {piece}", [text])
+    check(detector.size() == 1, "the words between the quotes count")
+    check(Clock.monotonic() - start < 20s, "marks don't take quadratic time")
+  }
+}
+
 fn main() {
   var rng = random.new(1)
   busy_site(edit rng)
@@ -102,4 +113,5 @@ fn main() {
   nothing_but_copies(edit rng, 100_000)
   heavily_edited_copies(edit rng)
   long_comments(edit rng)
+  long_comments_full_of_marks()
 }
