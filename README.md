@@ -46,8 +46,23 @@ demo/main.stet is a longer example, which `stet build demo/main.stet -o tmp/demo
 
 Pass plain text, and not HTML. Two comments are in one group if a chain of close, unexpired comments leads from one to the other.
 
+Length is counted in the code points that have letters, and not in the characters that a reader sees. So a Thai tone mark counts, however many are stacked up, SS is longer than ß, and Korean in decomposed form is over twice as long.
+
+## Times
+Times are trusted, since a wrong one can't be told from a quiet night. So `at` should be the time of arrival by the site's own clock, and never a date that a reader supplies.
+
+A comment that's even a microsecond out of order is refused, as when the clock is set back. That changes nothing, and it may be added again with the `newest` time that the failure gives:
+
+```stet
+verdict = detector.add(id, text, now) catch late { detector.add(id, text, late.newest) }
+```
+
+One comment that's dated far in the future expires the whole window, and those comments can't be brought back. It's then the newest, so every rightly dated comment is refused as out of order. To recover, call `detector.expire(late.newest + detector.settings.window)`, which empties the detector, and add the refused comment again with its own time. Do that, and don't add the comment at `newest`, whenever `newest` is further ahead than your clock could have stepped back. Nothing that's added at such a time expires until it has passed, so copies that arrived days apart could make a flood.
+
 ## What counts as a quote
-A quote may hold others. But where one mark both opens and closes, as in `"a "b" c"`, that reads as two quotes, and b counts as the author's own.
+Quoted text is ignored, so a comment that's all one quote is too short, and quotation marks can hide a flood. Single marks, ‘…’ and ‹…›, quote nothing. Lines that begin with `>` are quotes only if you opt in with `:marks_and_lines`, since moving a line break can then change a fingerprint.
+
+A quote may hold others. But spacing never helps to tell where a quote ends, so marks that both open and close are paired in order. `"a "b" c"` and `»a »b« c«` each leave part of the quote as the author's own words, and an inch mark pairs with the next `"`, which hides the words between them.
 
 A quote's marks needn't match, as in `„…"`, `“…"` and `"…”`. A `“`, `„` or `"` that has no closing mark of its own anywhere after it looks at the next of the four marks `"`, `“`, `”` and `„`. If that's `"` or `”`, the quote ends there. Otherwise the mark quotes nothing. That holds with either `quoting`, and it sometimes guesses wrong:
 - A stray mark can take the start of a later quote for its end, or a mark inside one. In `“Never closed "one" two`, the author's own words are taken to be "one two".
@@ -79,7 +94,7 @@ test/newspaper.stet and test/full_window.stet time these loads, with the default
 
 In the first load the detector peaks at about 47 MB. Three quarters of that is excerpts, which `excerpt_bytes` can shorten.
 
-Copies that are only just close to each other are the slow case, and each takes longer the more of them there are. A search has to look through many of them, and their group keeps splitting as they expire, which takes time in proportion to its size. With a `max_distance` of 3, even light edits do that, and a full window of them took 400 µs a copy. Groups also split often if `max_distance` is so large that unrelated comments chain together, as they do at about 16 in a full window.
+Copies that are only just close to each other are the slow case, and each takes longer the more of them there are. A heavily edited flood that fills the default window slows `add` to some 10,000 comments a second. A search has to look through many of them, and their group keeps splitting as they expire, which takes time in proportion to its size. With a `max_distance` of 3, even light edits do that, and a full window of them took 400 µs a copy. Groups also split often if `max_distance` is so large that unrelated comments chain together, as they do at about 16 in a full window.
 
 ## What's proved, and what's tested
 The proofs are about the code that runs, vector code included, and cover every call that returns. They're checked here for `Int` ids. A program that imports the package proves some of them again for its own ids, which adds about a minute to its first `stet prove`. The detector's claims are in flood.stet, what a group is in window.stet, and the rules that compare two texts in proved.stet.

@@ -158,7 +158,8 @@ pub fn Detector.size(self) -> Size {
   @comments.size
 }
 
-// Adds a comment that arrived at `at`. Comments have to be added in order of time.
+// Adds a comment that arrived at `at`, by the site's own clock. Comments have to be added in order
+// of time, and one that's refused may be added again at the failure's `newest`.
 pub fn Detector.add(edit self, take id: Id, text: Str, at: Moment) -> Verdict fails OutOfOrder {
   spec is_short = own_characters(text, (old @settings).quoting).size < (old @settings).min_length
 

@@ -166,6 +166,28 @@ test "a date far in the future blocks comments loudly, until it's expired" {
   expect detector.add(1, paragraph, minute(1)) == :no_flood
 }
 
+test "a site can carry on after a wrong time, as README.md says" {
+  start = Moment.epoch()
+  var detector = Detector<Int>.new()
+  expect detector.add(0, appeal, start + 10s) == :no_flood
+
+  // The clock steps back.
+  now = start + 9s
+  expect detector.add(1, appeal, now) fails OutOfOrder { at: now, newest: start + 10s }
+  verdict = detector.add(1, appeal, now) catch late { detector.add(1, appeal, late.newest) }
+  expect verdict == :no_flood and detector.size() == 2
+
+  // It jumps a day ahead for one comment.
+  expect detector.add(2, appeal, start + 24h) == :no_flood and detector.size() == 1
+  expect detector.add(3, appeal, start + 11s) fails OutOfOrder {
+    at: start + 11s,
+    newest: start + 24h,
+  }
+
+  detector.expire(start + 24h + detector.settings.window)
+  expect detector.add(3, appeal, start + 11s) == :no_flood and detector.size() == 1
+}
+
 test "a flood's example is the text that the others were made from" {
   var detector = Detector<Int>.new()
   for n in 0..20 {
