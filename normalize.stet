@@ -339,14 +339,8 @@ inline fn Reading.add_uncommon(edit self, text: Str, at: Size, code: ProofOnly<u
     @never_closed.push(c)
   }
 
-  proof {
-    unclosed_quote_never_ends(text, at + 1, Quote { opener: Int(c), nests: true })
-    unclosed_quote_never_ends(text, at + 1, Quote { opener: Int(c), nests: false })
-  }
-
-  found = end_of_mismatched_quote(text, at + 1, c)
-  proof quote_is_read(text, at, found else at + 1, @kept[..@size], @size - @extra)
-  found
+  proof unclosed_quote_never_ends(text, at + 1, Quote { opener: Int(c), nests: false })
+  end_of_mismatched_quote(text, at + 1, c)
 }
 
 inline fn ascii_letters_and_digits(view: [u8]) -> u64 {
@@ -492,7 +486,7 @@ fn end_of_mismatched_quote(text: Str, from: Size, opener: Char) -> Size? {
 
   // This stops at the next mark that could start such a search, so no two of them overlap.
   for at in from..text.size {
-    invariant has_no_double_mark(text, from, at)
+    invariant has_no_double_mark(text, from, at)  // So a mark that's found is the next one.
 
     if text[at] is not '"' | 0xe2 { continue }  // Each double mark begins with one of these.
     (c, size) = char_at(text, at)

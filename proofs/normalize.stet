@@ -309,13 +309,7 @@ proof fn first_double_mark_is_found(text: [u8], from: Int, at: Int) {
       == outside_marks(chars_from(text, at + utf8_width(text[at])), none)
   }
 
-  unfold chars_from(text, from)
-  unfold first_double_mark(rest)
   if from < at { first_double_mark_is_found(text, from + 1, at) }
-  if point_at(text, at) is some(c) {
-    unfold outside_marks(rest, Quote { opener: c, nests: false })
-    quoted_character_is_read(text, at, Quote { opener: c, nests: false })
-  }
 }
 
 proof fn quote_is_read(text: [u8], at: Int, end: Int, kept: [Letter], length: Int) {
