@@ -1,8 +1,5 @@
 # Notes
 
-## Open questions
-- **Does a stray mark count as a quote whose marks don't match?** It's taken to, so it can change how matching marks after it are read. In `a 5" nail ”b” c`, the inch mark quotes "nail", and b counts as the author's own. Rule 10 doesn't cover such a text.
-
 ## Rules that must always hold
 1. No close copy is missed: every retained comment within the chosen bit distance is found, and nothing further away.
 2. A comment below the minimum length never starts a flood warning, or adds to one.
@@ -13,8 +10,11 @@
 7. A flood's example is one of its own comments, and is still in the window.
 8. An unexpired comment is only dropped to make room in a full detector. It's the oldest, and it's counted.
 9. A comment that's too short or out of order changes nothing, and no comment affects the length or fingerprint of another.
-10. The rule for marks that don't match has no effect on a text in which every quote is opened and closed by matching marks.
+10. The rule for marks that don't match has no effect on a text in which every quote is opened and closed by matching marks, and which has no stray mark.
 11. Reading a text takes time in proportion to its size, whatever marks it has.
+12. A comment that's long enough and in order is blocked or allowed exactly when a ruling covers it, and then never counts toward a warning.
+13. A ruling has no effect on a call dated at or after its end, or once it's withdrawn or replaced.
+14. The detector never keeps more rulings than its limit, and never drops one in force to make room.
 
 ## Other rules
 - Accents, punctuation, symbols and invisible characters are ignored, and so are Arabic and Hebrew vowel points, and the tatweel. The marks of scripts such as Devanagari and Thai count as letters.
@@ -23,6 +23,7 @@
 - With `:marks_and_lines`, only a line feed ends a line, and only spaces may come before the `>`. Those lines are left out first, so a mark in one neither opens nor closes a quote.
 - A quote ends at its opening mark's partner, and marks of one kind are paired up to eight deep. If it has no partner, as when each paragraph opens the quote again, it ends at the first closing mark.
 - A ”, «, », 「 or 『 that has no closing mark of its own after it quotes nothing.
+- A stray mark can change how matching marks after it are read. In `a 5" nail ”b” c`, the inch mark quotes "nail", and b counts as the author's own.
 - A phrase votes once, however often a comment repeats it.
 - A text with fewer than five letters has the fingerprint 0, so `min_length` can't be below 5.
 - A flood's example is the member nearest to the bitwise majority of its fingerprints, and the oldest wins a tie.
@@ -30,4 +31,7 @@
 - Ids are only handed back, so a comment that's added twice counts twice.
 - A comment that's too short is ignored whatever its time.
 - An empty detector takes any time, even one before the last `expire`.
+- A ruling has no start, so it also covers a comment that's dated before it was made.
+- A ruling that's made without a note is listed with an empty one.
+- A blocked or allowed comment isn't held, so it doesn't put an earlier one out of order.
 - Fingerprints depend on the toolchain's Unicode tables, so those of rare characters can change with an upgrade.
