@@ -14,16 +14,21 @@ import ./groups { Group, Groups }
 import ./index { Index }
 import ./normalize { Normalizer, own_characters, spelled }
 import ./roster { Member }
+import ./rulebook { Rulebook }
 import ./sieve
 import ./simhash as hashing { Hasher }
 import ./tables
-import ./window { Window, lists, serials_of }
+import ./window { Window, are_within, lists, serials_of }
 
 pub type Quoting = normalize.Quoting
 pub type BitDistance = sieve.BitDistance
 pub type WindowLength = Duration where it > 0s
 pub type Capacity = Int where 1 <= it <= tables.max_size
 pub type FloodSize = Int where it >= 2
+pub type RulingLimit = Int where it >= 1
+pub type Decision = rulebook.Decision
+pub type Ruling = rulebook.Ruling
+pub type RulingRefusal = rulebook.Refusal
 
 // Comments too short for even one phrase would all look alike.
 pub type MinLength = Int where it >= hashing.phrase_size
@@ -47,6 +52,9 @@ pub data Settings {
   // How much of each comment to keep for review. All of it goes into the fingerprint.
   excerpt_bytes: Size = 2000,
   quoting: Quoting = :marks,
+
+  // The most rulings that may be in force. One more is refused.
+  max_rulings: RulingLimit = 1000,
 }
 
 // What a new comment did. A number is the size of its flood, including the comment itself.
@@ -69,6 +77,9 @@ pub data Flood<Id: Owned + Copy> {
   first_at: Moment,
   last_at: Moment,
 }
+
+// `ids` are the unexpired comments within a new ruling's reach, oldest first. They're still held.
+pub data NewRuling<Id: Owned + Copy> { number: Size, ids: List<Id> }
 
 // A comment was dated before one that's already held. It couldn't have been expired on time.
 pub data OutOfOrder { at: Moment, newest: Moment }
@@ -93,6 +104,7 @@ pub type Detector<Id: Owned + Copy> {
   excerpts: Excerpts,
   index: Index,
   groups: Groups,
+  rulebook: Rulebook,
 
   // The comments that are held, oldest first. The claims say what each call does to this list.
   held: ProofOnly<List<Comment<Id>>> = proof_only([]),
@@ -103,6 +115,7 @@ pub type Detector<Id: Owned + Copy> {
 }
   claim identical(@normalizer, Normalizer.new())
   claim @held.size <= @settings.capacity
+  claim @rulebook.kept.size <= @settings.max_rulings
   claim every later in 0..@held.size {
     every earlier in 0..later { @held[earlier].at <= @held[later].at }
   }
@@ -138,6 +151,7 @@ pub fn distance(a: u64, b: u64) -> Int { hashing.distance(a, b) }
 
 pub fn Detector.new(settings: Settings = Settings {}) -> Detector<Id> {
   claim result.held.size == 0 and result.evicted == 0 and result.settings == settings
+  claim result.rulebook.kept == [] and result.rulebook.last_number == 0
 
   Detector {
     settings,
@@ -145,6 +159,7 @@ pub fn Detector.new(settings: Settings = Settings {}) -> Detector<Id> {
     excerpts: Excerpts.new(),
     index: Index.new(settings.max_distance),
     groups: Groups.new(settings.max_distance),
+    rulebook: Rulebook.new(),
     normalizer: Normalizer.new(),
     hasher: Hasher.new(),
   }
@@ -329,9 +344,99 @@ pub fn Detector.neighbors(self, fingerprint: u64, now: Moment) -> List<Neighbor<
 pub fn Detector.expire(edit self, now: Moment) {
   claim @holds_nothing_expired(now) and identical(@held, (old self).unexpired(now))
   claim @evicted == old @evicted and @settings == old @settings
+  claim identical(@rulebook, old @rulebook)
 
   count = @expired_count(now)
   if count > 0 { @drop_oldest(count) }
+}
+
+// Blocks or allows comments within `reach` bits of `fingerprint`, until `end`. The reach is
+// `max_distance` unless it's given, and the note is cut as an excerpt is. This replaces any ruling
+// on the same fingerprint, and forgets those that have ended.
+pub fn Detector.make_ruling(
+  edit self,
+  now: Moment,
+  fingerprint: u64,
+  decision: Decision,
+  end: Moment,
+  note: Str = "",
+  reach: BitDistance? = none,
+) -> NewRuling<Id> fails RulingRefusal {
+  spec others = (old @rulebook).others_in_force(fingerprint, now)
+  spec bits = reach else (old @settings).max_distance
+
+  claim if end <= now {
+    fails RulingRefusal.already_ended
+  } else if others.size >= @settings.max_rulings {
+    fails RulingRefusal.too_many_rulings
+  } else {
+    succeeds
+  }
+
+  claim if fails { identical(self, old self) }
+  claim identical(self, Detector { ..old self, rulebook: @rulebook })
+  claim if succeeds {
+    result.number == @rulebook.last_number == old @rulebook.last_number + 1
+      and @are_ids_within(result.ids, fingerprint, bits, now)
+      and @rulebook.kept
+        == others + [
+          Ruling {
+            number: result.number,
+            fingerprint,
+            decision,
+            reach: bits,
+            end,
+            note: note.first_bytes(@settings.excerpt_bytes),
+          },
+        ]
+  }
+
+  // Whatever the limit, a ruling on one text never costs a moderator their ruling on another.
+  claim every ruling in old @rulebook.kept {
+    @rulebook.kept.has(ruling) or ruling.end <= now or ruling.fingerprint == fingerprint
+  }
+
+  ruling = Ruling {
+    number: @rulebook.last_number + 1,
+    fingerprint,
+    decision,
+    reach: reach else @settings.max_distance,
+    end,
+    note: note.first_bytes(@settings.excerpt_bytes),
+  }
+
+  @rulebook.add(ruling, now, @settings.max_rulings)
+  NewRuling { number: ruling.number, ids: @ids_within(fingerprint, ruling.reach, now) }
+}
+
+// This looks at every comment, since the index only finds those within `max_distance`.
+fn Detector.ids_within(self, fingerprint: u64, reach: BitDistance, now: Moment) -> List<Id> {
+  claim @are_ids_within(result, fingerprint, reach, now)
+
+  var ids = List<Id>()
+  for position in @expired_count(now)..@comments.size {
+    if distance(@index.fingerprint(position), fingerprint) <= reach {
+      ids.push(@comments[position].id)
+    }
+  }
+
+  ids
+}
+
+// Returns the rulings that are in force at `now`, in order of number.
+pub fn Detector.rulings(self, now: Moment) -> List<Ruling> {
+  claim result == @rulebook.kept.filter(ruling => now < ruling.end)
+
+  @rulebook.in_force(now)
+}
+
+// Forgets a ruling. An unknown number does nothing.
+pub fn Detector.withdraw_ruling(edit self, number: Int) {
+  claim @rulebook.kept == (old @rulebook.kept).filter(ruling => ruling.number != number)
+  claim @rulebook.last_number == old @rulebook.last_number
+  claim identical(self, Detector { ..old self, rulebook: @rulebook })
+
+  @rulebook.withdraw(number)
 }
 
 // The expired comments come first, so this is also the position of the oldest live one.
@@ -394,6 +499,17 @@ spec fn Detector.is_after_adding(self, before: Detector<Id>, added: Comment<Id>)
 
 spec fn Detector.is_close(self, comment: Comment<Id>, fingerprint: u64) -> Bool {
   (fingerprint ^ comment.fingerprint).count_ones() <= @settings.max_distance
+}
+
+spec fn Detector.are_ids_within(
+  self,
+  ids: [Id],
+  fingerprint: u64,
+  reach: Int,
+  now: Moment,
+) -> Bool {
+  reached = @unexpired(now).filter(comment => are_within(comment.fingerprint, fingerprint, reach))
+  identical(ids, reached.map(comment => comment.id))
 }
 
 // The fingerprints of the unexpired comments, which are the last ones that are held.
