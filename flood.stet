@@ -27,6 +27,7 @@ pub type Capacity = Int where 1 <= it <= tables.max_size
 pub type FloodSize = Int where it >= 2
 pub type RulingLimit = Int where it >= 1
 pub type Decision = rulebook.Decision
+pub type Decided = rulebook.Decided
 pub type Ruling = rulebook.Ruling
 pub type RulingRefusal = rulebook.Refusal
 
@@ -57,12 +58,19 @@ pub data Settings {
   max_rulings: RulingLimit = 1000,
 }
 
-// What a new comment did. A number is the size of its flood, including the comment itself.
+// What a new comment did. A flood's size includes the comment itself.
 // - `too_short`: It was ignored.
 // - `no_flood`: It's being held, and its group is too small to be a flood.
 // - `starts_flood`: It made a flood where there wasn't one, so this is the time to alert someone.
 // - `joins_flood`: It added to a flood.
-pub type Verdict = too_short | no_flood | starts_flood(Size) | joins_flood(Size)
+// - `blocked`, `allowed`: The ruling with that number decided it, and it isn't held.
+pub type Verdict =
+  | too_short
+  | no_flood
+  | starts_flood(Size)
+  | joins_flood(Size)
+  | blocked(Size)
+  | allowed(Size)
 
 // `excerpt` is the start of the text, as it was written.
 pub data Comment<Id: Owned + Copy> { id: Id, at: Moment, fingerprint: u64, excerpt: Text }
@@ -182,7 +190,24 @@ pub fn Detector.add(edit self, take id: Id, text: Str, at: Moment) -> Verdict fa
   claim is_short == (succeeds and result is :too_short)
   claim if is_short or fails { identical(self, old self) }
   claim fails == (not is_short and (old @held).last() is some(last) and at < last.at)
+
+  // A ruling decides the comment exactly when one covers it. That one counts it, and no more
+  // happens.
   claim if succeeds and not is_short {
+    any hash: u64 {
+      is_fingerprint_of(hash, text, @settings.quoting)
+        and (decided_by(result) is not none) == (old @rulebook).covers(hash, at)
+        and if decided_by(result) is some(decided) {
+          @rulebook.is_after_counting(old @rulebook, hash, at, decided)
+            and identical(self, Detector { ..old self, rulebook: @rulebook, hasher: @hasher })
+        } else {
+          identical(@rulebook, old @rulebook)
+        }
+    }
+  }
+
+  // Any other comment is held.
+  claim if succeeds and not is_short and decided_by(result) is none {
     @holds_nothing_expired(at)
       and @held.last() is some(added)
       and identical(added.id, id)
@@ -192,7 +217,14 @@ pub fn Detector.add(edit self, take id: Id, text: Str, at: Moment) -> Verdict fa
       and @is_after_adding(old self, added)
   }
 
-  claim if succeeds and not is_short { @is_verdict_on_newest(result) }
+  claim if succeeds and not is_short and decided_by(result) is none {
+    @is_verdict_on_newest(result)
+  }
+
+  // Nobody is blocked, or let through unseen, by a ruling that has ended or been forgotten.
+  claim if succeeds and result is :blocked(number) | :allowed(number) {
+    any ruling in old @rulebook.kept { ruling.number == number and at < ruling.end }
+  }
 
   // However comments are grouped, a warning never counts more than have yet to expire.
   claim if succeeds and result is :starts_flood(size) | :joins_flood(size) {
@@ -209,6 +241,13 @@ pub fn Detector.add(edit self, take id: Id, text: Str, at: Moment) -> Verdict fa
 
   hash = @hasher.simhash(@normalizer.letters())
   @normalizer.clear()
+  if @rulebook.apply(hash, at) is some(decided) {
+    return match decided.decision {
+      :block => :blocked(decided.number)
+      :allow => :allowed(decided.number)
+    }
+  }
+
   @admit(Posted { id, at }, hash, text.first_bytes(@settings.excerpt_bytes))
 }
 
@@ -217,7 +256,7 @@ fn Detector.admit(edit self, take comment: Posted<Id>, fingerprint: u64, excerpt
 
   spec added = Comment { id: (old comment).id, at: (old comment).at, fingerprint, excerpt }
   claim @is_after_adding(old self, added) and @holds_nothing_expired(added.at)
-  claim @is_verdict_on_newest(result)
+  claim @is_verdict_on_newest(result) and identical(@rulebook, old @rulebook)
 
   @expire(comment.at)
   if @comments.size == @settings.capacity {
@@ -521,6 +560,14 @@ spec fn Detector.is_flood(self, recent: Window, serial: Int) -> Bool {
   recent.group_of(serial).size >= @settings.min_flood_size
 }
 
+spec fn decided_by(verdict: Verdict) -> Decided? {
+  match verdict {
+    :blocked(number) => Decided { number, decision: :block }
+    :allowed(number) => Decided { number, decision: :allow }
+    :too_short | :no_flood | :starts_flood(_) | :joins_flood(_) => none
+  }
+}
+
 // A verdict gives the size of the newest comment's group. It joins a flood if part of that group
 // was already one.
 spec fn Detector.is_verdict_on_newest(self, verdict: Verdict) -> Bool {
@@ -531,7 +578,7 @@ spec fn Detector.is_verdict_on_newest(self, verdict: Verdict) -> Bool {
   }
 
   match verdict {
-    :too_short => false
+    :too_short | :blocked(_) | :allowed(_) => false
     :no_flood => not @is_flood(recent, newest)
     :starts_flood(size) =>
       @is_flood(recent, newest) and size == recent.group_of(newest).size and not was_flood

@@ -1,6 +1,7 @@
 // Moderators' rulings on fingerprints, which outlast the window.
 
 import ./sieve { BitDistance }
+import ./simhash { distance }
 
 pub type Decision = block | allow
 
@@ -16,6 +17,9 @@ pub data Ruling {
   count: Size = 0,
   last_at: Moment? = none,
 }
+
+// Which ruling decides a fingerprint, and how.
+pub data Decided { number: Size, decision: Decision }
 
 // Why a ruling wasn't made.
 pub type Refusal = already_ended | too_many_rulings
@@ -92,4 +96,90 @@ pub fn Rulebook.in_force(self, now: Moment) -> List<Ruling> {
   claim result == @kept.filter(ruling => now < ruling.end)
 
   @kept.filter(ruling => ruling.is_in_force(now))
+}
+
+spec fn Ruling.distance_to(self, fingerprint: u64) -> Int {
+  (@fingerprint ^ fingerprint).count_ones()
+}
+
+pub spec fn Ruling.covers(self, fingerprint: u64, at: Moment) -> Bool {
+  at < @end and @distance_to(fingerprint) <= @reach
+}
+
+pub spec fn Rulebook.covers(self, fingerprint: u64, at: Moment) -> Bool {
+  any ruling in @kept { ruling.covers(fingerprint, at) }
+}
+
+// Of the rulings that cover a fingerprint, the nearest decides, and the highest number wins a tie.
+spec fn Rulebook.is_decider(self, ruling: Ruling, fingerprint: u64, at: Moment) -> Bool {
+  ruling.covers(fingerprint, at) and every other in @kept {
+    not other.covers(fingerprint, at)
+      or ruling.distance_to(fingerprint) < other.distance_to(fingerprint)
+      or ruling.distance_to(fingerprint) == other.distance_to(fingerprint)
+        and ruling.number >= other.number
+  }
+}
+
+// Whether the ruling that decides a comment has counted it, and nothing else has changed.
+pub spec fn Rulebook.is_after_counting(
+  self,
+  before: Rulebook,
+  fingerprint: u64,
+  at: Moment,
+  decided: Decided,
+) -> Bool {
+  @last_number == before.last_number
+    and @kept.size == before.kept.size
+    and before.decides(decided, fingerprint, at)
+    and every position, was in before.kept {
+      now = @kept[position]
+      if was.number == decided.number {
+        now == Ruling { ..was, count: now.count, last_at: now.last_at }
+          and now.count == was.count + 1
+          and now.last_at == if was.last_at is some(last) and last > at { last } else { at }
+      } else {
+        now == was
+      }
+    }
+}
+
+pub spec fn Rulebook.decides(self, decided: Decided, fingerprint: u64, at: Moment) -> Bool {
+  any ruling in @kept {
+    ruling.number == decided.number
+      and ruling.decision == decided.decision
+      and @is_decider(ruling, fingerprint, at)
+  }
+}
+
+// Has the ruling that decides a comment count it. Returns none if no ruling covers it.
+pub fn Rulebook.apply(edit self, fingerprint: u64, at: Moment) -> Decided? {
+  claim (result is not none) == (old self).covers(fingerprint, at)
+  claim if result is some(decided) {
+    @is_after_counting(old self, fingerprint, at, decided)
+  } else {
+    identical(self, old self)
+  }
+
+  position = try @find_decider(fingerprint, at)
+  edit ruling = @kept[position]
+  ruling.count += 1
+  ruling.last_at = max(ruling.last_at else at, at)
+  Decided { number: ruling.number, decision: ruling.decision }
+}
+
+fn Rulebook.find_decider(self, fingerprint: u64, at: Moment) -> Size? {
+  claim (result is not none) == @covers(fingerprint, at)
+  claim if result is some(position) {
+    position < @kept.size and @is_decider(@kept[position], fingerprint, at)
+  }
+
+  var best: Size? = none, best_distance = 64
+  for position, ruling in @kept {
+    apart = distance(ruling.fingerprint, fingerprint)
+    if apart <= ruling.reach and apart <= best_distance and ruling.is_in_force(at) {
+      (best, best_distance) = (position, apart)
+    }
+  }
+
+  best
 }

@@ -32,7 +32,7 @@ fn main() {
     match detector.add(id, text, now) {
       :starts_flood(size) => Console.print("Comment {id} starts a flood of {size}.")
       :joins_flood(size) => Console.print("Comment {id} brings it to {size}.")
-      :too_short | :no_flood => {}
+      :too_short | :no_flood | :blocked(_) | :allowed(_) => {}
     }
   }
 

@@ -165,6 +165,7 @@ fn moderate(texts: [Text]) -> u64 {
       :no_flood => 1
       :starts_flood(size) => -size
       :joins_flood(size) => size
+      :blocked(_) | :allowed(_) => panic("no ruling was made")
     })
 
     if (id + 1) % 1000 == 0 {

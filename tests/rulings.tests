@@ -1,6 +1,6 @@
 // Moderators' rulings, as a program that imports the package sees them.
 
-import flood { Detector, NewRuling, Ruling, Settings }
+import flood { Detector, NewRuling, OutOfOrder, Ruling, Settings }
 
 const appeal =
   "The plan to close the Mill Street library is a disgrace. Write to your councillor today."
@@ -93,4 +93,97 @@ test "a thousand rulings may be in force, and withdrawing one makes room" {
   expect detector.make_ruling(minute(0), 1000, :block, tomorrow()) fails :too_many_rulings
   detector.withdraw_ruling(500)
   expect detector.make_ruling(minute(0), 1000, :block, tomorrow()).number == 1001
+}
+
+test "copies of an allowed text raise no warning until the ruling ends" {
+  var detector = Detector<Int>.new()
+  _ = detector.make_ruling(minute(0), on_appeal(), :allow, minute(10))
+  for n in [1, 2, 3, 4, 5, 9] { expect detector.add(n, appeal, minute(n)) == :allowed(1) }
+  expect detector.size() == 0 and detector.neighbors(on_appeal(), minute(9)) == []
+
+  for n in 10..14 { expect detector.add(n, appeal, minute(n)) == :no_flood }
+  expect detector.add(14, appeal, minute(14)) == :starts_flood(5)
+  expect detector.rulings(minute(10)) == []
+}
+
+test "a ruling can be made again with a longer reach" {
+  var detector = Detector<Int>.new()
+  nearby = on_appeal(0b111_1111_1111)
+  _ = detector.make_ruling(minute(0), nearby, :block, tomorrow())
+  expect detector.add(1, appeal, minute(1)) == :no_flood
+  expect detector.make_ruling(minute(2), nearby, :block, tomorrow(), reach: 11)
+    == NewRuling { number: 2, ids: [1] }
+  expect detector.add(2, appeal, minute(3)) == :blocked(2)
+  expect numbers(detector, minute(3)) == [2]
+}
+
+test "the nearest ruling that covers a comment decides, and the newest wins a tie" {
+  var detector = Detector<Int>.new()
+  _ = detector.make_ruling(minute(0), on_appeal(0b1), :block, tomorrow())
+  _ = detector.make_ruling(minute(0), on_appeal(0b110), :allow, tomorrow())
+  expect detector.add(1, appeal, minute(1)) == :blocked(1)
+
+  _ = detector.make_ruling(minute(1), on_appeal(0b1000), :allow, tomorrow())
+  expect detector.add(2, appeal, minute(2)) == :allowed(3)
+
+  detector.withdraw_ruling(3)
+  detector.withdraw_ruling(99)
+  _ = detector.make_ruling(minute(2), on_appeal(0b1_0000), :allow, tomorrow(), reach: 0)
+  expect detector.add(3, appeal, minute(3)) == :blocked(1)
+  expect detector.rulings(minute(3)).map(ruling => (ruling.number, ruling.count))
+    == [(1, 2), (2, 0), (4, 0)]
+}
+
+test "the longest reach covers even the opposite fingerprint" {
+  var detector = Detector<Int>.new()
+  _ = detector.make_ruling(minute(0), ~on_appeal(), :block, tomorrow(), reach: 64)
+  expect detector.add(1, appeal, minute(1)) == :blocked(1)
+}
+
+test "at the limit, a ruling can only replace another or follow one that has ended" {
+  var detector = Detector<Int>.new(Settings { max_rulings: 1 })
+  expect detector.make_ruling(minute(0), on_appeal(), :block, minute(10)).number == 1
+  expect detector.add(1, appeal, minute(1)) == :blocked(1)
+  expect detector.make_ruling(minute(2), on_unrelated(), :block, tomorrow()) fails :too_many_rulings
+  expect detector.make_ruling(minute(2), on_unrelated(), :block, minute(2)) fails :already_ended
+
+  expect detector.make_ruling(minute(3), on_appeal(), :allow, minute(10)).number == 2
+  expect detector.rulings(minute(3)).map(ruling => (ruling.number, ruling.count, ruling.last_at))
+    == [(2, 0, none)]
+
+  expect detector.make_ruling(minute(10), on_unrelated(), :block, tomorrow()).number == 3
+  expect numbers(detector, minute(each(10, 9))) == [3]
+}
+
+test "no ruling counts a comment that's too short or out of order" {
+  var detector = Detector<Int>.new()
+  _ = detector.make_ruling(minute(0), on_appeal(), :block, tomorrow())
+  _ = detector.make_ruling(minute(0), flood.fingerprint("Thanks a lot!"), :block, tomorrow())
+  expect detector.add(1, "Thanks a lot!", minute(1)) == :too_short
+  expect detector.add(2, unrelated, minute(10)) == :no_flood
+  expect detector.add(3, appeal, minute(9)) fails OutOfOrder { at: minute(9), newest: minute(10) }
+  expect detector.rulings(minute(10)).map(ruling => ruling.count) == [0, 0]
+
+  for n in [30, 20] { expect detector.add(n, appeal, minute(n)) == :blocked(1) }
+  first = detector.rulings(minute(30))[0]
+  expect first.count == 2 and first.last_at == minute(30)
+}
+
+test "a comment that's dated far ahead loses no ruling" {
+  var detector = Detector<Int>.new()
+  _ = detector.make_ruling(minute(0), on_appeal(), :block, tomorrow())
+  future = minute(60_000)
+  expect detector.add(1, appeal, future) == :no_flood
+  expect detector.add(2, appeal, minute(1)) fails OutOfOrder { at: minute(1), newest: future }
+  detector.expire(minute(60_060))
+  expect detector.add(2, appeal, minute(1)) == :blocked(1)
+}
+
+test "a blocked comment evicts nothing" {
+  var detector = Detector<Int>.new(Settings { capacity: 2, excerpt_bytes: 8 })
+  _ = detector.make_ruling(minute(0), on_appeal(), :block, tomorrow(), note: "Mill Street")
+  expect detector.rulings(minute(0))[0].note == "Mill Str"
+  for n in [1, 2] { expect detector.add(n, unrelated, minute(n)) == :no_flood }
+  expect detector.add(3, appeal, minute(3)) == :blocked(1)
+  expect detector.size() == 2 and detector.evicted == 0
 }
