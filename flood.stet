@@ -84,6 +84,9 @@ pub data Flood<Id: Owned + Copy> {
   ids: List<Id>,
   first_at: Moment,
   last_at: Moment,
+
+  // The ruling that decides the example, at the time of the listing.
+  ruling: Decided? = none,
 }
 
 // `ids` are the unexpired comments within a new ruling's reach, oldest first. They're still held.
@@ -305,6 +308,10 @@ pub fn Detector.floods(self, now: Moment) -> List<Flood<Id>> {
       and now.micros() < flood.first_at.micros() + @settings.window.micros()
   }
 
+  claim every flood in result {
+    @rulebook.is_answer(flood.ruling, flood.example.fingerprint, now)
+  }
+
   var found = @groups.list(@expired_count(now), @settings.min_flood_size)
   spec listed = found
   found.sort_by(group => (-group.serials().size, group.serials()[0]))
@@ -312,21 +319,27 @@ pub fn Detector.floods(self, now: Moment) -> List<Flood<Id>> {
   var floods = List<Flood<Id>>()
   for at, group in found {
     invariant floods.size == at and @are_floods_of(floods, found)
+    invariant every flood in floods {
+      @rulebook.is_answer(flood.ruling, flood.example.fingerprint, now)
+    }
 
-    floods.push(@flood_of(group))
+    floods.push(@flood_of(group, now))
   }
 
   proof floods_are_the_groups(self, now, found, floods)
   floods
 }
 
-fn Detector.flood_of(self, group: Group) -> Flood<Id> {
+fn Detector.flood_of(self, group: Group, now: Moment) -> Flood<Id> {
   proved require every member in group.members() { @index.window.has(member) }
   claim @describes(result, serials_of(group.members())) and result.ids.size == group.members().size
+  claim @rulebook.is_answer(result.ruling, result.example.fingerprint, now)
 
   serials = group.serials()
+  example = @comment_at(serials[most_typical(group.fingerprints())] - @first_serial)
   Flood {
-    example: @comment_at(serials[most_typical(group.fingerprints())] - @first_serial),
+    ruling: @rulebook.look_up(example.fingerprint, now),
+    example,
     ids: serials.map(serial => @comments[serial - @first_serial].id),
     first_at: @comments[serials[0] - @first_serial].at,
     last_at: @comments[serials[serials.size - 1] - @first_serial].at,

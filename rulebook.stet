@@ -151,6 +151,22 @@ pub spec fn Rulebook.decides(self, decided: Decided, fingerprint: u64, at: Momen
   }
 }
 
+// Whether `answer` names the ruling that decides a fingerprint, or is none because none covers it.
+pub spec fn Rulebook.is_answer(self, answer: Decided?, fingerprint: u64, at: Moment) -> Bool {
+  if answer is some(decided) {
+    @decides(decided, fingerprint, at)
+  } else {
+    not @covers(fingerprint, at)
+  }
+}
+
+// Says which ruling decides a fingerprint, without counting it.
+pub fn Rulebook.look_up(self, fingerprint: u64, at: Moment) -> Decided? {
+  claim @is_answer(result, fingerprint, at)
+
+  @kept[try @find_decider(fingerprint, at)].decided()
+}
+
 // Has the ruling that decides a comment count it. Returns none if no ruling covers it.
 pub fn Rulebook.apply(edit self, fingerprint: u64, at: Moment) -> Decided? {
   claim (result is not none) == (old self).covers(fingerprint, at)
@@ -164,8 +180,10 @@ pub fn Rulebook.apply(edit self, fingerprint: u64, at: Moment) -> Decided? {
   edit ruling = @kept[position]
   ruling.count += 1
   ruling.last_at = max(ruling.last_at else at, at)
-  Decided { number: ruling.number, decision: ruling.decision }
+  ruling.decided()
 }
+
+fn Ruling.decided(self) -> Decided { Decided { number: @number, decision: @decision } }
 
 fn Rulebook.find_decider(self, fingerprint: u64, at: Moment) -> Size? {
   claim (result is not none) == @covers(fingerprint, at)

@@ -1,6 +1,6 @@
 // Moderators' rulings, as a program that imports the package sees them.
 
-import flood { Detector, NewRuling, OutOfOrder, Ruling, Settings }
+import flood { Decided, Detector, NewRuling, OutOfOrder, Ruling, Settings }
 
 const appeal =
   "The plan to close the Mill Street library is a disgrace. Write to your councillor today."
@@ -103,6 +103,7 @@ test "copies of an allowed text raise no warning until the ruling ends" {
 
   for n in 10..14 { expect detector.add(n, appeal, minute(n)) == :no_flood }
   expect detector.add(14, appeal, minute(14)) == :starts_flood(5)
+  expect detector.floods(minute(14)).map(found => found.ruling) == [none]
   expect detector.rulings(minute(10)) == []
 }
 
@@ -186,4 +187,46 @@ test "a blocked comment evicts nothing" {
   for n in [1, 2] { expect detector.add(n, unrelated, minute(n)) == :no_flood }
   expect detector.add(3, appeal, minute(3)) == :blocked(1)
   expect detector.size() == 2 and detector.evicted == 0
+}
+
+test "a blocked flood stays blocked after it has left the window" {
+  var detector = Detector<Int>.new()
+  for n in 0..4 { expect detector.add(n + 1, appeal, minute(n)) == :no_flood }
+  expect detector.add(5, appeal, minute(4)) == :starts_flood(5)
+  expect detector.floods(minute(4)).map(found => found.ruling) == [none]
+
+  example = detector.floods(minute(4))[0].example
+  expect detector.make_ruling(minute(5), example.fingerprint, :block, tomorrow(), note: "Library")
+    == NewRuling { number: 1, ids: [1, 2, 3, 4, 5] }
+  expect detector.add(6, appeal, minute(6)) == :blocked(1)
+  expect detector.floods(minute(7)).map(found => found.ids) == [[1, 2, 3, 4, 5]]
+  expect detector.floods(minute(7))[0].ruling == Decided { number: 1, decision: :block }
+
+  expect detector.add(7, appeal.upper_ascii(), minute(180)) == :blocked(1)
+  expect detector.size() == 5 and detector.floods(minute(180)) == []
+  expect detector.rulings(minute(180)) == [
+    Ruling {
+      number: 1,
+      fingerprint: on_appeal(),
+      decision: :block,
+      reach: 10,
+      end: tomorrow(),
+      note: "Library",
+      count: 2,
+      last_at: minute(180),
+    },
+  ]
+}
+
+test "a flood shows the ruling that's in force when it's listed" {
+  var detector = Detector<Int>.new()
+  for id in 0..5 { _ = detector.add(id, appeal, minute(0)) }
+  _ = detector.make_ruling(minute(1), on_appeal(), :allow, minute(10))
+  _ = detector.make_ruling(minute(1), on_appeal(0b1), :block, minute(20))
+  expect detector.floods(minute(10) - 1us)[0].ruling == Decided { number: 1, decision: :allow }
+  expect detector.floods(minute(10))[0].ruling == Decided { number: 2, decision: :block }
+  expect detector.floods(minute(20))[0].ruling is none
+
+  detector.withdraw_ruling(2)
+  expect detector.floods(minute(10))[0].ruling is none
 }
