@@ -237,7 +237,13 @@ test "a flood size that can never be reached lists nothing" {
   expect detector.floods(minute(0)).is_empty()
 }
 
-type Call = add(Text, Moment) | add_copy(u8, Moment) | expire(Moment) | look(Moment)
+type Call =
+  | add(Text, Moment)
+  | add_copy(u8, Moment)
+  | expire(Moment)
+  | look(Moment)
+  | rule(Moment, u8, Decision, Moment, Text, BitDistance?)
+  | withdraw(Int)
 
 // The claims are about calls that return, so this looks for one that doesn't.
 test "no settings, texts or times make a call panic" (settings: Settings, calls: List<Call>) {
@@ -247,7 +253,14 @@ test "no settings, texts or times make a call panic" (settings: Settings, calls:
       :add(text, at) => _ = detector.add(id, text, at) catch _ { :too_short }
       :add_copy(n, at) => _ = detector.add(id, altered(paragraph, n), at) catch _ { :too_short }
       :expire(now) => detector.expire(now)
+      :rule(now, flipped, decision, end, note, reach) => {
+        on = fingerprint(paragraph) ^ u64(flipped)
+        made = detector.make_ruling(now, on, decision, end, note, reach) catch _ { continue }
+        expect made.ids.size <= detector.size()
+      }
+      :withdraw(number) => detector.withdraw_ruling(number)
       :look(now) => {
+        expect detector.rulings(now).size <= settings.max_rulings
         expect detector.floods(now).sum(flood => flood.ids.size) <= detector.size()
         expect detector.neighbors(fingerprint(paragraph), now).size <= detector.size()
       }

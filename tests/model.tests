@@ -1,6 +1,7 @@
-// Compares the detector with a plain list of every comment, which is searched from scratch.
+// Compares the detector with a plain list of every comment and ruling, which is searched from
+// scratch.
 
-import flood { Detector, Neighbor, Settings, Verdict }
+import flood { Decided, Detector, Neighbor, NewRuling, Ruling, Settings, Verdict }
 import random { Rng }
 
 data Posted { id: Int, at: Moment, fingerprint: u64 }
@@ -61,16 +62,87 @@ fn plain_verdict(comments: [Posted], settings: Settings) -> Verdict {
   if was_flood { :joins_flood(group.size) } else { :starts_flood(group.size) }
 }
 
-test "the detector agrees with a plain list" (seed: u64) {
-  var rng = random.new(seed)
-  settings = Settings {
+// A ruling's number is one more than its position among all that were made. `times` are those of
+// the comments that it decided.
+data Made { ruling: Ruling, times: List<Moment> = [], is_forgotten: Bool = false }
+
+fn in_force(made: [Made], now: Moment) -> List<Ruling> {
+  made
+    .filter(entry => not entry.is_forgotten and now < entry.ruling.end)
+    .map(entry => Ruling { ..entry.ruling, count: entry.times.size, last_at: entry.times.max() })
+}
+
+fn plain_decided(made: [Made], fingerprint: u64, at: Moment) -> Decided? {
+  ranked = in_force(made, at)
+    .filter(ruling => (ruling.fingerprint ^ fingerprint).count_ones() <= ruling.reach)
+    .sorted_by(ruling => ((ruling.fingerprint ^ fingerprint).count_ones(), -ruling.number))
+  first = try ranked.first()
+  Decided { number: first.number, decision: first.decision }
+}
+
+// Withdraws a ruling, or tries to make one on or near `fingerprint`.
+fn moderate(
+  edit rng: Rng,
+  edit detector: Detector<Int>,
+  edit made: List<Made>,
+  history: [Posted],
+  fingerprint: u64,
+  now: Moment,
+) {
+  settings = detector.settings
+  if rng.chance(0.2) {
+    number = made.size + 1 - rng.below(5)
+    detector.withdraw_ruling(number)
+    if edit made.get(number - 1) is some(entry) { entry.is_forgotten = true }
+    return
+  }
+
+  on = fingerprint ^ u64(rng.below(4))
+  reach: flood.BitDistance? = if rng.chance(0.5) { none } else { rng.below(40) }
+  decision: flood.Decision = if rng.chance(0.5) { :block } else { :allow }
+  end = now + (rng.below(25) - 2) * 1s
+  ruling = Ruling {
+    number: made.size + 1,
+    fingerprint: on,
+    decision,
+    reach: reach else settings.max_distance,
+    end,
+    note: "Made at {now}",
+  }
+
+  var after = made.map(entry => Made {
+    ..entry,
+    is_forgotten: entry.is_forgotten or entry.ruling.end <= now or entry.ruling.fingerprint == on,
+  })
+
+  after.push(Made { ruling })
+  if end <= now {
+    expect detector.make_ruling(now, on, decision, end, ruling.note, reach) fails :already_ended
+  } else if in_force(after, now).size > settings.max_rulings {
+    expect detector.make_ruling(now, on, decision, end, ruling.note, reach) fails :too_many_rulings
+  } else {
+    ids = retained(history, now, settings)
+      .filter(posted => (posted.fingerprint ^ on).count_ones() <= ruling.reach)
+      .map(posted => posted.id)
+    expect detector.make_ruling(now, on, decision, end, ruling.note, reach)
+      == NewRuling { number: ruling.number, ids }
+    made = after
+  }
+}
+
+fn any_settings(edit rng: Rng) -> Settings {
+  Settings {
     window: (1 + rng.below(30)) * 1s,
     capacity: 1 + rng.below(30),
     max_distance: rng.below(16),
     min_length: 30,
     min_flood_size: 2 + rng.below(4),
   }
+}
 
+test "the detector agrees with a plain list" (seed: u64) {
+  var rng = random.new(seed)
+  settings = any_settings(edit rng)
   expect_agreement(edit rng, settings, 80, 0.6)
 }
 
@@ -81,20 +153,43 @@ test "so does one with room for large floods" {
   expect_agreement(edit rng, Settings { window: 140s, capacity: 130, min_length: 30 }, 260, 0.05)
 }
 
-fn expect_agreement(edit rng: Rng, settings: Settings, steps: Int, drift: F64) {
+test "so does one whose moderators make and withdraw rulings" (seed: u64) {
+  var rng = random.new(seed)
+  settings = Settings { ..any_settings(edit rng), max_rulings: 1 + rng.below(4) }
+  expect_agreement(edit rng, settings, 80, 0.3, has_rulings: true)
+}
+
+fn expect_agreement(
+  edit rng: Rng,
+  settings: Settings,
+  steps: Int,
+  drift: F64,
+  has_rulings: Bool = false,
+) {
   // The texts drift, so that chains form in which only the neighbors are close.
   var texts = List.filled_by(3, _ => List.filled_by(60, _ => u8('a' + rng.below(26))))
   var detector = Detector<Int>.new(settings), history = List<Posted>(), now = Moment.epoch()
+  var made = List<Made>()
   for id in 0..steps {
     now += rng.below(3) * 1s
     edit letters = texts[rng.below(3)]
     if rng.chance(drift) { letters[rng.below(60)] = u8('a' + rng.below(26)) }
     text = letters.utf8_lossy()
     fingerprint = flood.fingerprint(text)
+    if has_rulings and rng.chance(0.3) {
+      moderate(edit rng, edit detector, edit made, history, fingerprint, now)
+    }
 
     match rng.below(10) {
       0 => expect detector.add(id, text.first_bytes(29), now) == :too_short
       1 => detector.expire(now)
+      _ if plain_decided(made, fingerprint, now) is some(Decided { number, decision }) => {
+        before = (detector.size(), detector.evicted)
+        expect detector.add(id, text, now)
+          == if decision is :block { :blocked(number) } else { :allowed(number) }
+        expect (detector.size(), detector.evicted) == before
+        made[number - 1].times.push(now)
+      }
       else => {
         history.push(Posted { id, at: now, fingerprint })
         expect detector.add(id, text, now)
@@ -104,6 +199,7 @@ fn expect_agreement(edit rng: Rng, settings: Settings, steps: Int, drift: F64) {
     }
 
     later = now + rng.below(10) * 1s
+    for at in [Moment.epoch(), later] { expect detector.rulings(at) == in_force(made, at) }
     live = retained(history, later, settings)
     expect detector.neighbors(fingerprint, later)
       == live
@@ -120,6 +216,7 @@ fn expect_agreement(edit rng: Rng, settings: Settings, steps: Int, drift: F64) {
       example = found.example
       expect plain_example(expected[at])
         == Posted { id: example.id, at: example.at, fingerprint: example.fingerprint }
+      expect found.ruling == plain_decided(made, example.fingerprint, later)
       expect flood.fingerprint(example.excerpt) == example.fingerprint
       expect found.first_at == expected[at][0].at and found.last_at == expected[at].last()?.at
     }
