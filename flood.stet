@@ -429,7 +429,7 @@ pub fn Detector.make_ruling(
   claim identical(self, Detector { ..old self, rulebook: @rulebook })
   claim if succeeds {
     result.number == @rulebook.last_number == old @rulebook.last_number + 1
-      and @are_ids_within(result.ids, fingerprint, bits, now)
+      and identical(result.ids, ids_near(@unexpired(now), fingerprint, bits))
       and @rulebook.kept
         == others + [
           Ruling {
@@ -463,10 +463,13 @@ pub fn Detector.make_ruling(
 
 // This looks at every comment, since the index only finds those within `max_distance`.
 fn Detector.ids_within(self, fingerprint: u64, reach: BitDistance, now: Moment) -> List<Id> {
-  claim @are_ids_within(result, fingerprint, reach, now)
+  claim identical(result, ids_near(@unexpired(now), fingerprint, reach))
 
   var ids = List<Id>()
-  for position in @expired_count(now)..@comments.size {
+  expired = @expired_count(now)
+  for position in expired..@comments.size {
+    invariant identical(ids, ids_near(@held[expired..position], fingerprint, reach))
+
     if distance(@index.fingerprint(position), fingerprint) <= reach {
       ids.push(@comments[position].id)
     }
@@ -553,15 +556,10 @@ spec fn Detector.is_close(self, comment: Comment<Id>, fingerprint: u64) -> Bool 
   (fingerprint ^ comment.fingerprint).count_ones() <= @settings.max_distance
 }
 
-spec fn Detector.are_ids_within(
-  self,
-  ids: [Id],
-  fingerprint: u64,
-  reach: Int,
-  now: Moment,
-) -> Bool {
-  reached = @unexpired(now).filter(comment => are_within(comment.fingerprint, fingerprint, reach))
-  identical(ids, reached.map(comment => comment.id))
+spec fn ids_near<Id: Owned + Copy>(comments: [Comment<Id>], fingerprint: u64, reach: Int) -> [Id] {
+  comments
+    .filter(comment => are_within(comment.fingerprint, fingerprint, reach))
+    .map(comment => comment.id)
 }
 
 // The fingerprints of the unexpired comments, which are the last ones that are held.

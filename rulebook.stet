@@ -193,6 +193,21 @@ fn Rulebook.find_decider(self, fingerprint: u64, at: Moment) -> Size? {
 
   var best: Size? = none, best_distance = 64
   for position, ruling in @kept {
+    invariant if best is some(found) {
+      found < position
+        and @kept[found].covers(fingerprint, at)
+        and best_distance == @kept[found].distance_to(fingerprint)
+    } else {
+      best_distance == 64
+    }
+
+    invariant every seen in 0..position {
+      if @kept[seen].covers(fingerprint, at) {
+        best is some(found)
+          and best_distance + Int(seen > found) <= @kept[seen].distance_to(fingerprint)
+      }
+    }
+
     apart = distance(ruling.fingerprint, fingerprint)
     if apart <= ruling.reach and apart <= best_distance and ruling.is_in_force(at) {
       (best, best_distance) = (position, apart)
