@@ -1,5 +1,5 @@
 # flood
-Spots floods of lightly altered copies among a site's recent comments. Each comment is reduced to its own letters and digits, without what it quotes, and its overlapping five-letter phrases vote on a 64-bit SimHash fingerprint. Comments with close fingerprints form groups, and a large enough group is a flood, which comes with a typical example for a moderator to read.
+Spots floods of lightly altered copies among a site's recent comments. Each comment is reduced to its own letters and digits, without what it quotes, and its overlapping five-letter phrases vote on a 64-bit SimHash fingerprint. Comments with close fingerprints form groups, and a large enough group is a flood, which comes with a typical example for a moderator to read. They can then rule that later copies are blocked or allowed.
 
 Add it with `stet add PATH_TO_THIS_FOLDER news/flood`, and then:
 
@@ -27,10 +27,13 @@ demo/main.stet is a longer example, which `stet build demo/main.stet -o tmp/demo
 
 | Call | What it does |
 |-|-|
-| `detector.add(id, text, at)` | Returns `:too_short`, `:no_flood`, `:starts_flood(size)` or `:joins_flood(size)`. It fails with `OutOfOrder` if `at` is before the newest comment that's held. |
-| `detector.floods(now)` | Lists the floods, largest first, each with its ids, its first and last times, and its most typical comment. |
+| `detector.add(id, text, at)` | Returns `:too_short`, `:no_flood`, `:starts_flood(size)`, `:joins_flood(size)`, or with a ruling's number `:blocked(number)` or `:allowed(number)`. It fails with `OutOfOrder` if `at` is before the newest comment that's held. |
+| `detector.floods(now)` | Lists the floods, largest first, each with its ids, its first and last times, its most typical comment, and any `ruling` that decides that comment. |
 | `detector.neighbors(fingerprint, now)` | Lists every unexpired comment within `max_distance` bits. |
-| `detector.expire(now)` | Lets go of expired comments. `add` does that too. |
+| `detector.make_ruling(now, fingerprint, decision, end)` | Makes a ruling to `:block` or `:allow`, with an optional `note` and `reach`. Returns its `number`, and the `ids` of the unexpired comments within its reach, oldest first. It fails with `:already_ended` or `:too_many_rulings`. |
+| `detector.rulings(now)` | Lists the rulings in force, by number, each with its `fingerprint`, `decision`, `reach`, `end`, `note`, `count` and `last_at`. |
+| `detector.withdraw_ruling(number)` | Forgets a ruling. An unknown number does nothing. |
+| `detector.expire(now)` | Lets go of expired comments. `add` does that too, whenever it holds a new one. |
 | `detector.size()`, `detector.evicted` | How many comments are held, and how many were dropped early for lack of room. |
 | `flood.fingerprint(text)`, `flood.distance(a, b)` | Fingerprint and compare texts without a detector. `fingerprint` also takes a `quoting`. |
 
@@ -41,12 +44,43 @@ demo/main.stet is a longer example, which `stet build demo/main.stet -o tmp/demo
 | `max_distance` | 10 | Two comments are close if their fingerprints differ in at most this many bits. |
 | `min_length` | 60 | A comment with fewer letters and digits, outside quotes, is ignored. |
 | `min_flood_size` | 5 | How many comments make a flood. |
-| `excerpt_bytes` | 2,000 | How much of each comment is kept for review. |
+| `excerpt_bytes` | 2,000 | How much of each comment is kept for review, and of each ruling's note. |
 | `quoting` | `:marks` | Text in "…", “…”, „…“, «…» or 「…」 is ignored. With `:marks_and_lines`, so are lines that begin with `>`. |
+| `max_rulings` | 1,000 | The most rulings that may be in force, at least 1. One more is refused. |
 
 Pass plain text, and not HTML. Two comments are in one group if a chain of close, unexpired comments leads from one to the other.
 
 Length is counted in the code points that have letters, and not in the characters that a reader sees. So a Thai tone mark counts, however many are stacked up, SS is longer than ß, and Korean in decomposed form is over twice as long.
+
+## Rulings
+A moderator who has read a flood can block or allow its later copies, for longer than the window. To go on from the example above:
+
+```stet
+now = Clock.now()
+for found in detector.floods(now) {
+  if found.ruling is none {
+    made = detector.make_ruling(now, found.example.fingerprint, :block, now + 24h, note: "Library")
+    Console.print("Ruling {made.number} is made, so take down {made.ids}.")
+  }
+}
+
+if detector.add(4, pasted, now + 3h) is :blocked(number) {
+  Console.print("Ruling {number} blocks a copy, hours after the flood has expired.")
+}
+```
+
+A ruling is in force at any time before its end, and then covers each fingerprint within its `reach`. That's 0 to 64 bits, and by default `max_distance`. If several cover one, the nearest decides, and the highest number wins a tie.
+
+A comment that's too short or out of order is answered as usual. Any other that's covered is blocked or allowed. The deciding ruling adds one to its `count`, and `last_at` is the greatest time that it has counted. The comment isn't held, so it's nobody's neighbor, and it evicts and expires nothing. Comments that were held before the ruling stay held, and their flood is listed until it expires.
+
+Numbers start at 1 and are never reused. A ruling replaces any on the very same fingerprint, with a new number and a fresh count. It's refused if its end isn't after `now`, or else if it would put more than `max_rulings` in force, and a refusal changes nothing.
+
+Making a ruling forgets those that have ended by its `now`, so that has to be the right time. Adding, expiring and listing never forget one. Rulings are only kept in memory: save what `rulings` lists, and after a restart make them again in that order, so that ties go the same way. Their numbers and counts start afresh.
+
+A ruling only knows a fingerprint, which has these limits:
+- **Heavily edited copies may lie outside the reach, and flood again.** A flood is a chain of close comments, so even some of its own may be out of reach of its example.
+- **Spam that's added to an allowed text may lie inside the reach, so allow with a small reach.**
+- An unrelated comment can lie inside it by chance. With 1,000 rulings at the default reach, that's about one comment in 100,000, and a longer reach takes in many more.
 
 ## Times
 Times are trusted, since a wrong one can't be told from a quiet night. So `at` should be the time of arrival by the site's own clock, and never a date that a reader supplies.
@@ -81,7 +115,7 @@ These are the median distances between a passage of English and a copy with some
 A larger `max_distance` catches heavier edits, but it searches more slowly and groups more comments by chance. Two random fingerprints are within 10 bits once in 100 million pairs, and within 12 once in 4 million. So a large flood in a full window may take in an innocent comment: review a group before you delete it.
 
 ## Speed
-test/newspaper.stet and test/full_window.stet time these loads, with the default settings and comments of about 350 bytes. The figures are from one core of a shared Xeon server with AVX-512. With only AVX2, the first load takes about half as long again.
+test/newspaper.stet, test/full_window.stet and test/many_rulings.stet time these loads, with the default settings and comments of about 350 bytes. The figures are from one core of a shared Xeon server with AVX-512. With only AVX2, the first load takes about half as long again.
 
 | Load | Time |
 |-|-|
@@ -89,21 +123,28 @@ test/newspaper.stet and test/full_window.stet time these loads, with the default
 | Adding a comment to a window of 100,000 | 2 to 2.5 µs |
 | Adding a copy with one word replaced, in a flood of any size from 500 to 100,000 | 1 to 2 µs |
 | Adding a copy with ten of its sixty words replaced, in a flood that fills the window | 50 to 100 µs |
+| Adding a comment with 1,000 rulings in force | under 1 µs more |
+| Making a ruling, in a window of 100,000 | 0.3 ms |
 | Listing the floods | about 10 ns for each comment in them |
 | Adding a comment of 11 MB | 0.2 s |
 
 In the first load the detector peaks at about 47 MB. Three quarters of that is excerpts, which `excerpt_bytes` can shorten.
 
+Adding a comment and making a ruling each look at every ruling that's kept, so they slow down in proportion if you keep many thousands.
+
 Copies that are only just close to each other are the slow case, and each takes longer the more of them there are. A heavily edited flood that fills the default window slows `add` to some 10,000 comments a second. A search has to look through many of them, and their group keeps splitting as they expire, which takes time in proportion to its size. With a `max_distance` of 3, even light edits do that, and a full window of them took 400 µs a copy. Groups also split often if `max_distance` is so large that unrelated comments chain together, as they do at about 16 in a full window.
 
 ## What's proved, and what's tested
-The proofs are about the code that runs, vector code included, and cover every call that returns. They're checked here for `Int` ids. A program that imports the package proves some of them again for its own ids, which adds about a minute to its first `stet prove`. The detector's claims are in flood.stet, what a group is in window.stet, and the rules that compare two texts in proved.stet.
+The proofs are about the code that runs, vector code included, and cover every call that returns. They're checked here for `Int` ids. A program that imports the package proves some of them again for its own ids, which adds about a minute to its first `stet prove`. The detector's claims are in flood.stet, what a group is in window.stet, which ruling decides in rulebook.stet, and the rules that compare two texts in proved.stet.
 
 Proved:
 - **Nothing close is missed.** `neighbors` returns exactly the unexpired comments within `max_distance` bits, oldest first, each with its distance.
-- **Comments are kept until they expire.** `expire` drops exactly the expired ones. So does `add` when it accepts a comment, which it then holds with its id, time, excerpt and fingerprint. It evicts one only if the unexpired comments fill the detector. That one is the oldest, and `evicted` counts it. So a detector never holds more than its capacity.
+- **Comments are kept until they expire.** `expire` drops exactly the expired ones. So does `add` when it accepts a comment that no ruling covers, which it then holds with its id, time, excerpt and fingerprint. It evicts one only if the unexpired comments fill the detector. That one is the oldest, and `evicted` counts it. So a detector never holds more than its capacity.
 - **A short or out-of-order comment changes nothing.** A comment gets `:too_short` exactly when its length is below the minimum, and otherwise `add` fails exactly when it's out of order.
-- **Expired comments count for nothing, not even as a link.** A verdict is right for the group that chains of close, unexpired comments make: its size, and whether part of it was already a flood. `floods` lists every such group that's large enough and no other, largest first, each with its ids, its times, and one of its own comments as the example. Which one is chosen is only tested, and so are the order of floods of one size, and that none is listed twice.
+- **Expired comments count for nothing, not even as a link.** A held comment's verdict is right for the group that chains of close, unexpired comments make: its size, and whether part of it was already a flood. `floods` lists every such group that's large enough and no other, largest first, each with its ids, its times, and one of its own comments as the example. Which one is chosen is only tested, and so are the order of floods of one size, and that none is listed twice.
+- **A comment that's long enough and in order is blocked or allowed exactly when a ruling covers it.** The nearest decides, and the highest number wins a tie. That ruling counts it and keeps the greatest time, and nothing else changes, so the comment never counts toward a warning. A listed flood has the ruling that decides its example, if any.
+- **A ruling that has ended, or was withdrawn or replaced, decides nothing and isn't listed.** `rulings` lists exactly the kept ones that are in force, by number. Withdrawing forgets just the one with that number, and adding and expiring forget none.
+- **A detector never keeps more rulings than `max_rulings`, and drops none in force to make room.** A ruling is refused exactly for the two reasons above, and then nothing changes. Otherwise it's kept as it was given, with its note cut and the next number, and only the ended ones and the one that it replaces are forgotten. Its ids are exactly those of the unexpired comments within its reach, oldest first.
 - **A comment's length and fingerprint depend only on its text and `quoting`,** and not on earlier comments. The length counts the characters outside quotes that have letters, and the fingerprint is the majority vote of the different phrases that those spell. Which letters a character has is only tested, and so is which lines `:marks_and_lines` leaves out.
 - **With the default `quoting`, spacing and quoted text never change a fingerprint or a length.** That covers adding or removing any Unicode space. It covers a quote if each one before it has paired marks, and marks of its own kind inside it come in pairs too, up to eight deep. A quote that opens again at each paragraph is covered unless a stray closing mark follows it. A quote whose marks don't match is covered too, if each one before it has paired marks.
 - **With the default `quoting`, replacing part of a text by one with the same letters never changes a fingerprint,** if neither part has a quotation mark. Capitalization is such a change. That every character has the same letters in upper, lower and title case isn't proved, but a test tries every one in Unicode.
@@ -115,4 +156,4 @@ Only tested, besides the parts named above:
 - Calls end, and don't panic. Indexes and sums that aren't proved are checked at run time.
 - Memory stays bounded as the window turns over. The proved limit is on the number of comments.
 
-Tests also compare verdicts, floods, examples and neighbors with a plain list that's searched from scratch, searches with a scan of a full window, and the fast normalizer and SimHash with plain ones. The answers to the five-hour load are checked against a digest from before the package was tuned.
+Tests also compare verdicts, floods, examples, neighbors and rulings with a plain list that's searched from scratch, searches with a scan of a full window, and the fast normalizer and SimHash with plain ones. The answers to the five-hour load are checked against a digest from before the package was tuned.

@@ -176,8 +176,8 @@ pub fn Detector.new(settings: Settings = Settings {}) -> Detector<Id> {
   }
 }
 
-// The number of comments that are held. Any that have expired since the last `add` or `expire` are
-// among them, though they count for nothing.
+// The number of comments that are held. Any that have expired since the last `expire`, or the last
+// `add` that held one, are among them, though they count for nothing.
 pub fn Detector.size(self) -> Size {
   claim result == @held.size
 
@@ -391,8 +391,8 @@ pub fn Detector.neighbors(self, fingerprint: u64, now: Moment) -> List<Neighbor<
   })
 }
 
-// Forgets the comments that have expired. `add` does this too, so it's only needed to let go of
-// their text while the site is quiet.
+// Forgets the comments that have expired. `add` does this too when it holds a new one, so it's only
+// needed to let go of their text while the site is quiet.
 pub fn Detector.expire(edit self, now: Moment) {
   claim @holds_nothing_expired(now) and identical(@held, (old self).unexpired(now))
   claim @evicted == old @evicted and @settings == old @settings
