@@ -506,7 +506,7 @@ fn Detector.expired_count(self, now: Moment) -> Size {
     if now - @comments[middle].at >= @settings.window { low = middle + 1 } else { high = middle }
   }
 
-  // The prover finds these by itself for Int ids, but runs out of time for an importer's Text ids.
+  // Without these lemmas, the proof runs out of time for an importer's Text ids.
   proof {
     filter_none(@held[..low], comment => not @has_expired(comment, now))
     filter_all(@held[low..], comment => not @has_expired(comment, now))
