@@ -1,5 +1,8 @@
 # Notes
 
+## Open question
+- Should a longer window bring back a comment that has expired, but that no call has let go yet? The ticket on changing the window applies the new length to "the comments already held", but SPEC.md and rule 3 say that an expired comment never counts. So it isn't brought back: the change lets it go. Otherwise a warning would depend on whether `expire` happened to be called first.
+
 ## Rules that must always hold
 1. No close copy is missed: every retained comment within the chosen bit distance is found, and nothing further away.
 2. A comment below the minimum length never starts a flood warning, or adds to one.
@@ -15,6 +18,8 @@
 12. A comment that's long enough and in order is blocked or allowed exactly when a ruling covers it, and then never counts toward a warning.
 13. A ruling has no effect on a call dated at or after its end, or once it's withdrawn or replaced.
 14. The detector never keeps more rulings than its limit, and never drops one in force to make room.
+15. Changing the window loses no comment that's inside both the old window and the new, at the time of the change.
+16. Changing the window changes no ruling, no other setting, and not the count of evictions.
 
 ## Other rules
 - Accents, punctuation, symbols and invisible characters are ignored, and so are Arabic and Hebrew vowel points, and the tatweel. The marks of scripts such as Devanagari and Thai count as letters.
@@ -31,6 +36,7 @@
 - Ids are only handed back, so a comment that's added twice counts twice.
 - A comment that's too short is ignored whatever its time.
 - An empty detector takes any time, even one before the last `expire`.
+- A change of window puts no comment out of order, not even one that's dated before the change.
 - A ruling has no start, so it also covers a comment that's dated before it was made.
 - A ruling that's made without a note is listed with an empty one.
 - A blocked or allowed comment isn't held, so it doesn't put an earlier one out of order.
