@@ -176,8 +176,8 @@ pub fn Detector.new(settings: Settings = Settings {}) -> Detector<Id> {
   }
 }
 
-// The number of comments that are held. Any that have expired since the last `expire`, or the last
-// `add` that held one, are among them, though they count for nothing.
+// The number of comments that are held. Any that have expired since the last `expire` or
+// `change_window`, or the last `add` that held one, are among them, though they count for nothing.
 pub fn Detector.size(self) -> Size {
   claim result == @held.size
 
@@ -400,6 +400,14 @@ pub fn Detector.expire(edit self, now: Moment) {
 
   count = @expired_count(now)
   if count > 0 { @drop_oldest(count) }
+}
+
+// Changes the window, for the comments that are held as well as later ones. It lets go of those
+// that have expired at `now` by either length, so a longer window brings none back.
+pub fn Detector.change_window(edit self, now: Moment, length: WindowLength) {
+  @expire(now)
+  @settings.window = length
+  @expire(now)
 }
 
 // Blocks or allows comments within `reach` bits of `fingerprint`, until `end`. The reach is
