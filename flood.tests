@@ -241,6 +241,7 @@ type Call =
   | add(Text, Moment)
   | add_copy(u8, Moment)
   | expire(Moment)
+  | change_window(Moment, WindowLength)
   | look(Moment)
   | rule(Moment, u8, Decision, Moment, Text, BitDistance?)
   | withdraw(Int)
@@ -253,6 +254,7 @@ test "no settings, texts or times make a call panic" (settings: Settings, calls:
       :add(text, at) => _ = detector.add(id, text, at) catch _ { :too_short }
       :add_copy(n, at) => _ = detector.add(id, altered(paragraph, n), at) catch _ { :too_short }
       :expire(now) => detector.expire(now)
+      :change_window(now, length) => detector.change_window(now, length)
       :rule(now, flipped, decision, end, note, reach) => {
         on = fingerprint(paragraph) ^ u64(flipped)
         made = detector.make_ruling(now, on, decision, end, note, reach) catch _ { continue }

@@ -1,5 +1,4 @@
-// Compares the detector with a plain list of every comment and ruling, which is searched from
-// scratch.
+// Compares the detector with plain lists of comments and rulings, which are searched from scratch.
 
 import flood { Decided, Detector, Neighbor, NewRuling, Ruling, Settings, Verdict }
 import random { Rng }
@@ -130,6 +129,25 @@ fn moderate(
   }
 }
 
+// Changes the window, at a time that may be before the newest comment's.
+fn change_window(
+  edit rng: Rng,
+  edit detector: Detector<Int>,
+  edit settings: Settings,
+  edit history: List<Posted>,
+  now: Moment,
+  window: flood.WindowLength,
+) {
+  at = if rng.chance(0.5) { now } else { now - rng.below(20) * 1s }
+  history.retain(posted => at < posted.at + settings.window and at < posted.at + window)
+  settings.window = window
+
+  evicted = detector.evicted
+  detector.change_window(at, window)
+  expect detector.settings == settings
+  expect detector.size() == history.size and detector.evicted == evicted
+}
+
 fn any_settings(edit rng: Rng) -> Settings {
   Settings {
     window: (1 + rng.below(30)) * 1s,
@@ -159,12 +177,29 @@ test "so does one whose moderators make and withdraw rulings" (seed: u64) {
   expect_agreement(edit rng, settings, 80, 0.3, has_rulings: true)
 }
 
+test "so does one whose window keeps changing" (seed: u64) {
+  var rng = random.new(seed)
+  settings = any_settings(edit rng)
+  windows = List.filled_by(5, _ => any_settings(edit rng).window)
+  has_rulings = rng.chance(0.5)
+  expect_agreement(edit rng, settings, 80, 0.3, has_rulings, windows)
+}
+
+test "so does one whose window changes during large floods" {
+  set_time_limit(120s)
+  var rng = random.new(each(1..=3))
+  settings = Settings { window: 140s, capacity: 130, min_length: 30 }
+  expect_agreement(edit rng, settings, 260, 0.05, windows: [110s, 140s, 200s])
+}
+
+// Now and then, the window changes to one of `windows`.
 fn expect_agreement(
   edit rng: Rng,
-  settings: Settings,
+  take settings: Settings,
   steps: Int,
   drift: F64,
   has_rulings: Bool = false,
+  windows: [flood.WindowLength] = [],
 ) {
   // The texts drift, so that chains form in which only the neighbors are close.
   var texts = List.filled_by(3, _ => List.filled_by(60, _ => u8('a' + rng.below(26))))
@@ -180,9 +215,17 @@ fn expect_agreement(
       moderate(edit rng, edit detector, edit made, history, fingerprint, now)
     }
 
+    if not windows.is_empty() and rng.chance(0.15) {
+      window = windows[rng.below(windows.size)]
+      change_window(edit rng, edit detector, edit settings, edit history, now, window)
+    }
+
     match rng.below(10) {
       0 => expect detector.add(id, text.first_bytes(29), now) == :too_short
-      1 => detector.expire(now)
+      1 => {
+        detector.expire(now)
+        history = retained(history, now, settings)
+      }
       _ if plain_decided(made, fingerprint, now) is some(Decided { number, decision }) => {
         before = (detector.size(), detector.evicted)
         expect detector.add(id, text, now)
@@ -192,9 +235,9 @@ fn expect_agreement(
       }
       else => {
         history.push(Posted { id, at: now, fingerprint })
-        expect detector.add(id, text, now)
-          == plain_verdict(retained(history, now, settings), settings)
-        expect detector.size() == retained(history, now, settings).size
+        history = retained(history, now, settings)
+        expect detector.add(id, text, now) == plain_verdict(history, settings)
+        expect detector.size() == history.size
       }
     }
 
