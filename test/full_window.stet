@@ -31,6 +31,30 @@ fn add_all(title: Str, texts: [Text]) -> Detector<Int> {
   detector
 }
 
+// Lengthens the window of a full detector from `add_all`, and then shortens it until it's empty.
+fn change_windows(take detector: Detector<Int>, texts: [Text]) {
+  now = Moment.from_ms(texts.size)
+  (floods, evicted) = (detector.floods(now), detector.evicted)
+  time_change(edit detector, now, 6h)
+  check(detector.size() == 100_000, "a longer window keeps every comment")
+  check(detector.floods(now + 5h) == floods, "it lists the same floods for longer")
+
+  var short = Detector<Int>.new(Settings { window: 50s })
+  for id in texts.size - 49_999..texts.size { _ = short.add(id, texts[id], Moment.from_ms(id)) }
+  time_change(edit detector, now, 50s)
+  check(detector.size() == 49_999, "a shorter window keeps just the comments inside it")
+  check(detector.floods(now) == short.floods(now), "the others leave no trace in a flood")
+
+  time_change(edit detector, now, 1ms)
+  check(detector.size() == 0 and detector.evicted == evicted, "all expire, and none is evicted")
+}
+
+fn time_change(edit detector: Detector<Int>, now: Moment, length: flood.WindowLength) {
+  start = Clock.monotonic()
+  detector.change_window(now, length)
+  Console.print("changing its window to {length}: {Clock.monotonic() - start}")
+}
+
 // Every 200th comment is an altered copy, and the window turns over three times.
 fn busy_site(edit rng: Rng) {
   pasted = any_paragraph(edit rng)
@@ -58,14 +82,18 @@ fn busy_site(edit rng: Rng) {
 
     check(detector.neighbors(wanted, now).map(near => near.id) == scanned, "a search equals a scan")
   }
+
+  change_windows(detector, texts)
 }
 
 // Each comment is close to most of the others.
 fn nothing_but_copies(edit rng: Rng, count: Size) {
   pasted = any_paragraph(edit rng)
-  detector = add_all("one flood", List.filled_by(count, _ => with_one_edit(edit rng, pasted)))
+  texts = List.filled_by(count, _ => with_one_edit(edit rng, pasted))
+  detector = add_all("one flood", texts)
   sizes = detector.floods(Moment.from_ms(count)).map(found => found.ids.size)
   check(sizes == [count], "the copies make one flood")
+  if count == detector.settings.capacity { change_windows(detector, texts) }
 }
 
 // Many of these copies hang on to the flood by one other, so it keeps splitting as they expire.
@@ -85,6 +113,8 @@ fn heavily_edited_copies(edit rng: Rng) {
     is_near_a_member = neighbors.any(near => near.id != id and members.has(near.id))
     check(members.has(id) == is_near_a_member, "the flood has just the copies that are close to it")
   }
+
+  change_windows(detector, texts)
 }
 
 fn long_comments(edit rng: Rng) {
