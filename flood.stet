@@ -405,6 +405,25 @@ pub fn Detector.expire(edit self, now: Moment) {
 // Changes the window, for the comments that are held as well as later ones. It lets go of those
 // that have expired at `now` by either length, so a longer window brings none back.
 pub fn Detector.change_window(edit self, now: Moment, length: WindowLength) {
+  claim @settings == Settings { ..old @settings, window: length }
+  claim @evicted == old @evicted and identical(@rulebook, old @rulebook)
+  claim identical(
+    @held,
+    (old self).unexpired(now).filter(comment => not @has_expired(comment, now)),
+  )
+
+  // No comment that's inside both windows is lost.
+  claim every comment in old @held {
+    if now.micros() - comment.at.micros() < min(old @settings.window.micros(), length.micros()) {
+      any kept in @held { identical(kept, comment) }
+    }
+  }
+
+  // None that had expired is left to count toward a later warning.
+  claim every comment in @held {
+    now.micros() - comment.at.micros() < old @settings.window.micros()
+  }
+
   @expire(now)
   @settings.window = length
   @expire(now)

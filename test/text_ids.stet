@@ -20,4 +20,7 @@ fn main() {
   if detector.add("c4", pasted, now + 3h) != :blocked(1) {
     fail Wrong { what: "the ruling outlasts the window" }
   }
+
+  detector.change_window(now, 6h)
+  if detector.floods(now + 5h).size != 1 { fail Wrong { what: "a longer window keeps the flood" } }
 }
