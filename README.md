@@ -34,6 +34,7 @@ demo/main.stet is a longer example, which `stet build demo/main.stet -o tmp/demo
 | `detector.rulings(now)` | Lists the rulings in force, by number, each with its `fingerprint`, `decision`, `reach`, `end`, `note`, `count` and `last_at`. |
 | `detector.withdraw_ruling(number)` | Forgets a ruling. An unknown number does nothing. |
 | `detector.expire(now)` | Lets go of expired comments. `add` does that too, whenever it holds a new one. |
+| `detector.change_window(now, length)` | Makes the window longer or shorter at once, and lets go of expired comments. It never fails. |
 | `detector.size()`, `detector.evicted` | How many comments are held, and how many were dropped early for lack of room. |
 | `flood.fingerprint(text)`, `flood.distance(a, b)` | Fingerprint and compare texts without a detector. `fingerprint` also takes a `quoting`. |
 
@@ -82,6 +83,19 @@ A ruling only knows a fingerprint, which has these limits:
 - **Spam that's added to an allowed text may lie inside the reach, so allow with a small reach.**
 - An unrelated comment can lie inside it by chance. With 1,000 rulings at the default reach, that's about one comment in 100,000, and a longer reach takes in many more.
 
+## Changing the window
+A longer window catches slower campaigns. A running detector takes any length that a new one does:
+
+```stet
+detector.change_window(Clock.now(), 6h)
+```
+
+The new window applies to the comments that are held as well as to later ones, each by its own time, and `detector.settings.window` shows it. A longer one keeps a flood listed for longer. A shorter one lets go of each comment that's at least that old at `now`, which doesn't count as an eviction. The other settings stay the same, and so does every ruling, even one that has ended.
+
+- **A longer window doesn't raise the capacity.** If more comments arrive within it than `capacity`, the oldest are evicted early, and `evicted` counts them. So create the detector with room for the longest window that you'll use.
+- **A longer window brings back no comment that has expired by `now`,** even if `size()` still counted it. The change lets it go.
+- `now` may be before the newest comment's time, but it alone decides what has expired. So one that's far in the future empties the detector, as it does with `expire`.
+
 ## Times
 Times are trusted, since a wrong one can't be told from a quiet night. So `at` should be the time of arrival by the site's own clock, and never a date that a reader supplies.
 
@@ -125,6 +139,7 @@ test/newspaper.stet, test/full_window.stet and test/many_rulings.stet time these
 | Adding a copy with ten of its sixty words replaced, in a flood that fills the window | 50 to 100 µs |
 | Adding a comment with 1,000 rulings in force | under 1 µs more |
 | Making a ruling, in a window of 100,000 | 0.3 ms |
+| Shortening the window, so that 50,000 of 100,000 comments expire | 1 to 5 ms, or 30 ms in a heavily edited flood |
 | Listing the floods | about 10 ns for each comment in them |
 | Adding a comment of 11 MB | 0.2 s |
 
@@ -140,6 +155,7 @@ The proofs are about the code that runs, vector code included, and cover every c
 Proved:
 - **Nothing close is missed.** `neighbors` returns exactly the unexpired comments within `max_distance` bits, oldest first, each with its distance.
 - **Comments are kept until they expire.** `expire` drops exactly the expired ones. So does `add` when it accepts a comment that no ruling covers, which it then holds with its id, time, excerpt and fingerprint. It evicts one only if the unexpired comments fill the detector. That one is the oldest, and `evicted` counts it. So a detector never holds more than its capacity.
+- **Changing the window keeps exactly the comments that are inside both the old window and the new,** at the time of the change. The settings then have the new length, while the other settings, every ruling and `evicted` stay as they were.
 - **A short or out-of-order comment changes nothing.** A comment gets `:too_short` exactly when its length is below the minimum, and otherwise `add` fails exactly when it's out of order.
 - **Expired comments count for nothing, not even as a link.** A held comment's verdict is right for the group that chains of close, unexpired comments make: its size, and whether part of it was already a flood. `floods` lists every such group that's large enough and no other, largest first, each with its ids, its times, and one of its own comments as the example. Which one is chosen is only tested, and so are the order of floods of one size, and that none is listed twice.
 - **A comment that's long enough and in order is blocked or allowed exactly when a ruling covers it.** The nearest decides, and the highest number wins a tie. That ruling counts it and keeps the greatest time, and nothing else changes, so the comment never counts toward a warning. A listed flood has the ruling that decides its example, if any.
@@ -156,4 +172,4 @@ Only tested, besides the parts named above:
 - Calls end, and don't panic. Indexes and sums that aren't proved are checked at run time.
 - Memory stays bounded as the window turns over. The proved limit is on the number of comments.
 
-Tests also compare verdicts, floods, examples, neighbors and rulings with a plain list that's searched from scratch, searches with a scan of a full window, and the fast normalizer and SimHash with plain ones. The answers to the five-hour load are checked against a digest from before the package was tuned.
+Tests also compare verdicts, floods, examples, neighbors and rulings with a plain list that's searched from scratch (also while the window changes), searches with a scan of a full window, and the fast normalizer and SimHash with plain ones. The answers to the five-hour load are checked against a digest from before the package was tuned.
