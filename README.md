@@ -110,7 +110,7 @@ One comment that's dated far in the future expires the whole window, and those c
 ## What counts as a quote
 Quoted text is ignored, so a comment that's all one quote is too short, and quotation marks can hide a flood. Single marks, ‘…’ and ‹…›, quote nothing. Lines that begin with `>` are quotes only if you opt in with `:marks_and_lines`, since moving a line break can then change a fingerprint.
 
-A quote may hold others. But spacing never helps to tell where a quote ends, so marks that both open and close are paired in order. `"a "b" c"` and `»a »b« c«` each leave part of the quote as the author's own words, and an inch mark pairs with the next `"`, which hides the words between them.
+A quote may hold others. But spacing never helps to tell where a quote ends, so marks that both open and close are paired in order. `"a "b" c"` and `»a »b« c«` each leave part of the quote as the author's own words, and an inch mark pairs with the next `"`, which hides the words between them. A quote of several paragraphs that opens each one with `"`, `”` or `»` is misread too: its second paragraph counts as the author's own.
 
 A quote's marks needn't match, as in `„…"`, `“…"` and `"…”`. A `“`, `„` or `"` that has no closing mark of its own anywhere after it looks at the next of the four marks `"`, `“`, `”` and `„`. If that's `"` or `”`, the quote ends there. Otherwise the mark quotes nothing. That holds with either `quoting`, and it sometimes guesses wrong:
 - A stray mark can take the start of a later quote for its end, or a mark inside one. In `“Never closed "one" two`, the author's own words are taken to be "one two".
@@ -153,20 +153,27 @@ Copies that are only just close to each other are the slow case, and each takes 
 The proofs are about the code that runs, vector code included, and cover every call that returns. They're checked here for `Int` ids. A program that imports the package proves some of them again for its own ids, which adds about a minute to its first `stet prove`. The detector's claims are in flood.stet, what a group is in window.stet, which ruling decides in rulebook.stet, and the rules that compare two texts in proved.stet.
 
 Proved:
-- **Nothing close is missed.** `neighbors` returns exactly the unexpired comments within `max_distance` bits, oldest first, each with its distance.
-- **Comments are kept until they expire.** `expire` drops exactly the expired ones. So does `add` when it accepts a comment that no ruling covers, which it then holds with its id, time, excerpt and fingerprint. It evicts one only if the unexpired comments fill the detector. That one is the oldest, and `evicted` counts it. So a detector never holds more than its capacity.
+- **Nothing close is missed.** `neighbors` returns exactly the held, unexpired comments within `max_distance` bits, oldest first, each with its distance.
+- **Comments are kept until they expire.** `add` holds each comment that's long enough, in order and covered by no ruling, with its id, time, excerpt and fingerprint. That drops exactly the expired comments, as `expire` does. Only if the rest fill the detector is one evicted: it's the oldest, and `evicted` counts it. So a detector never holds more than its capacity.
 - **Changing the window keeps exactly the comments that are inside both the old window and the new,** at the time of the change. The settings then have the new length, while the other settings, every ruling and `evicted` stay as they were.
-- **A short or out-of-order comment changes nothing.** A comment gets `:too_short` exactly when its length is below the minimum, and otherwise `add` fails exactly when it's out of order.
-- **Expired comments count for nothing, not even as a link.** A held comment's verdict is right for the group that chains of close, unexpired comments make: its size, and whether part of it was already a flood. `floods` lists every such group that's large enough and no other, largest first, each with its ids, its times, and one of its own comments as the example. Which one is chosen is only tested, and so are the order of floods of one size, and that none is listed twice.
+- **A short or out-of-order comment changes nothing.** A comment gets `:too_short` exactly when its length is below the minimum, and otherwise `add` fails exactly when it's out of order. The `newest` time that the failure gives is only tested.
+- **Expired comments count for nothing, not even as a link.** Groups are made by chains of close, unexpired comments. `add` warns exactly when the new comment's group is large enough, gives its size, and says `:joins_flood` exactly when part of it was still a flood.
+- **`floods` lists every group that's large enough, and no other.** They come largest first, each with its ids, its times, and one of its own comments as the example. Three things are only tested: which comment that is, the order of floods of one size, and that none is listed twice.
 - **A comment that's long enough and in order is blocked or allowed exactly when a ruling covers it.** The nearest decides, and the highest number wins a tie. That ruling counts it and keeps the greatest time, and nothing else changes, so the comment never counts toward a warning. A listed flood has the ruling that decides its example, if any.
 - **A ruling that has ended, or was withdrawn or replaced, decides nothing and isn't listed.** `rulings` lists exactly the kept ones that are in force, by number. Withdrawing forgets just the one with that number, and adding and expiring forget none.
-- **A detector never keeps more rulings than `max_rulings`, and drops none in force to make room.** A ruling is refused exactly for the two reasons above, and then nothing changes. Otherwise it's kept as it was given, with its note cut and the next number, and only the ended ones and the one that it replaces are forgotten. Its ids are exactly those of the unexpired comments within its reach, oldest first.
-- **A comment's length and fingerprint depend only on its text and `quoting`,** and not on earlier comments. The length counts the characters outside quotes that have letters, and the fingerprint is the majority vote of the different phrases that those spell. Which letters a character has is only tested, and so is which lines `:marks_and_lines` leaves out.
-- **With the default `quoting`, spacing and quoted text never change a fingerprint or a length.** That covers adding or removing any Unicode space. It covers a quote if each one before it has paired marks, and marks of its own kind inside it come in pairs too, up to eight deep. A quote that opens again at each paragraph is covered unless a stray closing mark follows it. A quote whose marks don't match is covered too, if each one before it has paired marks.
-- **With the default `quoting`, replacing part of a text by one with the same letters never changes a fingerprint,** if neither part has a quotation mark. Capitalization is such a change. That every character has the same letters in upper, lower and title case isn't proved, but a test tries every one in Unicode.
+- **A detector never keeps more rulings than `max_rulings`, and drops none in force to make room.** A ruling is refused exactly when it has already ended or there's no room, and then nothing changes. Otherwise it gets the next number, and is kept as given, with its note cut to `excerpt_bytes`. Only the ended rulings and the one that it replaces are forgotten. Its `ids` are exactly the held, unexpired comments within its reach, oldest first.
+- **A comment's length and fingerprint depend only on its text and `quoting`,** and not on earlier comments. The length counts the letters and digits outside quotes, and the fingerprint is the majority vote of their different phrases. Which letters a character stands for, if any, is only tested, and so is which lines `:marks_and_lines` leaves out.
+
+Proved for the default `quoting` alone:
+- **Adding or removing any Unicode space never changes a fingerprint or a length.**
+- **Capitalization never changes a fingerprint.** What's proved is that characters can be swapped for others that stand for the same letters, if none is a quotation mark. That a character stands for the same letters in every case is only tested, on all of Unicode.
+- **Quoted text never changes a fingerprint or a length.** That's proved for the quotes below, if every earlier opening mark has already met its own closing mark. Others can be misread, as "What counts as a quote" shows.
+  - A quote with matching marks, and none of the same kind inside it.
+  - A quote that opens with `“`, `„`, `«`, `「` or `『`, and holds others of its kind, up to eight deep. It may instead open again at each paragraph, if no stray closing mark follows it. **Neither holds for `"`, `”` or `»`.**
+  - A quote in `„…"`, `“…"` or `"…”`, with no `"`, `“`, `”` or `„` inside it. The opening mark's own closing mark mustn't come later in the comment.
 
 Only tested, besides the parts named above:
-- With `:marks_and_lines`, capitalization, spacing and quoted text don't change a fingerprint. But line breaks then decide which text is quoted, so moving one can change it.
+- With `:marks_and_lines`, capitalization, spacing and quoted text don't change a fingerprint. But line breaks then decide which text is quoted, so moving one can change it. So can a space before a byte order mark, which is a bug that REVIEWS.md lists.
 - Reading a text takes time in proportion to its size, whatever marks it has.
 - A light edit moves a fingerprint only a little.
 - Calls end, and don't panic. Indexes and sums that aren't proved are checked at run time.
