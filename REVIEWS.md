@@ -32,3 +32,37 @@ The owner has accepted these before, and they still hold:
 - A blocked text that's put in quotation marks is `:too_short`, and not blocked. Two inch marks, or `"Yes” P "No”`, hide P as well.
 - Five readers start a flood by quoting in `‘…’`, after `>` or inside `"a "b" c"`. Once P is blocked, so is `‘P’ Rubbish!`
 - One far-future time empties the detector, or in `make_ruling` forgets the rulings in force.
+
+## 2027-01-08, at de11be3
+Two bugs, both on uncommon input. P, U, the settings and "five readers" are as above. The code hasn't changed since that review, so its bug and its gaps still stand.
+
+### Tried, from a program that imports the package
+- Rulings together with evictions, changes of window and late comments: 307,000 answers from 400 detectors all matched a separate model, down to each flood's example, excerpt and ruling.
+- A million real strings in 196 locales, under both ways of quoting, in other cases, with other spaces and with CR LF. No fingerprint changed.
+- Quotes of one language inside those of another, and real English prose for chance matches. README.md's table of distances held to within 2 bits.
+- Over 2^30 comments through one detector, which is where it renumbers its links. Every verdict was right.
+- Full windows at distances from 0 to 64, and of 20,000 floods. None took over 0.2 ms a comment.
+- README.md's examples and its recovery from a wrong time, a copied detector, one shared by 1,000 tasks, rulings written as JSON and read back, and an importer's `stet release`. JavaScript and Wasm builds gave the native fingerprints and verdicts.
+
+### Bugs
+1. **A quote that holds one in another language's marks can end early, and the rest counts as the reader's own.** It takes two styles that share a mark, as when someone pastes Polish text between English marks, or English text between German ones.
+   - Input: five readers each post `“The mayor said „no” again. P”` before their reply. Or they post `„Er schrieb “P” gestern“`, or `»Er schrieb «P» gestern«`.
+   - Right answer: each is `:too_short`, as it is with `“no”` or `«no»` as the inner quote. Every mark has its matching partner, and spacing isn't needed to pair them. SPEC.md and rule 5 in NOTES.md say that quoted text is ignored. README.md says "A quote may hold others", and its examples of what's misread only repeat one style. It also calls proved "a quote with matching marks, and none of the same kind inside it", which a user would take these to be.
+   - Seen: the fifth is `:starts_flood(5)` in all three. With P blocked, either of the first two followed by `Rubbish!` is `:blocked(1)`, so a reader who objects to the spam is blocked with it.
+   - The ticket in ddeaf92 had texts with matching marks keep their fingerprints in that change. If the owner meant that for good, then it's README.md and rule 5 that are wrong.
+2. **After a comment that's dated at the last `Moment`, a detector never takes a rightly dated one again.** Arithmetic on times is clamped, so reading milliseconds as seconds can give that date.
+   - Input: with `now` in 2027, add P at `Moment.epoch() + now.ms() * 1s`, which is in the year 20237. Add P at `now`, which fails as `late`. Then call `detector.expire(late.newest + detector.settings.window)`, and add P at `now` again.
+   - Right answer: a size of 0 after `expire`, and then `:no_flood`. README.md gives that call as the way to recover from a far-future time, and says that it "empties the detector".
+   - Seen: the size stays 1, and the add fails as out of order again. Shortening the window to a microsecond doesn't help, so the site needs a new detector, and loses its rulings' numbers and counts. The recovery also fails for a date less than one window before the last, and for a far-future date under the longest window, though shortening the window got out of those.
+
+### For the owner to decide
+Each of these was seen, and none is in the list above.
+1. **From a `max_distance` of 13, wholly unrelated comments make floods.** In one window, 80,000 different 15-word passages of English gave none at 10 or 12, 11 floods at 13, and 465 at 14. README.md only warns that a real flood may take in an innocent comment, and that unrelated ones chain at about 16. Long texts match by chance more often than it says: at 1,000 words, about one pair in 120,000 was within 12 bits, and not one in 4 million.
+2. **A shared footer makes a flood.** Of 200 different six-word comments that each ended in one 25-word e-mail disclaimer, 180 got a warning. With twelve words of their own, 70 did.
+3. **A little filler hides a flood.** Of 300 copies of P, each with 15 different words after it, 10 got a warning. With 25 words, none did.
+4. **A small reach doesn't protect a long allowed text.** Adding `Visit pills.example`, with no quotes, left the fingerprint exactly the same for 10% of 400-word texts, and within 3 bits for 79%.
+5. **The default `min_length` ignores a whole paragraph of Chinese.** Five copies of three sentences, with 52 characters, were all too short.
+6. **One text, typed in two usual ways, can be far apart.** A Polish comment without its accents was 23 bits away, since ł isn't read as l. Persian with the Arabic ي and ك was about 21. Converting Burmese to NFC, which doesn't change how it looks, moved 95 of 238 strings, by up to 22.
+7. **Some blank characters count as letters.** Five of `Thanks!`, each padded with sixty U+13441 (a blank hieroglyph) or U+16FE4 (a filler), start a flood. P with U+13441 for its spaces is 32 bits away. The other way round, P in 🅵 or 🅕 letters is readable but too short, so it never floods.
+8. **Two more quotes end early.** Five readers start a flood with `“The 12” pipe burst. P”`, or with a Spanish quote of two paragraphs, `«U⏎⏎»P»`.
+9. **Some costs that README.md doesn't give.** A detector with one comment takes 0.55 MB, so one for each of 2,000 articles took 1.1 GB. One `expire` of a million comments in 25,000 floods took 10 s, though 100,000 in 2,500 took 0.1 s.
