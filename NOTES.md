@@ -1,8 +1,5 @@
 # Notes
 
-## Open question
-- Should a longer window bring back a comment that has expired, but that no call has let go yet? The ticket on changing the window applies the new length to "the comments already held", but SPEC.md and rule 3 say that an expired comment never counts. So it isn't brought back: the change lets it go. Otherwise a warning would depend on whether `expire` happened to be called first.
-
 ## Rules that must always hold
 1. No close copy is missed: every retained comment within the chosen bit distance is found, and nothing further away.
 2. A comment below the minimum length never starts a flood warning, or adds to one.
