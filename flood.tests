@@ -16,6 +16,8 @@ const other_paragraph = """
 const appeal =
   "The plan to close the Mill Street library is a disgrace. Write to your councillor today."
 
+const unrelated = "I have lived by the harbour for thirty years and never seen the water so high in the month of May."
+
 fn minute(n: Int) -> Moment { Moment.epoch() + n * 1m }
 
 // The nth copy has another word changed, and its own signature.
@@ -73,6 +75,41 @@ test "a mark that's never closed by its own kind goes by the next double mark" {
     (`„Ja" sagt er „Nein“ P`, "P"),
     ("‘Yes’ P", "Yes P"),
     (`”Ja" P`, "Ja P"),
+  )
+
+  expect fingerprint(text.replace("P", appeal), each(Quoting.all))
+    == fingerprint(own.replace("P", appeal))
+}
+
+test "readers whose “…” holds a „…” start no flood, and aren't blocked with what they quote" {
+  var detector = Detector<Int>.new(Settings { quoting: each(Quoting.all) })
+  if each(false, true) {
+    _ = detector.make_ruling(minute(0), fingerprint(appeal), :block, minute(100))
+  }
+
+  text = "“The mayor said „no” again. {appeal}” Rubbish!"
+  for n in 0..5 { expect detector.add(n, text, minute(0)) == :too_short }
+}
+
+test "within “…”, a „ opens an inner quote, and a mark closes only the innermost" {
+  text = each(
+    "“The mayor said „no” again. {appeal}” {unrelated}",
+    "“a „b“ c “d” {appeal}” {unrelated}",
+    "“a „b „c” d” {appeal}” {unrelated}",
+    "“a „b“ c” {unrelated} „d”",
+  )
+
+  expect fingerprint(text, each(Quoting.all)) == fingerprint(unrelated)
+}
+
+test "a “ with no partner ends at its first ”, and other marks hold no quote of another kind" {
+  (text, own) = each(
+    ("“a „b” P", "P"),
+    ("„a“ P “b”", "P"),
+    ("„a“ P ”b”", "P"),
+    ("»a« P »b«", "P"),
+    ("„Er schrieb “P” gestern“", "P gestern"),
+    ("»Er schrieb «P» gestern«", "P"),
   )
 
   expect fingerprint(text.replace("P", appeal), each(Quoting.all))
