@@ -138,6 +138,33 @@ test "just the author's words are kept, whatever the quotes around them quote" (
   expect own_words(text, each(Quoting.all)) == own
 }
 
+// Writes a quote that goes exactly `depth` deep. Within a „, a “ can only close.
+fn mixed_quote(edit rng: Rng, opener: Char, depth: Int) -> Text {
+  theirs = ["", "theirs", `"it’s" «all» theirs, `.repeat(4)]
+  var quote = "{opener}{theirs[rng.below(3)]}"
+  count = if depth > 1 { 1 + rng.below(3) } else { 0 }
+  deepest = rng.below(max(count, 1))
+  for n in 0..count {
+    inner = if rng.chance(0.3) { '„' } else { opener }
+    quote.add(mixed_quote(edit rng, inner, if n == deepest { depth - 1 } else { 1 }))
+    quote.add(theirs[rng.below(3)])
+  }
+
+  if opener == '„' and rng.chance(0.5) { "{quote}“" } else { "{quote}”" }
+}
+
+test "so are they when a “ holds quotes of both kinds, up to eight deep" (seed: u64) {
+  var rng = random.new(seed), text = "", own = ""
+  for n in 0..1 + rng.below(4) {
+    opener = if rng.chance(0.8) { '“' } else { '„' }
+    depth = 1 + rng.below(8)
+    text.add("{mixed_quote(edit rng, opener, depth)} mine {n} ")
+    own.add("mine{n}")
+  }
+
+  expect normalize(text, each(Quoting.all)) == normalize(own, :marks)
+}
+
 // Each opening mark, with the closing marks of its own.
 const kinds: List<(Text, Text)> = [
   (`"`, `"`),

@@ -100,6 +100,33 @@ pub proof fn quotes_change_nothing(quoting: Str, plain: Str, before: Str, quote:
   quote_is_passed_over(chars[0], inside, chars[chars.size - 1], utf8_chars(after))
 }
 
+// `quote` runs from a “ to its partner, past inner quotes that open with “ or „. Or else that “ has
+// no partner, and `quote` runs to its first ”.
+pub proof fn inner_quotes_change_nothing(
+  quoting: Str,
+  plain: Str,
+  before: Str,
+  quote: Str,
+  after: Str,
+) {
+  spec chars = utf8_chars(quote)
+
+  require quoting == before + quote + after, plain == before + after
+  require closes_all_quotes(utf8_chars(before), none)
+  require chars.size >= 2, chars[0] == Int('“'), chars[chars.size - 1] == Int('”')
+
+  spec inside = chars[1..chars.size - 1]
+  spec left = left_after_closing([Int('“')], inside + [Int('”')] + utf8_chars(after))
+
+  require left == utf8_chars(after).size or left is none and not is_closed_in(inside, Int('“'))
+
+  claim if fingerprint(quoting) returns with_it and fingerprint(plain) returns without {
+    with_it == without
+  }
+
+  claim own_characters(quoting, :marks).size == own_characters(plain, :marks).size
+}
+
 // `quote` runs from a “, „ or " to a " or ”, with none of those four between, and no closing mark
 // of its own comes after its opening one. To cover several quotes, take them out from the left.
 pub proof fn mismatched_quotes_change_nothing(
@@ -168,6 +195,20 @@ spec fn has_no_stray_closer(chars: [Int], opener: Int) -> Bool {
 spec fn are_paired(chars: [Int], opener: Int) -> Bool {
   still_open(chars, opener) == 0
     and every end in 0..=chars.size { 0 <= still_open(chars[..end], opener) < 8 }
+}
+
+// How many characters are left once all the `open` quotes have closed, or none if they don't, or
+// first go over eight deep. `open` has their opening marks, innermost first, and a mark can only
+// close that one.
+spec fn left_after_closing(open: [Int], chars: [Int]) -> Int? {
+  decreases chars.size
+
+  if open.size == 0 { return chars.size }
+  if open.size > 8 or chars.size == 0 { return none }
+  (c, rest) = (chars[0], chars[1..])
+  if closes(open[0], c) { return left_after_closing(open[1..], rest) }
+
+  left_after_closing(if c == Int('“') or c == Int('„') { [c] + open } else { open }, rest)
 }
 
 // Whether each mark that begins a quote has its partner.
