@@ -5,7 +5,7 @@
 2. A comment below the minimum length never starts a flood warning, or adds to one.
 3. An expired comment never counts toward a warning, not even as the link between two others.
 4. Changing only capitalization or spacing never changes a fingerprint.
-5. What a comment quotes has no effect on its fingerprint or its length, also between marks that don't match, as README.md's rule reads them.
+5. What a comment quotes, inner quotes included, has no effect on its fingerprint or its length, also between marks that don't match, as README.md's rule reads them.
 6. The detector never holds more comments than its capacity, however many arrive.
 7. A flood's example is one of its own comments, and is still in the window.
 8. An unexpired comment is only dropped to make room in a full detector. It's the oldest, and it's counted.
@@ -23,7 +23,8 @@
 - A character that Unicode defines as a form of some letters counts as those, as 𝐟, ｆ and ™ do. Other emoji are ignored, even 🅵. Look-alikes, such as a Cyrillic о, are different letters.
 - „…”, ”…”, »…«, »…» and 『…』 are quotes too.
 - With `:marks_and_lines`, only a line feed ends a line, and only spaces may come before the `>`. Those lines are left out first, so a mark in one neither opens nor closes a quote.
-- A quote ends at its opening mark's partner, and marks of one kind are paired up to eight deep. If it has no partner, as when each paragraph opens the quote again, it ends at the first closing mark.
+- A quote that goes over eight deep has no partner, so it ends at its first closing mark.
+- Within “…”, only “ or ” closes an inner „. The rule for marks that don't match is for outer quotes alone.
 - A ”, «, », 「 or 『 that has no closing mark of its own after it quotes nothing.
 - A stray mark can change how matching marks after it are read. In `a 5" nail ”b” c`, the inch mark quotes "nail", and b counts as the author's own.
 - A phrase votes once, however often a comment repeats it.

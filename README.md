@@ -110,7 +110,11 @@ One comment that's dated far in the future expires the whole window, and those c
 ## What counts as a quote
 Quoted text is ignored, so a comment that's all one quote is too short, and quotation marks can hide a flood. Single marks, ‘…’ and ‹…›, quote nothing. Lines that begin with `>` are quotes only if you opt in with `:marks_and_lines`, since moving a line break can then change a fingerprint.
 
-A quote may hold others. But spacing never helps to tell where a quote ends, so marks that both open and close are paired in order. `"a "b" c"` and `»a »b« c«` each leave part of the quote as the author's own words, and an inch mark pairs with the next `"`, which hides the words between them. A quote of several paragraphs that opens each one with `"`, `”` or `»` is misread too: its second paragraph counts as the author's own.
+A quote may hold others, and marks are paired up to eight deep in all. Within a quote that opens with `“`, a `„` opens an inner quote too, as in `“a „b” c”`. A mark closes the innermost open quote if it can, and only that one. An outer mark that's left with no partner ends at its first closing mark, so `“a „b” c` leaves c as the author's own.
+
+**A quote that opens with any other mark only pairs marks of its own kind.** So `„a “b” c“` and `»a «b» c«` end at their second mark, and readers who only quote in that way can start a flood, or be blocked with what they quote.
+
+Spacing never helps to tell where a quote ends, so marks that both open and close are paired in order. `"a "b" c"` and `»a »b« c«` each leave part of the quote as the author's own words, and an inch mark pairs with the next `"`, which hides the words between them. A quote of several paragraphs that opens each one with `"`, `”` or `»` is misread too: its second paragraph counts as the author's own.
 
 A quote's marks needn't match, as in `„…"`, `“…"` and `"…”`. A `“`, `„` or `"` that has no closing mark of its own anywhere after it looks at the next of the four marks `"`, `“`, `”` and `„`. If that's `"` or `”`, the quote ends there. Otherwise the mark quotes nothing. That holds with either `quoting`, and it sometimes guesses wrong:
 - A stray mark can take the start of a later quote for its end, or a mark inside one. In `“Never closed "one" two`, the author's own words are taken to be "one two".
@@ -168,8 +172,9 @@ Proved for the default `quoting` alone:
 - **Adding or removing any Unicode space never changes a fingerprint or a length.**
 - **Capitalization never changes a fingerprint.** What's proved is that characters can be swapped for others that stand for the same letters, if none is a quotation mark. That a character stands for the same letters in every case is only tested, on all of Unicode.
 - **Quoted text never changes a fingerprint or a length.** That's proved for the quotes below, if every earlier opening mark has already met its own closing mark. Others can be misread, as "What counts as a quote" shows.
-  - A quote with matching marks, and none of the same kind inside it.
-  - A quote that opens with `“`, `„`, `«`, `「` or `『`, and holds others of its kind, up to eight deep. It may instead open again at each paragraph, if no stray closing mark follows it. **Neither holds for `"`, `”` or `»`.**
+  - A quote with matching marks, which holds neither its opening mark nor any mark that could close it, nor a `„` if it opens with `“`. Either of `“` and `”` closes a `„`, and either of `«` and `»` closes a `»`, so **this leaves out `„a “b” c“` and `»a «b» c«`.**
+  - A quote that opens with `“`, and holds others that open with `“` or `„`, up to eight deep in all, as that section pairs them. So a `“` within an inner `„` closes it, and opens nothing. If the outer `“` has no partner in the comment, the quote is what runs to its first `”`.
+  - A quote that opens with `„`, `«`, `「` or `『`, and holds others that open with the same mark, up to eight deep, and no other mark that could close it. It may instead open again at each paragraph, if each later mark that could close it pairs with a later opening mark like its own. **Neither holds for `"`, `”` or `»`.**
   - A quote in `„…"`, `“…"` or `"…”`, with no `"`, `“`, `”` or `„` inside it. The opening mark's own closing mark mustn't come later in the comment.
 
 Only tested, besides the parts named above:

@@ -4,6 +4,7 @@ part proofs/normalize
 
 import masks
 import ./letters { Letter, letters_of, no_letter, only_letter, spell, uncommon }
+import ./trail { Trail }
 
 // How a site's readers mark what they quote.
 // - `marks`: with quotation marks, such as "…", “…”, „…“, «…» and 「…」.
@@ -67,12 +68,16 @@ pub spec fn outside_marks(chars: [Int], inside: Quote?) -> [Int] {
 }
 
 // A quote that has yet to end. It takes `depth` more closing marks, and if it `nests`, another for
-// each time that its opening mark comes again.
-pub spec data Quote { opener: Int, nests: Bool, depth: Int = 1 }
+// each inner quote. Those open with its own opening mark, or within a “ with „ as well. A “ closes
+// a „, so the `low` ones that opened that way are always the innermost.
+pub spec data Quote { opener: Int, nests: Bool, depth: Int = 1, low: Int = 0 }
+  where 0 <= low < depth and (low == 0 or nests and opener == Int('“'))
 
 pub spec fn Quote.after(self, c: Int) -> Quote? {
-  if closes(@opener, c) {
-    if @depth > 1 { Quote { ..self, depth: @depth - 1 } } else { none }
+  if closes(@opener, c) or @low > 0 and c == Int('“') {
+    if @depth > 1 { Quote { ..self, depth: @depth - 1, low: max(@low - 1, 0) } } else { none }
+  } else if @nests and @opener == Int('“') and c == Int('„') {
+    Quote { ..self, depth: @depth + 1, low: @low + 1 }
   } else {
     Quote { ..self, depth: @depth + Int(@nests and c == @opener) }
   }
@@ -215,12 +220,16 @@ type Reading {
 
   // Searching again for a closer that isn't there would take quadratic time.
   never_closed: List<Char> = [],
+
+  // So would searching again where an earlier “ found no partner.
+  dead_ends: Trail = Trail.new(),
 }
 
 spec fn Reading.is_at(self, text: [u8], at: Int) -> Bool {
   @size <= @kept.size
     and has_read(text, at, @kept[..@size], @size - @extra)
     and every mark in @never_closed { is_never_closed(text, at, Int(mark)) }
+    and are_dead_ends(@dead_ends, text, at)
 }
 
 simd fn Normalizer.read_outside_marks(edit self, text: Str) -> Size {
@@ -329,8 +338,8 @@ inline fn Reading.add_uncommon(edit self, text: Str, at: Size, code: ProofOnly<u
   }
 
   if not @never_closed.has(c) {
-    found =
-      end_of_quote(text, at + 1, c, nests: true) else end_of_quote(text, at + 1, c, nests: false)
+    found = end_of_quote(text, at + 1, c, edit @dead_ends, nests: true)
+      else end_of_quote(text, at + 1, c, edit @dead_ends, nests: false)
     if found is some(end) {
       proof quote_is_read(text, at, end, @kept[..@size], @size - @extra)
       return end
@@ -436,7 +445,14 @@ inline fn code_of(first: u8, second: u8, third: u8) -> u16 {
 
 // Returns the offset just past the mark that ends a quote, whose text begins at `from`. The marks
 // that open and close one kind of quote all begin with the same byte.
-fn end_of_quote(text: Str, from: Size, opener: Char, nests: Bool) -> Size? {
+//
+// The limit on nesting isn't enough for a text such as “„„” “„„” …, where each “ could search to
+// the end, taking the later ones to close a „. So a search gives up at a „ that an earlier one came
+// to with the same quotes open. That one failed, or else reading would have gone on past there.
+fn end_of_quote(text: Str, from: Size, opener: Char, edit dead_ends: Trail, nests: Bool) -> Size? {
+  proved require are_dead_ends(dead_ends, text, from)
+  claim are_dead_ends(dead_ends, text, result else from)
+
   spec quote = Quote { opener: Int(opener), nests }
   claim (result is not none) == quote.ends_in(chars_from(text, from))
   claim if result is some(end) {
@@ -447,31 +463,47 @@ fn end_of_quote(text: Str, from: Size, opener: Char, nests: Bool) -> Size? {
   }
 
   marks = closers(opener) else panic("the mark opens a quote")
-  var at = from, depth = 1
+  var at = from, depth = 1, low = 0
   while at < text.size and depth <= max_nesting {
-    invariant from <= at and depth >= 1
-    invariant goes_on(text, from, quote, at, Quote { ..quote, depth })
+    invariant from <= at and 0 <= low < depth and (low == 0 or nests and opener == '“')
+    invariant is_on_trail(dead_ends, text, from, quote, at)
+    invariant goes_on(text, from, quote, at, Quote { ..quote, depth, low })
     invariant nests
       or depth == 1 and every done in from..at { not closes_at(text, done, Int(opener)) }
 
     proof closers_are_right(opener, marks, text)
     spec start = at
     at += text.bytes[at..].find_or_end(marks[0])
-    proof other_bytes_are_passed_over(text, start, at, Quote { ..quote, depth })
+    proof other_bytes_are_passed_over(text, start, at, Quote { ..quote, depth, low })
     if at == text.size { break }
 
     (c, size) = char_at(text, at)
-    proof quoted_character_is_read(text, at, Quote { ..quote, depth })
+    proof quoted_character_is_read(text, at, Quote { ..quote, depth, low })
     at += size
-    if is_among(c, marks) {
+    if is_among(c, marks) or low > 0 and c == '“' {
       if depth == 1 { return at }
       depth -= 1
+      if low > 0 { low -= 1 }
     } else if nests and c == opener {
       depth += 1
+    } else if nests and opener == '“' and c == '„' {
+      if not dead_ends.visit(place_of(at - size), state_of(depth, low)) { return none }
+      depth += 1
+      low += 1
     }
   }
 
   none
+}
+
+// A „ takes three bytes, so no two share a place on the trail.
+inline fn place_of(at: Size) -> Size { at / 3 }
+
+// Numbers the ways in which quotes can be open within a “.
+inline fn state_of(depth: Int, low: Int) -> Int {
+  require 0 <= low < depth <= max_nesting
+
+  (depth - 1) * max_nesting + low
 }
 
 // Returns the offset just past the end of a quote whose opening mark has no closing mark of its own

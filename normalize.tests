@@ -101,8 +101,11 @@ test "what's quoted has no effect" (quoted: List<Piece>, own: List<Piece>) {
   var quote = text_of(quoted).replace("”", "")
   reply = text_of(own)
 
-  // A stray ” in the reply would pair up with a “ in the quote, and so make a longer one.
-  if partner(reply.char_list(), '“', "”") is not none { quote = quote.replace("“", "") }
+  // A mark in the reply may pair up with a “ or „ in the quote, and so make a longer one.
+  if partner("{quote}”{reply}".char_list(), '“') is some(end) and end > quote.char_count() {
+    quote = quote.replace("“", "").replace("„", "")
+  }
+
   expect normalize("“{quote}”{reply}", :marks) == normalize(reply, :marks)
 
   line = text_of(quoted).replace("\n", "")
@@ -207,9 +210,21 @@ test "nor do marks that look for a closing mark of another kind" {
   expect normalize(piece.repeat(50_000), :marks).length == 50_000 * length
 }
 
+// To the search from an earlier “, each of these “ closes a „, so that search never gets too deep.
+test "nor do marks whose inner quotes leave them with no partner" {
+  piece = each("“a„b„c”d", "“a„b„c„e”“a„b”d")
+  expect normalize(piece.repeat(50_000), :marks).length == 50_000
+}
+
 test "marks are paired eight deep, and a deeper quote ends at its first closing mark" {
   expect own_words("{"「a".repeat(8)}{"b」".repeat(8)}c") == "c"
   expect own_words("{"「a".repeat(9)}{"b」".repeat(9)}c") == "bbbbbbbbc"
+}
+
+test "that's eight in all, of both kinds" {
+  high = each(1..8)
+  expect own_words("{"“a".repeat(high)}{"„a".repeat(8 - high)}{"b”".repeat(8)}c") == "c"
+  expect own_words("{"“a".repeat(high)}{"„a".repeat(9 - high)}{"b”".repeat(9)}c") == "bbbbc"
 }
 
 test "where > quotes a line, only line breaks matter" (pieces: List<Piece>, space: u8) {
@@ -219,12 +234,17 @@ test "where > quotes a line, only line breaks matter" (pieces: List<Piece>, spac
   expect normalize(respaced.join(""), :marks_and_lines) == normalize(text, :marks_and_lines)
 }
 
-fn partner(chars: [Char], opener: Char, ends: Str) -> Size? {
-  var depth = 1
+fn partner(chars: [Char], opener: Char) -> Size? {
+  var open: List<Char> = [opener]
   for at, c in chars {
-    depth += if ends.contains("{c}") { -1 } else { Int(c == opener) }
-    if depth == 0 { return at }
-    if depth > 8 { break }
+    if closers(open[open.size - 1]) is some(ends) and ends.contains("{c}") {
+      _ = open.pop()
+    } else if c == opener or opener == '“' and c == '„' {
+      open.push(c)
+    }
+
+    if open.is_empty() { return at }
+    if open.size > 8 { break }
   }
 
   none
@@ -247,7 +267,7 @@ fn plain_normalize(text: Str) -> Normalized {
       length += 1
     } else if closers(c) is some(ends) {
       rest = chars[at..]
-      end = partner(rest, c, ends) else rest.find_where(other => ends.contains("{other}"))
+      end = partner(rest, c) else rest.find_where(other => ends.contains("{other}"))
       if (end else mismatched_closer(rest, c)) is some(gap) { at += gap + 1 }
     }
   }
@@ -277,6 +297,7 @@ test "so is a character or a quote that crosses the end of a block" {
     "ﷺﷺ",
     `"a"`,
     "“a’b”",
+    "“„a”b”",
     "„a“",
     "»a«",
     "「あ」",
@@ -297,6 +318,19 @@ test "so is every order of up to five marks" {
   for letter in "bcdef".chars {
     texts = texts.flat_map(text => `"“”„«»`.char_list().map(mark => "{text}{mark}{letter}"))
     for text in texts { expect normalize(text, :marks) == plain_normalize(text) }
+  }
+}
+
+// In these, searches for a partner keep crossing the paths of earlier ones.
+test "so are long runs of the marks that nest in each other" (seed: u64) {
+  var rng = random.new(seed), text = ""
+  pieces = List.filled_by(1 + rng.below(4), _ => {
+    List.filled_by(1 + rng.below(6), _ => ['“', '„', '”'][rng.below(3)])
+  })
+
+  for n in 0..60 {
+    for mark in pieces[rng.below(pieces.size)] { text.add("{mark}{"{n}".repeat(rng.below(2))}") }
+    expect normalize(text, :marks) == plain_normalize(text)
   }
 }
 

@@ -76,6 +76,7 @@ pub fn are_spelled_alike(a: Str, b: Str) -> Bool {
 
 // `quote` runs from an opening mark to a closing one. Marks of the same kind inside it come in
 // pairs. Or else they only open, as at each paragraph of a long quote, and nothing later pairs up.
+// Where a „ has a say in where a “ ends, the next rule applies instead.
 pub proof fn quotes_change_nothing(quoting: Str, plain: Str, before: Str, quote: Str, after: Str) {
   spec chars = utf8_chars(quote)
 
@@ -85,8 +86,11 @@ pub proof fn quotes_change_nothing(quoting: Str, plain: Str, before: Str, quote:
 
   spec inside = chars[1..chars.size - 1]
 
+  require opens_no_other_kind(inside, chars[0])
   require are_paired(inside, chars[0])
-    or not is_closed_in(inside, chars[0]) and has_no_stray_closer(utf8_chars(after), chars[0])
+    or not is_closed_in(inside, chars[0])
+      and has_no_stray_closer(utf8_chars(after), chars[0])
+      and opens_no_other_kind(utf8_chars(after), chars[0])
 
   claim if fingerprint(quoting) returns with_it and fingerprint(plain) returns without {
     with_it == without
@@ -125,6 +129,11 @@ pub proof fn inner_quotes_change_nothing(
   }
 
   claim own_characters(quoting, :marks).size == own_characters(plain, :marks).size
+
+  chars_of_three(before, quote, after)
+  closed_quotes_end_there(utf8_chars(before), chars + utf8_chars(after), none)
+  closed_quotes_end_there(utf8_chars(before), utf8_chars(after), none)
+  inner_quotes_are_passed_over(inside, utf8_chars(after))
 }
 
 // `quote` runs from a “, „ or " to a " or ”, with none of those four between, and no closing mark
@@ -181,6 +190,10 @@ spec fn has_no_double_marks(chars: [Int]) -> Bool {
 }
 
 spec fn is_closed_in(chars: [Int], opener: Int) -> Bool { chars.any(c => closes(opener, c)) }
+
+spec fn opens_no_other_kind(chars: [Int], opener: Int) -> Bool {
+  every c in chars { opener != Int('“') or c != Int('„') }
+}
 
 // How many more opening marks there are than closing ones.
 spec fn still_open(chars: [Int], opener: Int) -> Int {

@@ -33,7 +33,9 @@ spec fn closes_at(text: [u8], at: Int, opener: Int) -> Bool {
 }
 
 spec fn is_mark_at(text: [u8], at: Int, opener: Int) -> Bool {
-  point_at(text, at) == opener or closes_at(text, at, opener)
+  point_at(text, at) == opener
+    or closes_at(text, at, opener)
+    or opener == Int('“') and point_at(text, at) == Int('„')
 }
 
 // Whether reading on from `at`, inside `now`, comes to the same as from `from`, inside `quote`.
@@ -41,6 +43,25 @@ spec fn goes_on(text: [u8], from: Int, quote: Quote, at: Int, now: Quote?) -> Bo
   (all, rest) = (chars_from(text, from), chars_from(text, at))
   outside_marks(all, quote) == outside_marks(rest, now)
     and quote.ends_in(all) == if now is some(open) { open.ends_in(rest) } else { true }
+}
+
+// Whether a search came to a „ at that offset with quotes open that go on to end.
+spec fn leads_to_an_end(passed: Trail, text: [u8], at: Int) -> Bool {
+  point_at(text, at) == Int('„') and any depth in 1..=max_nesting {
+    any low in 0..depth {
+      passed.has(at / 3, state_of(depth, low))
+        and Quote { opener: Int('“'), nests: true, depth, low }.ends_in(chars_from(text, at))
+    }
+  }
+}
+
+spec fn are_dead_ends(passed: Trail, text: [u8], from: Int) -> Bool {
+  every at in from..text.size { not leads_to_an_end(passed, text, at) }
+}
+
+// Whether all of the trail is dead ends, but for what the search from `from` to `to` has left.
+spec fn is_on_trail(passed: Trail, text: [u8], from: Int, quote: Quote, to: Int) -> Bool {
+  are_dead_ends(passed, text, if quote.ends_in(chars_from(text, from)) { to } else { from })
 }
 
 spec fn is_never_closed(text: [u8], from: Int, opener: Int) -> Bool {

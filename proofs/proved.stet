@@ -170,6 +170,7 @@ proof fn closed_quotes_end_there(chars: [Int], after: [Int], inside: Quote?) {
 
 proof fn pairs_are_passed_over(inside: [Int], closer: Int, after: [Int], quote: Quote) {
   require quote.nests, closes(quote.opener, closer)
+  require quote.low == 0, opens_no_other_kind(inside, quote.opener)
   require quote.depth + still_open(inside, quote.opener) == 1
   require every end in 0..=inside.size {
     1 <= quote.depth + still_open(inside[..end], quote.opener) <= 8
@@ -210,7 +211,7 @@ proof fn first_closer_ends_a_flat_quote(inside: [Int], closer: Int, after: [Int]
 }
 
 proof fn too_few_closers_end_no_quote(chars: [Int], quote: Quote) {
-  require quote.nests
+  require quote.nests, quote.low == 0, opens_no_other_kind(chars, quote.opener)
   require every end in 0..=chars.size { quote.depth + still_open(chars[..end], quote.opener) >= 1 }
   decreases chars.size
 
@@ -225,6 +226,8 @@ proof fn too_few_closers_end_no_quote(chars: [Int], quote: Quote) {
 proof fn nothing_later_is_a_partner(inside: [Int], closer: Int, after: [Int], quote: Quote) {
   require quote.nests, quote.depth >= 1, closes(quote.opener, closer)
   require not is_closed_in(inside, quote.opener), has_no_stray_closer(after, quote.opener)
+  require quote.low == 0
+  require opens_no_other_kind(inside, quote.opener), opens_no_other_kind(after, quote.opener)
   decreases inside.size
 
   spec all = inside + [closer] + after
@@ -239,8 +242,11 @@ proof fn nothing_later_is_a_partner(inside: [Int], closer: Int, after: [Int], qu
 
 proof fn quote_is_passed_over(opener: Int, inside: [Int], closer: Int, after: [Int]) {
   require closes(opener, closer)
+  require opens_no_other_kind(inside, opener)
   require are_paired(inside, opener)
-    or not is_closed_in(inside, opener) and has_no_stray_closer(after, opener)
+    or not is_closed_in(inside, opener)
+      and has_no_stray_closer(after, opener)
+      and opens_no_other_kind(after, opener)
 
   spec all = [opener] + inside + [closer] + after
   claim outside_marks(all, none) == outside_marks(after, none)
@@ -250,6 +256,58 @@ proof fn quote_is_passed_over(opener: Int, inside: [Int], closer: Int, after: [I
   } else {
     nothing_later_is_a_partner(inside, closer, after, Quote { opener, nests: true })
     first_closer_ends_a_flat_quote(inside, closer, after, opener)
+  }
+}
+
+// Whether `open` lists the opening marks that a quote counts, innermost first.
+spec fn is_stack_of(open: [Int], quote: Quote) -> Bool {
+  quote.opener == Int('“')
+    and quote.nests
+    and 0 <= quote.low < quote.depth == open.size
+    and every at, mark in open {
+      mark == if at < quote.low { Int('„') } else { Int('“') }
+    }
+}
+
+proof fn counts_follow_the_stack(open: [Int], chars: [Int], quote: Quote) {
+  require is_stack_of(open, quote)
+  decreases chars.size
+
+  claim quote.ends_in(chars) == (left_after_closing(open, chars) is not none)
+  claim if left_after_closing(open, chars) is some(left) {
+    0 <= left < chars.size
+      and outside_marks(chars, quote) == outside_marks(chars[chars.size - left..], none)
+  }
+
+  if chars.size > 0 {
+    (c, rest) = (chars[0], chars[1..])
+    if quote.after(c) is some(next) {
+      stack = if next.depth < quote.depth {
+        open[1..]
+      } else if next.depth > quote.depth {
+        [c] + open
+      } else {
+        open
+      }
+
+      counts_follow_the_stack(stack, rest, next)
+    } else {
+      prove left_after_closing(open[1..], rest) == rest.size
+    }
+  }
+}
+
+proof fn inner_quotes_are_passed_over(inside: [Int], after: [Int]) {
+  spec rest = inside + [Int('”')] + after
+  spec left = left_after_closing([Int('“')], rest)
+
+  require left == after.size or left is none and not is_closed_in(inside, Int('“'))
+
+  claim outside_marks([Int('“')] + rest, none) == outside_marks(after, none)
+
+  counts_follow_the_stack([Int('“')], rest, Quote { opener: Int('“'), nests: true })
+  if left is none {
+    first_closer_ends_a_flat_quote(inside, Int('”'), after, Int('“'))
   }
 }
 

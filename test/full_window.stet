@@ -126,7 +126,7 @@ fn long_comments(edit rng: Rng) {
 
 // If each of these marks searched the rest of the text, one comment would take many minutes.
 fn long_comments_full_of_marks() {
-  for piece in [`„a"b`, `“a"b`, `“a“b"c`, `„a’«b`, `“a“b”c`] {
+  for piece in [`„a"b`, `“a"b`, `“a“b"c`, `„a’«b`, `“a“b”c`, `“a„b”c`, `“a„b„c”d`] {
     text = piece.repeat(11_000_000 / piece.size)
     start = Clock.monotonic()
     detector = add_all("{text.size} bytes of {piece}", [text])
