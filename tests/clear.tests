@@ -1,0 +1,49 @@
+// Emptying a detector, as a site does to recover from a wrong date.
+
+import flood { Detector, OutOfOrder, Settings }
+
+const appeal =
+  "The plan to close the Mill Street library is a disgrace. Write to your councillor today."
+
+const unrelated = "I have lived by the harbour for thirty years and never seen the water so high in the month of May."
+
+// These are in January 2027.
+fn minute(n: Int) -> Moment { Moment.from_seconds(1_800_000_000) + n * 1m }
+
+fn longest() -> Duration { Duration.from_ms(Int.max_value()) }
+
+fn last_moment() -> Moment { Moment.epoch() + longest() }
+
+// This is README.md's way.
+fn recover(edit detector: Detector<Int>, newest: Moment) {
+  detector.expire(newest + detector.settings.window)
+}
+
+test "a site recovers from the last possible date, and keeps its rulings" {
+  wrong = last_moment() - each(0s, 1us)
+  var detector = Detector<Int>.new(Settings { window: each(1h, longest()) })
+  _ = detector.make_ruling(minute(0), flood.fingerprint(unrelated), :block, minute(100))
+  expect detector.add(1, unrelated, minute(1)) == :blocked(1)
+  expect detector.add(2, appeal, wrong) == :no_flood
+  expect detector.add(3, appeal, minute(2)) fails OutOfOrder { at: minute(2), newest: wrong }
+
+  recover(edit detector, wrong)
+  expect detector.size() == 0 and detector.evicted == 0
+  expect detector.add(3, appeal, minute(2)) == :no_flood
+  expect detector.add(4, unrelated, minute(3)) == :blocked(1)
+  expect detector.rulings(minute(3)).map(ruling => ruling.count) == [2]
+  expect detector.make_ruling(minute(4), 0, :block, minute(100)).number == 2
+}
+
+test "emptying is no eviction, and no earlier comment counts toward a later flood" {
+  var detector = Detector<Int>.new(Settings { capacity: 5 })
+  for id in 1..=6 { _ = detector.add(id, appeal, minute(9 + id)) }
+  for _ in 0..2 { recover(edit detector, minute(15)) }
+  expect detector.size() == 0 and detector.evicted == 1
+  expect detector.floods(minute(15)) == []
+  expect detector.neighbors(flood.fingerprint(appeal), minute(15)) == []
+
+  for id in 7..=10 { expect detector.add(id, appeal, minute(id - 7)) == :no_flood }
+  expect detector.add(11, appeal, minute(4)) == :starts_flood(5)
+  expect detector.floods(minute(4)).map(found => found.ids) == [[7, 8, 9, 10, 11]]
+}
