@@ -47,3 +47,23 @@ test "emptying is no eviction, and no earlier comment counts toward a later floo
   expect detector.add(11, appeal, minute(4)) == :starts_flood(5)
   expect detector.floods(minute(4)).map(found => found.ids) == [[7, 8, 9, 10, 11]]
 }
+
+test "whatever it held, it then answers as a new one" (
+  window: flood.WindowLength,
+  earlier: List<Moment>,
+  later: List<Moment>,
+) {
+  settings = Settings { window, capacity: 4, min_flood_size: 2 }
+  var detector = Detector<Int>.new(settings), fresh = Detector<Int>.new(settings)
+  for at in earlier.sorted() { _ = detector.add(-1, appeal, at) }
+  evicted = detector.evicted
+
+  recover(edit detector, earlier.max() else minute(0))
+  expect detector.size() == 0 and detector.settings == settings
+  for id, at in later.sorted() {
+    expect detector.add(id, appeal, at) == fresh.add(id, appeal, at)
+    expect detector.floods(at) == fresh.floods(at)
+  }
+
+  expect detector.evicted == evicted + fresh.evicted
+}
