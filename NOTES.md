@@ -17,6 +17,8 @@
 14. The detector never keeps more rulings than its limit, and never drops one in force to make room.
 15. Changing the window loses no comment that's inside both the old window and the new, at the time of the change.
 16. Changing the window changes no ruling, no other setting, and not the count of evictions.
+17. An emptied detector takes a comment of any date, and no earlier comment ever counts again.
+18. Emptying a detector changes no ruling or setting, and neither the count of evictions nor the next ruling's number.
 
 ## Other rules
 - Accents, punctuation, symbols and invisible characters are ignored, and so are Arabic and Hebrew vowel points, and the tatweel. The marks of scripts such as Devanagari and Thai count as letters.

@@ -34,6 +34,7 @@ demo/main.stet is a longer example, which `stet build demo/main.stet -o tmp/demo
 | `detector.rulings(now)` | Lists the rulings in force, by number, each with its `fingerprint`, `decision`, `reach`, `end`, `note`, `count` and `last_at`. |
 | `detector.withdraw_ruling(number)` | Forgets a ruling. An unknown number does nothing. |
 | `detector.expire(now)` | Lets go of expired comments. `add` does that too, whenever it holds a new one. |
+| `detector.clear()` | Empties the detector of comments, whatever their dates, and keeps its rulings. It never fails. |
 | `detector.change_window(now, length)` | Makes the window longer or shorter at once, and lets go of expired comments. It never fails. |
 | `detector.size()`, `detector.evicted` | How many comments are held, and how many were dropped early for lack of room. |
 | `flood.fingerprint(text)`, `flood.distance(a, b)` | Fingerprint and compare texts without a detector. `fingerprint` also takes a `quoting`. |
@@ -94,7 +95,7 @@ The new window applies to the comments that are held as well as to later ones, e
 
 - **A longer window doesn't raise the capacity.** If more comments arrive within it than `capacity`, the oldest are evicted early, and `evicted` counts them. So create the detector with room for the longest window that you'll use.
 - **A longer window brings back no comment that has expired by `now`,** even if `size()` still counted it. The change lets it go.
-- `now` may be before the newest comment's time, but it alone decides what has expired. So one that's far in the future empties the detector, as it does with `expire`.
+- `now` may be before the newest comment's time, but it alone decides what has expired. So one that's far in the future can empty the detector, as it can with `expire`.
 
 ## Times
 Times are trusted, since a wrong one can't be told from a quiet night. So `at` should be the time of arrival by the site's own clock, and never a date that a reader supplies.
@@ -105,7 +106,9 @@ A comment that's even a microsecond out of order is refused, as when the clock i
 verdict = detector.add(id, text, now) catch late { detector.add(id, text, late.newest) }
 ```
 
-One comment that's dated far in the future expires the whole window, and those comments can't be brought back. It's then the newest, so every rightly dated comment is refused as out of order. To recover, call `detector.expire(late.newest + detector.settings.window)`, which empties the detector, and add the refused comment again with its own time. Do that, and don't add the comment at `newest`, whenever `newest` is further ahead than your clock could have stepped back. Nothing that's added at such a time expires until it has passed, so copies that arrived days apart could make a flood.
+One comment that's dated far in the future expires the whole window, and those comments can't be brought back. It's then the newest, so every rightly dated comment is refused as out of order. To recover, call `detector.clear()`, and add the refused comment again with its own time. Do that, and don't add the comment at `newest`, whenever `newest` is further ahead than your clock could have stepped back. Nothing that's added at such a time expires until it has passed, so copies that arrived days apart could make a flood.
+
+`clear` empties a detector, whatever dates it holds and whatever its window. That's no eviction. The settings, `evicted` and every ruling, ended or not, stay the same, and rulings' numbers carry on.
 
 ## What counts as a quote
 Quoted text is ignored, so a comment that's all one quote is too short, and quotation marks can hide a flood. Single marks, ‘…’ and ‹…›, quote nothing. Lines that begin with `>` are quotes only if you opt in with `:marks_and_lines`, since moving a line break can then change a fingerprint.
@@ -160,6 +163,7 @@ Proved:
 - **Nothing close is missed.** `neighbors` returns exactly the held, unexpired comments within `max_distance` bits, oldest first, each with its distance.
 - **Comments are kept until they expire.** `add` holds each comment that's long enough, in order and covered by no ruling, with its id, time, excerpt and fingerprint. That drops exactly the expired comments, as `expire` does. Only if the rest fill the detector is one evicted: it's the oldest, and `evicted` counts it. So a detector never holds more than its capacity.
 - **Changing the window keeps exactly the comments that are inside both the old window and the new,** at the time of the change. The settings then have the new length, while the other settings, every ruling and `evicted` stay as they were.
+- **An emptied detector takes a comment of any date, and no earlier comment counts again.** It holds none after `clear`, while the settings, `evicted`, every ruling and the next ruling's number stay as they were.
 - **A short or out-of-order comment changes nothing.** A comment gets `:too_short` exactly when its length is below the minimum, and otherwise `add` fails exactly when it's out of order. The `newest` time that the failure gives is only tested.
 - **Expired comments count for nothing, not even as a link.** Groups are made by chains of close, unexpired comments. `add` warns exactly when the new comment's group is large enough, gives its size, and says `:joins_flood` exactly when part of it was still a flood.
 - **`floods` lists every group that's large enough, and no other.** They come largest first, each with its ids, its times, and one of its own comments as the example. Three things are only tested: which comment that is, the order of floods of one size, and that none is listed twice.

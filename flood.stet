@@ -402,6 +402,16 @@ pub fn Detector.expire(edit self, now: Moment) {
   if count > 0 { @drop_oldest(count) }
 }
 
+// Forgets every comment, whatever its date, so that the next one may have any date. That's no
+// eviction, and the settings and the rulings stay as they are.
+pub fn Detector.clear(edit self) {
+  claim @held.size == 0
+  claim @evicted == old @evicted and @settings == old @settings
+  claim identical(@rulebook, old @rulebook)
+
+  self = Detector { ..Detector<Id>.new(@settings), evicted: @evicted, rulebook: @rulebook }
+}
+
 // Changes the window, for the comments that are held as well as later ones. It lets go of those
 // that have expired at `now` by either length, so a longer window brings none back.
 pub fn Detector.change_window(edit self, now: Moment, length: WindowLength) {

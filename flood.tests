@@ -221,7 +221,7 @@ test "a site can carry on after a wrong time, as README.md says" {
     newest: start + 24h,
   }
 
-  detector.expire(start + 24h + detector.settings.window)
+  detector.clear()
   expect detector.add(3, appeal, start + 11s) == :no_flood and detector.size() == 1
 }
 
@@ -278,6 +278,7 @@ type Call =
   | add(Text, Moment)
   | add_copy(u8, Moment)
   | expire(Moment)
+  | clear
   | change_window(Moment, WindowLength)
   | look(Moment)
   | rule(Moment, u8, Decision, Moment, Text, BitDistance?)
@@ -291,6 +292,7 @@ test "no settings, texts or times make a call panic" (settings: Settings, calls:
       :add(text, at) => _ = detector.add(id, text, at) catch _ { :too_short }
       :add_copy(n, at) => _ = detector.add(id, altered(paragraph, n), at) catch _ { :too_short }
       :expire(now) => detector.expire(now)
+      :clear => detector.clear()
       :change_window(now, length) => detector.change_window(now, length)
       :rule(now, flipped, decision, end, note, reach) => {
         on = fingerprint(paragraph) ^ u64(flipped)

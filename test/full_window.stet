@@ -55,6 +55,21 @@ fn time_change(edit detector: Detector<Int>, now: Moment, length: flood.WindowLe
   Console.print("changing its window to {length}: {Clock.monotonic() - start}")
 }
 
+// Empties a full detector from `add_all`, and starts again from its first comments.
+fn start_again(take detector: Detector<Int>, texts: [Text]) {
+  evicted = detector.evicted
+  start = Clock.monotonic()
+  detector.clear()
+  Console.print("emptying it: {Clock.monotonic() - start}")
+  check(detector.size() == 0 and detector.evicted == evicted, "all go, and none is evicted")
+
+  var fresh = Detector<Int>.new()
+  for id, text in texts[..5000] {
+    at = Moment.from_ms(id)
+    check(detector.add(id, text, at) == fresh.add(id, text, at), "no earlier comment counts")
+  }
+}
+
 // Every 200th comment is an altered copy, and the window turns over three times.
 fn busy_site(edit rng: Rng) {
   pasted = any_paragraph(edit rng)
@@ -84,6 +99,7 @@ fn busy_site(edit rng: Rng) {
   }
 
   change_windows(detector, texts)
+  start_again(detector, texts)
 }
 
 // Each comment is close to most of the others.
@@ -115,6 +131,7 @@ fn heavily_edited_copies(edit rng: Rng) {
   }
 
   change_windows(detector, texts)
+  start_again(detector, texts)
 }
 
 fn long_comments(edit rng: Rng) {

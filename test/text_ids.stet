@@ -23,4 +23,7 @@ fn main() {
 
   detector.change_window(now, 6h)
   if detector.floods(now + 5h).size != 1 { fail Wrong { what: "a longer window keeps the flood" } }
+
+  detector.clear()
+  if detector.size() != 0 { fail Wrong { what: "an emptied detector holds nothing" } }
 }

@@ -14,11 +14,6 @@ fn longest() -> Duration { Duration.from_ms(Int.max_value()) }
 
 fn last_moment() -> Moment { Moment.epoch() + longest() }
 
-// This is README.md's way.
-fn recover(edit detector: Detector<Int>, newest: Moment) {
-  detector.expire(newest + detector.settings.window)
-}
-
 test "a site recovers from the last possible date, and keeps its rulings" {
   wrong = last_moment() - each(0s, 1us)
   var detector = Detector<Int>.new(Settings { window: each(1h, longest()) })
@@ -27,7 +22,7 @@ test "a site recovers from the last possible date, and keeps its rulings" {
   expect detector.add(2, appeal, wrong) == :no_flood
   expect detector.add(3, appeal, minute(2)) fails OutOfOrder { at: minute(2), newest: wrong }
 
-  recover(edit detector, wrong)
+  detector.clear()
   expect detector.size() == 0 and detector.evicted == 0
   expect detector.add(3, appeal, minute(2)) == :no_flood
   expect detector.add(4, unrelated, minute(3)) == :blocked(1)
@@ -35,10 +30,25 @@ test "a site recovers from the last possible date, and keeps its rulings" {
   expect detector.make_ruling(minute(4), 0, :block, minute(100)).number == 2
 }
 
+test "it keeps a ruling that has ended too, and reuses no number" {
+  var detector = Detector<Int>.new()
+  for on in 0..2 {
+    _ = detector.make_ruling(minute(0), u64(on), :allow, minute(1))
+  }
+
+  detector.withdraw_ruling(2)
+  _ = detector.add(1, appeal, minute(5))
+  listed = detector.rulings(minute(0))
+
+  detector.clear()
+  expect listed.size == 1 and detector.rulings(minute(0)) == listed
+  expect detector.make_ruling(minute(5), 0, :allow, minute(6)).number == 3
+}
+
 test "emptying is no eviction, and no earlier comment counts toward a later flood" {
   var detector = Detector<Int>.new(Settings { capacity: 5 })
   for id in 1..=6 { _ = detector.add(id, appeal, minute(9 + id)) }
-  for _ in 0..2 { recover(edit detector, minute(15)) }
+  for _ in 0..2 { detector.clear() }
   expect detector.size() == 0 and detector.evicted == 1
   expect detector.floods(minute(15)) == []
   expect detector.neighbors(flood.fingerprint(appeal), minute(15)) == []
@@ -58,7 +68,7 @@ test "whatever it held, it then answers as a new one" (
   for at in earlier.sorted() { _ = detector.add(-1, appeal, at) }
   evicted = detector.evicted
 
-  recover(edit detector, earlier.max() else minute(0))
+  detector.clear()
   expect detector.size() == 0 and detector.settings == settings
   for id, at in later.sorted() {
     expect detector.add(id, appeal, at) == fresh.add(id, appeal, at)

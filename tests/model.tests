@@ -192,6 +192,12 @@ test "so does one whose window changes during large floods" {
   expect_agreement(edit rng, settings, 260, 0.05, windows: [110s, 140s, 200s])
 }
 
+test "so does one that's emptied now and then, as its clock is set back" (seed: u64) {
+  var rng = random.new(seed)
+  settings = any_settings(edit rng)
+  expect_agreement(edit rng, settings, 80, 0.3, has_rulings: true, is_cleared: true)
+}
+
 // Now and then, the window changes to one of `windows`.
 fn expect_agreement(
   edit rng: Rng,
@@ -200,6 +206,7 @@ fn expect_agreement(
   drift: F64,
   has_rulings: Bool = false,
   windows: [flood.WindowLength] = [],
+  is_cleared: Bool = false,
 ) {
   // The texts drift, so that chains form in which only the neighbors are close.
   var texts = List.filled_by(3, _ => List.filled_by(60, _ => u8('a' + rng.below(26))))
@@ -218,6 +225,12 @@ fn expect_agreement(
     if not windows.is_empty() and rng.chance(0.15) {
       window = windows[rng.below(windows.size)]
       change_window(edit rng, edit detector, edit settings, edit history, now, window)
+    }
+
+    if is_cleared and rng.chance(0.05) {
+      detector.clear()
+      history.clear()
+      now -= rng.below(60) * 1s
     }
 
     match rng.below(10) {
