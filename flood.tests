@@ -170,6 +170,19 @@ test "accents outside the Latin alphabet don't make a short comment long, or dis
   expect fingerprint(ornate) == fingerprint(plain)
 }
 
+test "blank characters don't get a copy past a block" {
+  var detector = Detector<Int>.new(Settings { quoting: each(Quoting.all) })
+  _ = detector.make_ruling(minute(0), fingerprint(appeal), :block, minute(100), reach: 0)
+  text = appeal.replace(" ", each("\u{13441}", "\u{13442}", "\u{16fe4}"))
+  expect detector.add(0, text, minute(0)) == :blocked(1)
+}
+
+test "nor do they make a short comment long" {
+  var detector = Detector<Int>.new(Settings { quoting: each(Quoting.all) })
+  text = "Thanks!" + each("\u{13441}", "\u{13442}", "\u{16fe4}").repeat(60)
+  for n in 0..5 { expect detector.add(n, text, minute(0)) == :too_short }
+}
+
 test "a comment of exactly the minimum length counts" {
   var detector = Detector<Text>.new(Settings { min_length: 5, min_flood_size: 2 })
   expect detector.add("first", "Hello", minute(0)) == :no_flood
