@@ -97,6 +97,28 @@ test "spacing changes nothing, even inside a word" (pieces: List<Piece>, gaps: [
   expect normalize(respaced, :marks) == normalize(text, :marks)
 }
 
+// No property says that a character is drawn blank, so these are listed by hand: the Hangul and
+// Khitan fillers, the Braille and hieroglyphic blanks, and the null notehead.
+const blanks =
+  "\u{115f}\u{1160}\u{3164}\u{ffa0}\u{16fe4}\u{2800}\u{13441}\u{13442}\u{1d159}".char_list()
+
+fn is_unseen(c: Char) -> Bool {
+  blanks.has(c)
+    or c.is_space()
+    or unicode.is_default_ignorable(c)
+    or unicode.category(c).label is "Cc" | "Cf"
+}
+
+test "no character that a reader can't see adds a letter, or adds to a length" {
+  quoting = each(Quoting.all)
+  for code in 0..=0x10ffff {
+    c = Char.of(u32(code)) else continue
+    if is_unseen(c) {
+      expect normalize("{c}Tha{c}{c}nks “a{c}” {c}", quoting) == normalize("Thanks", quoting)
+    }
+  }
+}
+
 test "what's quoted has no effect" (quoted: List<Piece>, own: List<Piece>) {
   var quote = text_of(quoted).replace("”", "")
   reply = text_of(own)
