@@ -103,10 +103,15 @@ pub fn fold_slowly(c: Char) -> List<Letter> {
 }
 
 fn is_kept(c: Char) -> Bool {
-  if unicode.is_default_ignorable(c) { return false }
+  if is_invisible(c) { return false }
 
   category = unicode.category(c).label
   if category[0] == 'M' or category == "Lm" { spells_words(c) } else { category[0] is 'L' | 'N' }
+}
+
+// Unicode doesn't call the two blank hieroglyphs or the Khitan filler ignorable.
+fn is_invisible(c: Char) -> Bool {
+  unicode.is_default_ignorable(c) or c is '\u{13441}' | '\u{13442}' | '\u{16fe4}'
 }
 
 // Marks and modifier letters are the vowels of scripts such as Devanagari and Thai. In the scripts
