@@ -170,6 +170,22 @@ test "accents outside the Latin alphabet don't make a short comment long, or dis
   expect fingerprint(ornate) == fingerprint(plain)
 }
 
+test "Polish has one fingerprint and one length, with its accents or without" {
+  accented = "Władze chcą zamknąć małą bibliotekę przy ulicy Młyńskiej, co byłoby wielkim błędem."
+  plain = "Wladze chca zamknac mala biblioteke przy ulicy Mlynskiej, co byloby wielkim bledem."
+  quoting = each(Quoting.all)
+  expect fingerprint(accented, quoting) == fingerprint(plain, quoting)
+
+  (min_length, verdict) = each((70, Verdict.no_flood), (71, Verdict.too_short))
+  var detector = Detector<Int>.new(Settings { quoting, min_length })
+  expect detector.add(0, each(accented, plain), minute(0)) == verdict
+}
+
+test "the stroke of ł, ø, đ, ħ and ŧ is an accent" {
+  expect fingerprint("ŁÓDŹ Tromsø Đakovo Ħamrun Ŧ ǿ", each(Quoting.all))
+    == fingerprint("lodz tromso dakovo hamrun t o")
+}
+
 test "blank characters don't get a copy past a block" {
   var detector = Detector<Int>.new(Settings { quoting: each(Quoting.all) })
   _ = detector.make_ruling(minute(0), fingerprint(appeal), :block, minute(100), reach: 0)
