@@ -84,3 +84,39 @@ test "the marks that spell words in South Asia and Japan stay" {
     }
   })
 }
+
+// These are Polish, Czech, Slovak, Croatian, Danish, Maltese, Northern Sami, Latvian, Lithuanian,
+// Hungarian, Romanian, Turkish and Vietnamese.
+test "a language's accented letters read as a plain keyboard types them" {
+  (accented, plain) = each(
+    ("ąćęłńóśźż", "acelnoszz"),
+    ("áčďéěíňóřšťúůýž", "acdeeinorstuuyz"),
+    ("äĺľôŕ", "allor"),
+    ("čćđšž", "ccdsz"),
+    ("åøǿ", "aoo"),
+    ("ċġħż", "cghz"),
+    ("áčđšŧž", "acdstz"),
+    ("āēģīķļņū", "aegiklnu"),
+    ("ąęėįų", "aeeiu"),
+    ("öőüű", "oouu"),
+    ("ăâîșț", "aaist"),
+    ("çğıöşü", "cgiosu"),
+    ("đơưặễộ", "douaeo"),
+  )
+
+  expect folded(accented) == plain and folded(unicode.upper(accented)) == plain
+}
+
+test "every form of a letter with a stroke reads as the plain letter" {
+  set_time_limit(120s)
+  every_character(c => {
+    parts = unicode.nfkd("{c}")
+    for (stroked, plain) in [("łŁ", "l"), ("øØ", "o"), ("đĐ", "d"), ("ħĦ", "h"), ("ŧŦ", "t")] {
+      if parts.chars.any(part => stroked.chars.has(part)) { expect folded("{c}") == plain }
+    }
+  })
+}
+
+test "other letters stay themselves, even those with a bar" {
+  expect folded("æÆ ðÐ œþŋ ƀǥɨƶ ɖƉ") == "ææððœþŋƀǥɨƶɖɖ"
+}
