@@ -22,6 +22,8 @@
 
 ## Other rules
 - Accents, punctuation, symbols and invisible characters are ignored, and so are Arabic and Hebrew vowel points, and the tatweel. The marks of scripts such as Devanagari and Thai count as letters.
+- The stroke of ł, ø, đ, ħ and ŧ is an accent, in their capitals and other forms too. Other letters, such as æ, ð and ƀ, are letters of their own.
+- The blank hieroglyphs U+13441 and U+13442, and the Khitan filler U+16FE4, count as invisible.
 - A character that Unicode defines as a form of some letters counts as those, as 𝐟, ｆ and ™ do. Other emoji are ignored, even 🅵. Look-alikes, such as a Cyrillic о, are different letters.
 - „…”, ”…”, »…«, »…» and 『…』 are quotes too.
 - With `:marks_and_lines`, only a line feed ends a line, and only spaces may come before the `>`. Those lines are left out first, so a mark in one neither opens nor closes a quote.

@@ -99,7 +99,17 @@ fn pairs_below(limit: Int) -> Map<Char, [Letter; 2]> {
 // Going through upper case joins the Turkish ı to i, as they share the capital I.
 pub fn fold_slowly(c: Char) -> List<Letter> {
   folded = unicode.nfkd(unicode.fold_full(unicode.upper(unicode.nfkd("{c}"))))
-  folded.char_list().filter(is_kept).map(kept => u32(Int(kept)))
+  folded.char_list().filter(is_kept).map(kept => u32(Int(without_stroke(kept))))
+}
+
+// These strokes are accents, though Unicode doesn't split them from their letters.
+table without_stroke(c: Char) -> Char {
+  'ł'  => 'l'
+  'ø'  => 'o'
+  'đ'  => 'd'
+  'ħ'  => 'h'
+  'ŧ'  => 't'
+  else => c
 }
 
 fn is_kept(c: Char) -> Bool {
