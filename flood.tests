@@ -116,6 +116,18 @@ test "a “ with no partner ends at its first ”, and other marks hold no quote
     == fingerprint(own.replace("P", appeal))
 }
 
+test "before a line's >, a byte order mark counts as a space" {
+  start = each("\u{feff}", " \u{feff}", "\u{feff} \u{feff}")
+  text = each("{start}> {appeal}\n{unrelated}", "{unrelated}\n{start}> {appeal}")
+  expect fingerprint(text, :marks_and_lines) == fingerprint(unrelated)
+}
+
+test "a dash there doesn't, and by default no such line is a quote" {
+  both = fingerprint("{appeal} {unrelated}")
+  expect fingerprint("- > {appeal}\n{unrelated}", :marks_and_lines) == both
+  expect fingerprint("\u{feff}> {appeal}\n{unrelated}") == both
+}
+
 test "a light edit moves a fingerprint a little, and other words move it a lot" {
   expect distance(fingerprint(altered(paragraph, each(0..10))), fingerprint(paragraph)) <= 10
   expect distance(fingerprint(other_paragraph), fingerprint(paragraph)) >= 20
