@@ -256,6 +256,33 @@ test "where > quotes a line, only line breaks matter" (pieces: List<Piece>, spac
   expect normalize(respaced.join(""), :marks_and_lines) == normalize(text, :marks_and_lines)
 }
 
+test "nor does a space matter beside any unseen character before the >" {
+  for code in 0..=0x10ffff {
+    c = Char.of(u32(code)) else continue
+    if not is_unseen(c) { continue }
+    unspaced = normalize("{c}>a\n{c}>b\nc", :marks_and_lines)
+    for start in [" {c}", "{c} "] {
+      expect normalize("{start}>a\n{start}>b\nc", :marks_and_lines) == unspaced
+    }
+  }
+}
+
+test "just the author's lines are kept, however each line is indented" (seed: u64) {
+  var rng = random.new(seed), text = "", own = ""
+  indents = " \t\r\u{a0}\u{2028}\u{feff}\u{feff}".char_list()
+  for n in 0..1 + rng.below(6) {
+    for _ in 0..rng.below(5) { text.push_char(indents[rng.below(indents.size)]) }
+    if rng.chance(0.5) {
+      text.add("> theirs\n")
+    } else {
+      text.add("{["", "- >", "\u{200b}>"][rng.below(3)]}mine > {n}\n")
+      own.add("mine{n}")
+    }
+  }
+
+  expect normalize(text, :marks_and_lines) == normalize(own, :marks)
+}
+
 fn partner(chars: [Char], opener: Char) -> Size? {
   var open: List<Char> = [opener]
   for at, c in chars {
