@@ -26,7 +26,7 @@
 - The blank hieroglyphs U+13441 and U+13442, and the Khitan filler U+16FE4, count as invisible.
 - A character that Unicode defines as a form of some letters counts as those, as 𝐟, ｆ and ™ do. Other emoji are ignored, even 🅵. Look-alikes, such as a Cyrillic о, are different letters.
 - „…”, ”…”, »…«, »…» and 『…』 are quotes too.
-- With `:marks_and_lines`, only a line feed ends a line, and only spaces may come before the `>`. Those lines are left out first, so a mark in one neither opens nor closes a quote.
+- With `:marks_and_lines`, only a line feed ends a line, and only spaces and byte order marks may come before the `>`. Those lines are left out first, so a mark in one neither opens nor closes a quote.
 - A quote that goes over eight deep has no partner, so it ends at its first closing mark.
 - Within “…”, only “ or ” closes an inner „. The rule for marks that don't match is for outer quotes alone.
 - A ”, «, », 「 or 『 that has no closing mark of its own after it quotes nothing.

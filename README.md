@@ -182,7 +182,7 @@ Proved for the default `quoting` alone:
   - A quote in `„…"`, `“…"` or `"…”`, with no `"`, `“`, `”` or `„` inside it. The opening mark's own closing mark mustn't come later in the comment.
 
 Only tested, besides the parts named above:
-- With `:marks_and_lines`, capitalization, spacing and quoted text don't change a fingerprint. But line breaks then decide which text is quoted, so moving one can change it. So can a space before a byte order mark, which is a bug that REVIEWS.md lists.
+- With `:marks_and_lines`, capitalization, spacing and quoted text don't change a fingerprint. But line breaks then decide which text is quoted, so moving one can change it.
 - Reading a text takes time in proportion to its size, whatever marks it has.
 - A light edit moves a fingerprint only a little.
 - Calls end, and don't panic. Indexes and sums that aren't proved are checked at run time.

@@ -160,9 +160,10 @@ fn without_quoted_lines(text: Str) -> Text {
   text.lines().filter(line => not begins_with_quote_sign(line)).join("\n")
 }
 
+// A byte order mark counts as a space here.
 fn begins_with_quote_sign(line: Str) -> Bool {
   for c in line.chars {
-    if not c.is_space() { return c == '>' }
+    if not c.is_space() and c != '\u{feff}' { return c == '>' }
   }
 
   false
