@@ -320,6 +320,7 @@ inline fn Reading.add_block(
     }
   }
 
+  // The rest of the block has no letters.
   proof blanks_are_read(text, at + done, at + block_size, @kept[..@size], @size - @extra)
   at + block_size
 }

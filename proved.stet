@@ -130,7 +130,6 @@ pub proof fn inner_quotes_change_nothing(
 
   claim own_characters(quoting, :marks).size == own_characters(plain, :marks).size
 
-  chars_of_three(before, quote, after)
   closed_quotes_end_there(utf8_chars(before), chars + utf8_chars(after), none)
   closed_quotes_end_there(utf8_chars(before), utf8_chars(after), none)
   inner_quotes_are_passed_over(inside, utf8_chars(after))

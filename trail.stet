@@ -33,8 +33,6 @@ pub inline fn Trail.visit(edit self, place: Size, state: Int) -> Bool {
 
   @words.grow_to(place + 1, 0)
   word = @words[place]
-  proof zero_has_no_bits()
-  proof set_bit_if(word, state, true)
   @words[place] = word | (u64(1) << state)
   ((word >> state) & 1) == 0
 }

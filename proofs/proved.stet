@@ -291,8 +291,6 @@ proof fn counts_follow_the_stack(open: [Int], chars: [Int], quote: Quote) {
       }
 
       counts_follow_the_stack(stack, rest, next)
-    } else {
-      prove left_after_closing(open[1..], rest) == rest.size
     }
   }
 }
