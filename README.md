@@ -148,7 +148,7 @@ test/newspaper.stet, test/full_window.stet and test/many_rulings.stet time these
 | Making a ruling, in a window of 100,000 | 0.3 ms |
 | Shortening the window, so that 50,000 of 100,000 comments expire | 1 to 5 ms, or 30 ms in a heavily edited flood |
 | Listing the floods | about 10 ns for each comment in them |
-| Adding a comment of 11 MB | 0.2 s |
+| Adding a comment of 11 MB | 0.2 s, or up to about 0.4 s if it's full of marks that have no partner |
 
 In the first load the detector peaks at about 47 MB. Three quarters of that is excerpts, which `excerpt_bytes` can shorten.
 
@@ -175,7 +175,7 @@ Proved:
 Proved for the default `quoting` alone:
 - **Adding or removing any Unicode space never changes a fingerprint or a length.**
 - **Capitalization never changes a fingerprint.** What's proved is that characters can be swapped for others that stand for the same letters, if none is a quotation mark. That a character stands for the same letters in every case is only tested, on all of Unicode.
-- **Quoted text never changes a fingerprint or a length.** That's proved for the quotes below, if every earlier opening mark has already met its own closing mark. Others can be misread, as "What counts as a quote" shows.
+- **Quoted text never changes a fingerprint or a length.** That's proved for the quotes below, if every earlier opening mark has already met its partner, as "What counts as a quote" pairs them. Others can be misread, as that section shows.
   - A quote with matching marks, which holds neither its opening mark nor any mark that could close it, nor a `„` if it opens with `“`. Either of `“` and `”` closes a `„`, and either of `«` and `»` closes a `»`, so **this leaves out `„a “b” c“` and `»a «b» c«`.**
   - A quote that opens with `“`, and holds others that open with `“` or `„`, up to eight deep in all, as that section pairs them. So a `“` within an inner `„` closes it, and opens nothing. If the outer `“` has no partner in the comment, the quote is what runs to its first `”`.
   - A quote that opens with `„`, `«`, `「` or `『`, and holds others that open with the same mark, up to eight deep, and no other mark that could close it. It may instead open again at each paragraph, if each later mark that could close it pairs with a later opening mark like its own. **Neither holds for `"`, `”` or `»`.**
@@ -188,4 +188,4 @@ Only tested, besides the parts named above:
 - Calls end, and don't panic. Indexes and sums that aren't proved are checked at run time.
 - Memory stays bounded as the window turns over. The proved limit is on the number of comments.
 
-Tests also compare verdicts, floods, examples, neighbors and rulings with a plain list that's searched from scratch (also while the window changes), searches with a scan of a full window, and the fast normalizer and SimHash with plain ones. The answers to the five-hour load are checked against a digest from before the package was tuned.
+Tests also compare verdicts, floods, examples, neighbors and rulings with a plain list that's searched from scratch (also while the window changes, and as the detector is emptied), searches with a scan of a full window, and the fast normalizer and SimHash with plain ones. The answers to the five-hour load are checked against a digest from before the package was tuned.
