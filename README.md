@@ -136,7 +136,7 @@ These are the median distances between a passage of English and a copy with some
 A larger `max_distance` catches heavier edits, but it searches more slowly and groups more comments by chance. Two random fingerprints are within 10 bits once in 100 million pairs, and within 12 once in 4 million. So a large flood in a full window may take in an innocent comment: review a group before you delete it.
 
 ## Speed
-test/newspaper.stet, test/full_window.stet and test/many_rulings.stet time these loads, with the default settings and comments of about 350 bytes. The figures are from one core of a shared Xeon server with AVX-512. With only AVX2, the first load takes about half as long again.
+test/newspaper.stet, test/full_window.stet, test/heavy_edits.stet and test/many_rulings.stet time these loads, with the default settings and comments of about 350 bytes. The figures are from one core of a shared Xeon server with AVX-512. With only AVX2, the first load takes about half as long again.
 
 | Load | Time |
 |-|-|
