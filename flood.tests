@@ -360,3 +360,78 @@ test "nor does the longest window, from the first moment to the last" {
   expect detector.add(1, paragraph, last) == :starts_flood(2)
   expect detector.floods(each(first, last)).map(flood => flood.ids) == [[0, 1]]
 }
+
+test "fingerprints keep their exact values, since sites save them" {
+  expect fingerprint(appeal) == 12911534818085201685
+  expect fingerprint(unrelated) == 8006271251883957530
+  expect fingerprint("Four") == 0
+  expect fingerprint("hahaha") == fingerprint("ha".repeat(500))
+  expect fingerprint("Acme™ 🅵 sale") == fingerprint("acmetm sale")
+}
+
+test "floods are listed largest first, and then oldest first" {
+  var detector = Detector<Int>.new()
+  for n in 0..10 {
+    _ = detector.add(n + 1, if 1 <= n <= 5 { appeal } else { unrelated }, minute(n))
+  }
+
+  listed = detector.floods(minute(9))
+  expect listed.map(found => found.ids) == [[1, 7, 8, 9, 10], [2, 3, 4, 5, 6]]
+  expect listed.map(found => found.example.id) == [1, 2]
+
+  expect detector.add(11, appeal, minute(10)) == :joins_flood(6)
+  expect detector.floods(minute(10)).map(found => found.ids)
+    == [[2, 3, 4, 5, 6, 11], [1, 7, 8, 9, 10]]
+}
+
+test "a steady campaign starts a flood again at each copy, even under one id" {
+  var detector = Detector<Int>.new()
+  for n in [0, 13, 26, 39] { expect detector.add(7, appeal, minute(n)) == :no_flood }
+  for n in [52, 65, 78] {
+    expect detector.add(7, appeal, minute(n)) == :starts_flood(5)
+  }
+
+  listed = detector.floods(minute(78))
+  expect listed.map(found => found.ids) == [[7, 7, 7, 7, 7]]
+  expect listed[0].first_at == minute(26) and listed[0].last_at == minute(78)
+}
+
+test "a short comment is ignored, however early or late it's dated" {
+  var detector = Detector<Int>.new()
+  expect detector.add(1, appeal, minute(10)) == :no_flood
+  expect detector.add(2, "Thanks!", minute(5)) == :too_short
+  expect detector.add(3, "Thanks!", minute(100_000)) == :too_short
+  expect detector.add(4, appeal, minute(11)) == :no_flood
+  expect detector.size() == 2
+}
+
+test "a ruling covers a copy that has spam in quotes, but not one in look-alike letters" {
+  var detector = Detector<Int>.new()
+  _ = detector.make_ruling(minute(0), fingerprint(appeal), :allow, minute(100), reach: 0)
+  expect detector.add(1, "{appeal} \"Cheap pills here\"", minute(1)) == :allowed(1)
+
+  disguised = appeal.replace("o", "\u{43e}")
+  expect distance(fingerprint(disguised), fingerprint(appeal)) == 19
+  expect detector.add(2, disguised, minute(2)) == :no_flood
+}
+
+test "an excerpt is the start of a comment as it was written, even if that's all quote" {
+  var detector = Detector<Int>.new(Settings { excerpt_bytes: 13 })
+  text = "\"{unrelated}\" {appeal}"
+  for n in 0..4 { expect detector.add(n + 1, text, minute(n)) == :no_flood }
+  expect detector.add(5, text, minute(4)) == :starts_flood(5)
+  example = detector.floods(minute(4))[0].example
+  expect example.fingerprint == fingerprint(appeal) and example.excerpt == `"I have lived`
+}
+
+test "an emptied detector keeps the window that it was changed to" {
+  var detector = Detector<Int>.new()
+  detector.change_window(minute(0), 360m)
+  detector.clear()
+  for n in 0..4 {
+    expect detector.add(n + 1, appeal, minute(80 * n)) == :no_flood
+  }
+
+  expect detector.add(5, appeal, minute(320)) == :starts_flood(5)
+  expect detector.floods(minute(359)).size == 1 and detector.floods(minute(360)) == []
+}
