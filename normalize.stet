@@ -3,7 +3,12 @@
 part proofs/normalize
 
 import masks
+import ./blocks {
+  ascii_letters_and_digits, block_size, codes_are_right, codes_in, is_code_at, is_plain, is_unusual,
+  is_view, pack_ascii, padded, past_table, rank, unusual_characters, view_size,
+}
 import ./letters { Letter, letters_of, no_letter, only_letter, spell, uncommon }
+import ./offsets { char_at, chars_from, chars_from_a_boundary, point_at }
 import ./trail { Trail }
 
 // How a site's readers mark what they quote.
@@ -183,30 +188,9 @@ table closers(opener: Char) -> Str? {
   else => none
 }
 
-// A text is read a block of bytes at a time, and a character belongs to the block that it begins
-// in. So decoding may look at two more bytes.
-const block_size = 64
-const view_size = block_size + 2
-
 // The letter for each code point up to U+FFFF. A mark that opens a quote counts as uncommon.
 const letter_table: List<u16> = List.filled_by(1 << 16, code => {
   if Char.of(u32(code)) is some(c) and closers(c) is none { only_letter(c) } else { uncommon }
-})
-
-// No character has this code, so it stands for those that are past the end of the table.
-const past_table: u16 = 0xd800
-
-// For each byte, the positions of the bits that are set in it.
-const set_bits: List<[u8; 8]> = List.filled_by(256, byte => {
-  var positions = [u8(0); 8], count = 0
-  for bit in 0..8 {
-    if ((byte >> bit) & 1) == 1 {
-      positions[count] = u8(bit)
-      count += 1
-    }
-  }
-
-  positions
 })
 
 // What has been read of a text.
@@ -354,97 +338,6 @@ inline fn Reading.add_uncommon(edit self, text: Str, at: Size, code: ProofOnly<u
   end_of_mismatched_quote(text, at + 1, c)
 }
 
-inline fn ascii_letters_and_digits(view: [u8]) -> u64 {
-  require view.size == view_size
-
-  claim every k in 0..block_size { has_bit(result, k) == is_plain(view[k]) }
-
-  masks.bitmask_x64(k => ((view[k] | 0x20) -% 'a' < 26) | (view[k] -% '0' < 10))
-}
-
-// Marks the first byte of each character that may open a quote, or have a letter outside ASCII. The
-// spaces, dashes and apostrophes from U+2000 to U+201B don't, and are common in English.
-inline fn unusual_characters(view: [u8]) -> u64 {
-  require view.size == view_size
-
-  claim every k in 0..block_size { has_bit(result, k) == is_unusual(view, k) }
-
-  blank = masks.bitmask_x64(k => (view[k] == 0xe2) & (view[k + 1] == 0x80) & (view[k + 2] <= 0x9b))
-  masks.bitmask_x64(k => (view[k] >= 0xc0) | (view[k] == '"')) & ~blank
-}
-
-// Stores the letters and digits that `wanted` marks, in lower case, and returns how many there are.
-inline fn pack_ascii(view: [u8], wanted: u64, edit out: [Letter]) -> Size {
-  require view.size == view_size, out.size == block_size
-
-  claim result == rank(wanted, block_size)
-  claim every k in 0..block_size {
-    if has_bit(wanted, k) { out.get(rank(wanted, k)) == Letter(view[k]) | 0x20 }
-  }
-
-  var size: Size = 0
-  for eighth in 0..8 {
-    invariant size == rank(wanted, 8 * eighth) and out.size == block_size
-    invariant every k in 0..8 * eighth {
-      if has_bit(wanted, k) {
-        rank(wanted, k) < size and out.get(rank(wanted, k)) == Letter(view[k]) | 0x20
-      }
-    }
-
-    chosen = u8.wrap(wanted >> (8 * eighth))
-    packed = pack_eight(view[8 * eighth..][..8], chosen)
-    edit target = out[size..size + 8]
-    for k in 0..8 { target[k] = packed[k] }
-    proof ranks_add_up(wanted, eighth)
-    size += chosen.count_ones()
-  }
-
-  size
-}
-
-inline fn pack_eight(bytes: [u8], chosen: u8) -> [Letter; 8] {
-  require bytes.size == 8
-
-  claim every k in 0..8 {
-    if has_bit(chosen, k) {
-      result.get(rank_in_byte(chosen, k)) == Letter(bytes[k]) | 0x20
-    }
-  }
-
-  positions = set_bits[chosen]
-  var lowered = [Letter(0); 8], packed = [Letter(0); 8]
-  for k in 0..8 { lowered[k] = Letter(bytes[k]) | 0x20 }
-  for k in 0..8 { packed[k] = lowered[Int(u32(positions[k]) & 7)] }
-  proof set_bits_are_right(chosen)
-  packed
-}
-
-// Decodes UTF-8 at every byte of a block, as if a character began there.
-inline fn codes_in(view: [u8]) -> [u16; block_size] {
-  require view.size == view_size
-
-  claim every k in 0..block_size { result[k] == code_of(view[k], view[k + 1], view[k + 2]) }
-
-  var codes = [u16(0); block_size]
-  for k in 0..block_size { codes[k] = code_of(view[k], view[k + 1], view[k + 2]) }
-  codes
-}
-
-inline fn code_of(first: u8, second: u8, third: u8) -> u16 {
-  lead = u16(first)
-  of_two = ((lead & 0x1f) << 6) | (u16(second) & 0x3f)
-  of_three = (of_two <<% 6) | (u16(third) & 0x3f)
-  if lead < 0x80 {
-    lead
-  } else if lead < 0xe0 {
-    of_two
-  } else if lead < 0xf0 {
-    of_three
-  } else {
-    past_table
-  }
-}
-
 // Returns the offset just past the mark that ends a quote, whose text begins at `from`. The marks
 // that open and close one kind of quote all begin with the same byte.
 //
@@ -537,10 +430,4 @@ inline fn is_among(c: Char, marks: Str) -> Bool {
   claim result == utf8_chars(marks).has(Int(c))
 
   marks.chars.has(c)
-}
-
-inline fn char_at(text: Str, at: Size) -> (Char, Size) {
-  claim point_at(text, at) == Int(result.0) and result.1 == utf8_width(text[at])
-
-  text.bytes.decode_char(at) else panic("the offset is at the start of a character")
 }

@@ -3,21 +3,6 @@
 
 part of normalize
 
-// The code point that begins at an offset, if one does.
-spec fn point_at(text: [u8], at: Int) -> Int? {
-  if 0 <= at < text.size and utf8_whole(text, at) { utf8_point(text, at) } else { none }
-}
-
-// The code points that begin at or after an offset, which may be inside a character.
-spec fn chars_from(text: [u8], at: Int) -> [Int] {
-  opaque
-
-  decreases text.size - at
-
-  if at >= text.size { return [] }
-  (if point_at(text, at) is some(c) { [c] } else { [] }) + chars_from(text, at + 1)
-}
-
 // Whether some letters and a length are those of the text before an offset that's outside any
 // quote.
 spec fn has_read(text: [u8], at: Int, kept: [Letter], length: Int) -> Bool {
@@ -72,87 +57,6 @@ spec fn has_no_double_mark(text: [u8], from: Int, to: Int) -> Bool {
   every at in from..to { not (point_at(text, at) is some(c) and is_double_mark(c)) }
 }
 
-spec fn padded(text: [u8], at: Int) -> u8 { text.get(at) else 0 }
-
-spec fn is_view(view: [u8], text: [u8], at: Int) -> Bool {
-  view.size == view_size and every k in 0..view_size { view[k] == padded(text, at + k) }
-}
-
-spec fn is_plain(byte: u8) -> Bool {
-  'a' <= byte <= 'z' or 'A' <= byte <= 'Z' or '0' <= byte <= '9'
-}
-
-spec fn is_unusual(text: [u8], at: Int) -> Bool {
-  byte = padded(text, at)
-  (byte >= 0xc0 or byte == '"')
-    and not (byte == 0xe2 and padded(text, at + 1) == 0x80 and padded(text, at + 2) <= 0x9b)
-}
-
-spec fn is_code_at(text: [u8], at: Int, code: u16) -> Bool {
-  if point_at(text, at) is some(c) {
-    code == if c < 1 << 16 { c } else { Int(past_table) }
-  }
-}
-
-// How many of a mask's first bits are set.
-spec fn rank(mask: u64, bits: Int) -> Int {
-  opaque
-
-  decreases bits
-  claim 0 <= result <= max(bits, 0)
-
-  if bits <= 0 or bits > 64 { 0 } else { rank(mask, bits - 1) + Int(has_bit(mask, bits - 1)) }
-}
-
-spec fn rank_in_byte(byte: u8, bits: Int) -> Int {
-  require 0 <= bits <= 8
-
-  (u16(byte) & ((u16(1) << bits) - 1)).count_ones()
-}
-
-proof fn set_bits_are_right(byte: u8) {
-  claim every k in 0..8 {
-    if has_bit(byte, k) { set_bits[byte].get(rank_in_byte(byte, k)) == u8(k) }
-  }
-}
-
-proof fn bytes_count_their_bits(mask: u64, eighth: Int, k: Int) {
-  require 0 <= eighth < 8, 0 <= k < 8
-
-  spec byte = u8.wrap(mask >> (8 * eighth))
-  claim has_bit(byte, k) == has_bit(mask, 8 * eighth + k) by bits
-  claim rank_in_byte(byte, k + 1) == rank_in_byte(byte, k) + Int(has_bit(byte, k)) by bits
-  claim rank_in_byte(byte, k + 1) <= byte.count_ones() by bits
-  claim rank_in_byte(byte, 0) == 0 and rank_in_byte(byte, 8) == byte.count_ones() by bits
-}
-
-proof fn ranks_add_up(mask: u64, eighth: Int) {
-  require 0 <= eighth < 8
-
-  spec byte = u8.wrap(mask >> (8 * eighth))
-  claim rank(mask, 8 * eighth + 8) == rank(mask, 8 * eighth) + byte.count_ones()
-  claim every bit in 8 * eighth..8 * eighth + 8 {
-    k = bit - 8 * eighth
-    has_bit(byte, k) == has_bit(mask, bit)
-      and rank(mask, bit) == rank(mask, 8 * eighth) + rank_in_byte(byte, k)
-      and if has_bit(byte, k) { rank_in_byte(byte, k) < byte.count_ones() }
-  } by {
-    bytes_count_their_bits(mask, eighth, bit - 8 * eighth)
-    rank_within_byte(mask, eighth, bit - 8 * eighth)
-  }
-}
-
-proof fn rank_within_byte(mask: u64, eighth: Int, k: Int) {
-  require 0 <= eighth < 8, 0 <= k <= 8
-  decreases k
-
-  claim rank(mask, 8 * eighth + k)
-    == rank(mask, 8 * eighth) + rank_in_byte(u8.wrap(mask >> (8 * eighth)), k)
-
-  bytes_count_their_bits(mask, eighth, max(k - 1, 0))
-  if k > 0 { rank_within_byte(mask, eighth, k - 1) }
-}
-
 // The prover tries each of these in the table that the build makes.
 proof fn table_is_right() {
   claim letter_table.size == 1 << 16 and letter_table[past_table] == uncommon
@@ -165,10 +69,6 @@ proof fn table_is_right() {
   claim every code in 0..1 << 16 {
     if opens(code) { letter_table[code] == uncommon }
   }
-}
-
-proof fn codes_are_right(text: [u8], at: Int) {
-  claim is_code_at(text, at, code_of(padded(text, at), padded(text, at + 1), padded(text, at + 2)))
 }
 
 // One step of the plain version, which passes over any byte that begins no character.
@@ -350,13 +250,4 @@ proof fn all_is_read(text: Str, at: Int, kept: [Letter], length: Int) {
   claim kept == spelled(own) and length == own.size
 
   chars_from_a_boundary(text, 0)
-}
-
-proof fn chars_from_a_boundary(text: [u8], at: Int) {
-  require 0 <= at <= text.size, is_utf8(text[at..])
-  decreases text.size - at
-
-  claim chars_from(text, at) == utf8_chars(text[at..])
-
-  if at < text.size { chars_from_a_boundary(text, at + utf8_width(text[at])) }
 }
