@@ -9,6 +9,10 @@ import ./blocks {
 }
 import ./letters { Letter, letters_of, no_letter, only_letter, spell, uncommon }
 import ./offsets { char_at, chars_from, chars_from_a_boundary, point_at }
+import ./quotes {
+  Quote, closes, first_double_mark, is_double_mark, max_nesting, mismatched_quote, opens,
+  quote_begun_by,
+}
 import ./trail { Trail }
 
 // How a site's readers mark what they quote.
@@ -18,10 +22,6 @@ pub type Quoting = marks | marks_and_lines
 
 // A normalizer lets go of its buffer after a text that needed more room than this.
 const max_spare_letters = 1 << 16
-
-// Marks are paired up to this deep. With no limit, a text could make each of its opening marks
-// search to the end for a partner.
-const max_nesting = 8
 
 // Holds the letters of the last text that it read, at the start of `buffer`.
 pub type Normalizer { buffer: List<Letter> = [], size: Size = 0 } where size <= buffer.size
@@ -70,82 +70,6 @@ pub spec fn outside_marks(chars: [Int], inside: Quote?) -> [Int] {
   if opens(c) { return outside_marks(rest, quote_begun_by(c, rest)) }
 
   (if spelling(c).size == 0 { [] } else { [c] }) + outside_marks(rest, none)
-}
-
-// A quote that has yet to end. It takes `depth` more closing marks, and if it `nests`, another for
-// each inner quote. Those open with its own opening mark, or within a “ with „ as well. A “ closes
-// a „, so the `low` ones that opened that way are always the innermost.
-pub spec data Quote { opener: Int, nests: Bool, depth: Int = 1, low: Int = 0 }
-  where 0 <= low < depth and (low == 0 or nests and opener == Int('“'))
-
-pub spec fn Quote.after(self, c: Int) -> Quote? {
-  if closes(@opener, c) or @low > 0 and c == Int('“') {
-    if @depth > 1 { Quote { ..self, depth: @depth - 1, low: max(@low - 1, 0) } } else { none }
-  } else if @nests and @opener == Int('“') and c == Int('„') {
-    Quote { ..self, depth: @depth + 1, low: @low + 1 }
-  } else {
-    Quote { ..self, depth: @depth + Int(@nests and c == @opener) }
-  }
-}
-
-pub spec fn Quote.ends_in(self, chars: [Int]) -> Bool {
-  opaque
-
-  decreases chars.size
-
-  if chars.size == 0 or @depth > max_nesting { return false }
-  if @after(chars[0]) is some(next) { next.ends_in(chars[1..]) } else { true }
-}
-
-// A quote ends at its opening mark's partner. If there's none, it ends at the first closing mark,
-// as a quote of several paragraphs opens each of them and only closes the last.
-pub spec fn quote_begun_by(opener: Int, rest: [Int]) -> Quote? {
-  nested = Quote { opener, nests: true }
-  flat = Quote { opener, nests: false }
-  if nested.ends_in(rest) { return nested }
-  if flat.ends_in(rest) { flat } else { mismatched_quote(opener, rest) }
-}
-
-// With no closing mark of its own, a “, „ or " goes by the next double mark. Both " and ” close
-// themselves, so the quote reads as if that mark had opened it.
-pub spec fn mismatched_quote(opener: Int, rest: [Int]) -> Quote? {
-  if opener != Int('“') and opener != Int('„') and opener != '"' { return none }
-  mark = try first_double_mark(rest)
-  if mark == '"' or mark == Int('”') { Quote { opener: mark, nests: false } } else { none }
-}
-
-pub spec fn first_double_mark(chars: [Int]) -> Int? {
-  opaque
-
-  decreases chars.size
-
-  if chars.size == 0 { return none }
-  if is_double_mark(chars[0]) { chars[0] } else { first_double_mark(chars[1..]) }
-}
-
-pub spec fn is_double_mark(c: Int) -> Bool {
-  c == '"' or c == Int('“') or c == Int('”') or c == Int('„')
-}
-
-pub spec fn opens(c: Int) -> Bool {
-  c == '"'
-    or c == Int('“')
-    or c == Int('„')
-    or c == Int('”')
-    or c == Int('«')
-    or c == Int('»')
-    or c == Int('「')
-    or c == Int('『')
-}
-
-pub spec fn closes(opener: Int, c: Int) -> Bool {
-  opener == '"' and c == '"'
-    or (opener == Int('“') or opener == Int('„') or opener == Int('”')) and c == Int('”')
-    or opener == Int('„') and c == Int('“')
-    or (opener == Int('«') or opener == Int('»')) and c == Int('»')
-    or opener == Int('»') and c == Int('«')
-    or opener == Int('「') and c == Int('」')
-    or opener == Int('『') and c == Int('』')
 }
 
 // The letters that a code point stands for, which never depend on what's around it.
@@ -358,33 +282,35 @@ fn end_of_quote(text: Str, from: Size, opener: Char, edit dead_ends: Trail, nest
   }
 
   marks = closers(opener) else panic("the mark opens a quote")
-  var at = from, depth = 1, low = 0
+  var at = from, depth = 1, inner_low_quotes = 0
   while at < text.size and depth <= max_nesting {
-    invariant from <= at and 0 <= low < depth and (low == 0 or nests and opener == '“')
+    invariant from <= at
+      and 0 <= inner_low_quotes < depth
+      and (inner_low_quotes == 0 or nests and opener == '“')
     invariant is_on_trail(dead_ends, text, from, quote, at)
-    invariant goes_on(text, from, quote, at, Quote { ..quote, depth, low })
+    invariant goes_on(text, from, quote, at, Quote { ..quote, depth, inner_low_quotes })
     invariant nests
       or depth == 1 and every done in from..at { not closes_at(text, done, Int(opener)) }
 
     proof closers_are_right(opener, marks, text)
     spec start = at
     at += text.bytes[at..].find_or_end(marks[0])
-    proof other_bytes_are_passed_over(text, start, at, Quote { ..quote, depth, low })
+    proof other_bytes_are_passed_over(text, start, at, Quote { ..quote, depth, inner_low_quotes })
     if at == text.size { break }
 
     (c, size) = char_at(text, at)
-    proof quoted_character_is_read(text, at, Quote { ..quote, depth, low })
+    proof quoted_character_is_read(text, at, Quote { ..quote, depth, inner_low_quotes })
     at += size
-    if is_among(c, marks) or low > 0 and c == '“' {
+    if is_among(c, marks) or inner_low_quotes > 0 and c == '“' {
       if depth == 1 { return at }
       depth -= 1
-      if low > 0 { low -= 1 }
+      if inner_low_quotes > 0 { inner_low_quotes -= 1 }
     } else if nests and c == opener {
       depth += 1
     } else if nests and opener == '“' and c == '„' {
-      if not dead_ends.visit(place_of(at - size), state_of(depth, low)) { return none }
+      if not dead_ends.visit(place_of(at - size), state_of(depth, inner_low_quotes)) { return none }
       depth += 1
-      low += 1
+      inner_low_quotes += 1
     }
   }
 
@@ -395,10 +321,10 @@ fn end_of_quote(text: Str, from: Size, opener: Char, edit dead_ends: Trail, nest
 inline fn place_of(at: Size) -> Size { at / 3 }
 
 // Numbers the ways in which quotes can be open within a “.
-inline fn state_of(depth: Int, low: Int) -> Int {
-  require 0 <= low < depth <= max_nesting
+inline fn state_of(depth: Int, inner_low_quotes: Int) -> Int {
+  require 0 <= inner_low_quotes < depth <= max_nesting
 
-  (depth - 1) * max_nesting + low
+  (depth - 1) * max_nesting + inner_low_quotes
 }
 
 // Returns the offset just past the end of a quote whose opening mark has no closing mark of its own

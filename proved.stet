@@ -4,10 +4,8 @@
 part proofs/proved
 
 import ./flood { Quoting, fingerprint, is_fingerprint_of }
-import ./normalize {
-  Normalizer, Quote, closes, first_double_mark, opens, outside_marks, own_characters,
-  quote_begun_by, spelled, spelling,
-}
+import ./normalize { Normalizer, outside_marks, own_characters, spelled, spelling }
+import ./quotes { Quote, closes, first_double_mark, opens, quote_begun_by }
 import ./simhash
 
 // So `add` holds the fingerprint that `fingerprint` returns.

@@ -33,9 +33,11 @@ spec fn goes_on(text: [u8], from: Int, quote: Quote, at: Int, now: Quote?) -> Bo
 // Whether a search came to a „ at that offset with quotes open that go on to end.
 spec fn leads_to_an_end(passed: Trail, text: [u8], at: Int) -> Bool {
   point_at(text, at) == Int('„') and any depth in 1..=max_nesting {
-    any low in 0..depth {
-      passed.has(at / 3, state_of(depth, low))
-        and Quote { opener: Int('“'), nests: true, depth, low }.ends_in(chars_from(text, at))
+    any inner_low_quotes in 0..depth {
+      passed.has(at / 3, state_of(depth, inner_low_quotes))
+        and Quote { opener: Int('“'), nests: true, depth, inner_low_quotes }.ends_in(
+          chars_from(text, at)
+        )
     }
   }
 }

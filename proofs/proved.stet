@@ -170,7 +170,7 @@ proof fn closed_quotes_end_there(chars: [Int], after: [Int], inside: Quote?) {
 
 proof fn pairs_are_passed_over(inside: [Int], closer: Int, after: [Int], quote: Quote) {
   require quote.nests, closes(quote.opener, closer)
-  require quote.low == 0, opens_no_other_kind(inside, quote.opener)
+  require quote.inner_low_quotes == 0, opens_no_other_kind(inside, quote.opener)
   require quote.depth + still_open(inside, quote.opener) == 1
   require every end in 0..=inside.size {
     1 <= quote.depth + still_open(inside[..end], quote.opener) <= 8
@@ -211,7 +211,7 @@ proof fn first_closer_ends_a_flat_quote(inside: [Int], closer: Int, after: [Int]
 }
 
 proof fn too_few_closers_end_no_quote(chars: [Int], quote: Quote) {
-  require quote.nests, quote.low == 0, opens_no_other_kind(chars, quote.opener)
+  require quote.nests, quote.inner_low_quotes == 0, opens_no_other_kind(chars, quote.opener)
   require every end in 0..=chars.size { quote.depth + still_open(chars[..end], quote.opener) >= 1 }
   decreases chars.size
 
@@ -226,7 +226,7 @@ proof fn too_few_closers_end_no_quote(chars: [Int], quote: Quote) {
 proof fn nothing_later_is_a_partner(inside: [Int], closer: Int, after: [Int], quote: Quote) {
   require quote.nests, quote.depth >= 1, closes(quote.opener, closer)
   require not is_closed_in(inside, quote.opener), has_no_stray_closer(after, quote.opener)
-  require quote.low == 0
+  require quote.inner_low_quotes == 0
   require opens_no_other_kind(inside, quote.opener), opens_no_other_kind(after, quote.opener)
   decreases inside.size
 
@@ -263,9 +263,9 @@ proof fn quote_is_passed_over(opener: Int, inside: [Int], closer: Int, after: [I
 spec fn is_stack_of(open: [Int], quote: Quote) -> Bool {
   quote.opener == Int('“')
     and quote.nests
-    and 0 <= quote.low < quote.depth == open.size
+    and 0 <= quote.inner_low_quotes < quote.depth == open.size
     and every at, mark in open {
-      mark == if at < quote.low { Int('„') } else { Int('“') }
+      mark == if at < quote.inner_low_quotes { Int('„') } else { Int('“') }
     }
 }
 
