@@ -1,4 +1,7 @@
 // Reduces a comment to the letters of its author's own words.
+//
+// It reads the text in blocks (blocks.stet), and at each opening mark it asks quote_search.stet
+// where to go on from.
 
 part proofs/normalize
 
@@ -9,11 +12,8 @@ import ./blocks {
 }
 import ./letters { Letter, letters_of, no_letter, only_letter, spell, uncommon }
 import ./offsets { char_at, chars_from, chars_from_a_boundary, point_at }
-import ./quotes {
-  Quote, closes, first_double_mark, is_double_mark, max_nesting, mismatched_quote, opens,
-  quote_begun_by,
-}
-import ./trail { Trail }
+import ./quote_search { QuoteSearch, closers }
+import ./quotes { Quote, opens, past_quote, quote_begun_by }
 
 // How a site's readers mark what they quote.
 // - `marks`: with quotation marks, such as "…", “…”, „…“, «…» and 「…」.
@@ -98,20 +98,6 @@ fn begins_with_quote_sign(line: Str) -> Bool {
   false
 }
 
-// Returns the marks that can end a quote which begins with `opener`. Single quotation marks are
-// left out, since they can't be told from apostrophes without looking at the spacing.
-table closers(opener: Char) -> Str? {
-  '"'  => "\""
-  '“'  => "”"
-  '„'  => "“”"
-  '”'  => "”"
-  '«'  => "»"
-  '»'  => "«»"
-  '「' => "」"
-  '『' => "』"
-  else => none
-}
-
 // The letter for each code point up to U+FFFF. A mark that opens a quote counts as uncommon.
 const letter_table: List<u16> = List.filled_by(1 << 16, code => {
   if Char.of(u32(code)) is some(c) and closers(c) is none { only_letter(c) } else { uncommon }
@@ -126,19 +112,13 @@ type Reading {
 
   // How many letters came after the first of their character.
   extra: Size = 0,
-
-  // Searching again for a closer that isn't there would take quadratic time.
-  never_closed: List<Char> = [],
-
-  // So would searching again where an earlier “ found no partner.
-  dead_ends: Trail = Trail.new(),
+  search: QuoteSearch = QuoteSearch.new(),
 }
 
 spec fn Reading.is_at(self, text: [u8], at: Int) -> Bool {
   @size <= @kept.size
     and has_read(text, at, @kept[..@size], @size - @extra)
-    and every mark in @never_closed { is_never_closed(text, at, Int(mark)) }
-    and are_dead_ends(@dead_ends, text, at)
+    and @search.is_valid_from(text, at)
 }
 
 simd fn Normalizer.read_outside_marks(edit self, text: Str) -> Size {
@@ -247,113 +227,7 @@ inline fn Reading.add_uncommon(edit self, text: Str, at: Size, code: ProofOnly<u
     return none
   }
 
-  if not @never_closed.has(c) {
-    found = end_of_quote(text, at + 1, c, edit @dead_ends, nests: true)
-      else end_of_quote(text, at + 1, c, edit @dead_ends, nests: false)
-    if found is some(end) {
-      proof quote_is_read(text, at, end, @kept[..@size], @size - @extra)
-      return end
-    }
-
-    @never_closed.push(c)
-  }
-
-  proof unclosed_quote_never_ends(text, at + 1, Quote { opener: Int(c), nests: false })
-  end_of_mismatched_quote(text, at + 1, c)
-}
-
-// Returns the offset just past the mark that ends a quote, whose text begins at `from`. The marks
-// that open and close one kind of quote all begin with the same byte.
-//
-// The limit on nesting isn't enough for a text such as “„„” “„„” …, where each “ could search to
-// the end, taking the later ones to close a „. So a search gives up at a „ that an earlier one came
-// to with the same quotes open. That one failed, or else reading would have gone on past there.
-fn end_of_quote(text: Str, from: Size, opener: Char, edit dead_ends: Trail, nests: Bool) -> Size? {
-  proved require are_dead_ends(dead_ends, text, from)
-  claim are_dead_ends(dead_ends, text, result else from)
-
-  spec quote = Quote { opener: Int(opener), nests }
-  claim (result is not none) == quote.ends_in(chars_from(text, from))
-  claim if result is some(end) {
-    from < end <= text.size
-      and outside_marks(chars_from(text, from), quote) == outside_marks(chars_from(text, end), none)
-  } else {
-    nests or is_never_closed(text, from, Int(opener))
-  }
-
-  marks = closers(opener) else panic("the mark opens a quote")
-  var at = from, depth = 1, inner_low_quotes = 0
-  while at < text.size and depth <= max_nesting {
-    invariant from <= at
-      and 0 <= inner_low_quotes < depth
-      and (inner_low_quotes == 0 or nests and opener == '“')
-    invariant is_on_trail(dead_ends, text, from, quote, at)
-    invariant goes_on(text, from, quote, at, Quote { ..quote, depth, inner_low_quotes })
-    invariant nests
-      or depth == 1 and every done in from..at { not closes_at(text, done, Int(opener)) }
-
-    proof closers_are_right(opener, marks, text)
-    spec start = at
-    at += text.bytes[at..].find_or_end(marks[0])
-    proof other_bytes_are_passed_over(text, start, at, Quote { ..quote, depth, inner_low_quotes })
-    if at == text.size { break }
-
-    (c, size) = char_at(text, at)
-    proof quoted_character_is_read(text, at, Quote { ..quote, depth, inner_low_quotes })
-    at += size
-    if is_among(c, marks) or inner_low_quotes > 0 and c == '“' {
-      if depth == 1 { return at }
-      depth -= 1
-      if inner_low_quotes > 0 { inner_low_quotes -= 1 }
-    } else if nests and c == opener {
-      depth += 1
-    } else if nests and opener == '“' and c == '„' {
-      if not dead_ends.visit(place_of(at - size), state_of(depth, inner_low_quotes)) { return none }
-      depth += 1
-      inner_low_quotes += 1
-    }
-  }
-
-  none
-}
-
-// A „ takes three bytes, so no two share a place on the trail.
-inline fn place_of(at: Size) -> Size { at / 3 }
-
-// Numbers the ways in which quotes can be open within a “.
-inline fn state_of(depth: Int, inner_low_quotes: Int) -> Int {
-  require 0 <= inner_low_quotes < depth <= max_nesting
-
-  (depth - 1) * max_nesting + inner_low_quotes
-}
-
-// Returns the offset just past the end of a quote whose opening mark has no closing mark of its own
-// after it, or none if that mark quotes nothing.
-fn end_of_mismatched_quote(text: Str, from: Size, opener: Char) -> Size? {
-  spec rest = chars_from(text, from)
-  claim if result is some(end) { from < end <= text.size }
-  claim outside_marks(rest, mismatched_quote(Int(opener), rest))
-    == outside_marks(chars_from(text, result else from), none)
-
-  if opener is not '“' | '„' | '"' { return none }
-
-  // This stops at the next mark that could start such a search, so no two of them overlap.
-  for at in from..text.size {
-    invariant has_no_double_mark(text, from, at)  // So a mark that's found is the next one.
-
-    if text[at] is not '"' | 0xe2 { continue }  // Each double mark begins with one of these.
-    (c, size) = char_at(text, at)
-    proof first_double_mark_is_found(text, from, at)
-    if c is '"' | '”' { return at + size }
-    if c is '“' | '„' { return none }
-  }
-
-  proof first_double_mark_is_found(text, from, max(from, text.size))
-  none
-}
-
-inline fn is_among(c: Char, marks: Str) -> Bool {
-  claim result == utf8_chars(marks).has(Int(c))
-
-  marks.chars.has(c)
+  end = @search.find_end(text, at + 1, c)
+  proof quote_is_read(text, at, end else at + 1, @kept[..@size], @size - @extra)
+  end
 }

@@ -68,6 +68,19 @@ pub spec fn Quote.ends_in(self, chars: [Int]) -> Bool {
   if @after(chars[0]) is some(next) { next.ends_in(chars[1..]) } else { true }
 }
 
+// The characters that are left once the quote that they start in has ended, if there is one.
+pub spec fn past_quote(chars: [Int], inside: Quote?) -> [Int] {
+  opaque
+
+  decreases chars.size
+
+  if chars.size > 0 and inside is some(quote) {
+    past_quote(chars[1..], quote.after(chars[0]))
+  } else {
+    chars
+  }
+}
+
 // A quote ends at its opening mark's partner. If there's none, it ends at the first closing mark,
 // as a quote of several paragraphs opens each of them and only closes the last.
 pub spec fn quote_begun_by(opener: Int, rest: [Int]) -> Quote? {

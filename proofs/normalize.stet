@@ -13,52 +13,6 @@ spec fn has_read(text: [u8], at: Int, kept: [Letter], length: Int) -> Bool {
   kept + spelled(rest) == spelled(all) and length + rest.size == all.size
 }
 
-spec fn closes_at(text: [u8], at: Int, opener: Int) -> Bool {
-  point_at(text, at) is some(c) and closes(opener, c)
-}
-
-spec fn is_mark_at(text: [u8], at: Int, opener: Int) -> Bool {
-  point_at(text, at) == opener
-    or closes_at(text, at, opener)
-    or opener == Int('“') and point_at(text, at) == Int('„')
-}
-
-// Whether reading on from `at`, inside `now`, comes to the same as from `from`, inside `quote`.
-spec fn goes_on(text: [u8], from: Int, quote: Quote, at: Int, now: Quote?) -> Bool {
-  (all, rest) = (chars_from(text, from), chars_from(text, at))
-  outside_marks(all, quote) == outside_marks(rest, now)
-    and quote.ends_in(all) == if now is some(open) { open.ends_in(rest) } else { true }
-}
-
-// Whether a search came to a „ at that offset with quotes open that go on to end.
-spec fn leads_to_an_end(passed: Trail, text: [u8], at: Int) -> Bool {
-  point_at(text, at) == Int('„') and any depth in 1..=max_nesting {
-    any inner_low_quotes in 0..depth {
-      passed.has(at / 3, state_of(depth, inner_low_quotes))
-        and Quote { opener: Int('“'), nests: true, depth, inner_low_quotes }.ends_in(
-          chars_from(text, at)
-        )
-    }
-  }
-}
-
-spec fn are_dead_ends(passed: Trail, text: [u8], from: Int) -> Bool {
-  every at in from..text.size { not leads_to_an_end(passed, text, at) }
-}
-
-// Whether all of the trail is dead ends, but for what the search from `from` to `to` has left.
-spec fn is_on_trail(passed: Trail, text: [u8], from: Int, quote: Quote, to: Int) -> Bool {
-  are_dead_ends(passed, text, if quote.ends_in(chars_from(text, from)) { to } else { from })
-}
-
-spec fn is_never_closed(text: [u8], from: Int, opener: Int) -> Bool {
-  every at in from..text.size { not closes_at(text, at, opener) }
-}
-
-spec fn has_no_double_mark(text: [u8], from: Int, to: Int) -> Bool {
-  every at in from..to { not (point_at(text, at) is some(c) and is_double_mark(c)) }
-}
-
 // The prover tries each of these in the table that the build makes.
 proof fn table_is_right() {
   claim letter_table.size == 1 << 16 and letter_table[past_table] == uncommon
@@ -91,18 +45,6 @@ proof fn character_is_read(text: [u8], at: Int, kept: [Letter], length: Int) {
     prove chars_from(text, at)[0] == c and chars_from(text, at)[1..] == chars_from(text, at + 1)
     unfold outside_marks(chars_from(text, at), none)
     unfold has_read(text, at + 1, kept + spelling(c), length + min(spelling(c).size, 1))
-  }
-}
-
-proof fn unclosed_quote_never_ends(text: [u8], at: Int, quote: Quote) {
-  require is_never_closed(text, at, quote.opener)
-  decreases text.size - at
-
-  claim not quote.ends_in(chars_from(text, at))
-
-  if at < text.size {
-    next = if point_at(text, at) is some(c) { quote.after(c) else quote } else { quote }
-    unclosed_quote_never_ends(text, at + 1, next)
   }
 }
 
@@ -189,60 +131,30 @@ proof fn plain_bytes_are_lowered(byte: u8) {
   prove Letter(u16(byte) | 0x20) == Letter(byte) | 0x20 and u16(byte) | 0x20 >= 0x20 by bits
 }
 
-proof fn closers_are_right(opener: Char, marks: Str, text: [u8]) {
-  require closers(opener) == marks
-
-  claim every c: Int { utf8_chars(marks).has(c) == closes(Int(opener), c) }
-  claim marks.size > 0 and every at in 0..text.size {
-    if is_mark_at(text, at, Int(opener)) { text[at] == marks[0] }
-  }
-}
-
-proof fn other_bytes_are_passed_over(text: [u8], from: Int, to: Int, quote: Quote) {
-  require 0 <= from <= to <= text.size, quote.depth <= max_nesting
-  require every at in from..to { not is_mark_at(text, at, quote.opener) }
-  decreases to - from
-
-  claim goes_on(text, from, quote, to, quote)
-
-  if from < to { other_bytes_are_passed_over(text, from + 1, to, quote) }
-}
-
-proof fn quoted_character_is_read(text: [u8], at: Int, quote: Quote) {
-  require quote.depth <= max_nesting
-
-  claim if point_at(text, at) is some(c) {
-    goes_on(text, at, quote, at + utf8_width(text[at]), quote.after(c))
-  }
-
-  if point_at(text, at) is some(c) {
-    prove chars_from(text, at) == [c] + chars_from(text, at + utf8_width(text[at]))
-  }
-}
-
-proof fn first_double_mark_is_found(text: [u8], from: Int, at: Int) {
-  require 0 <= from <= at, has_no_double_mark(text, from, at)
-  decreases at - from
-
-  spec rest = chars_from(text, from)
-  claim if at >= text.size { first_double_mark(rest) is none }
-  claim if point_at(text, at) is some(c) and is_double_mark(c) { first_double_mark(rest) == c }
-  claim if point_at(text, at) is some(c) and (c == '"' or c == Int('”')) {
-    outside_marks(rest, Quote { opener: c, nests: false })
-      == outside_marks(chars_from(text, at + utf8_width(text[at])), none)
-  }
-
-  if from < at { first_double_mark_is_found(text, from + 1, at) }
-}
-
 proof fn quote_is_read(text: [u8], at: Int, end: Int, kept: [Letter], length: Int) {
   require has_read(text, at, kept, length)
+
+  spec rest = chars_from(text, at + 1)
+
   require point_at(text, at) is some(c)
     and opens(c)
-    and outside_marks(chars_from(text, at + 1), quote_begun_by(c, chars_from(text, at + 1)))
-      == outside_marks(chars_from(text, end), none)
+    and past_quote(rest, quote_begun_by(c, rest)) == chars_from(text, end)
 
   claim has_read(text, end, kept, length)
+
+  if point_at(text, at) is some(c) {
+    quoted_characters_are_left_out(rest, quote_begun_by(c, rest))
+  }
+}
+
+proof fn quoted_characters_are_left_out(chars: [Int], inside: Quote?) {
+  decreases chars.size
+
+  claim outside_marks(chars, inside) == outside_marks(past_quote(chars, inside), none)
+
+  if chars.size > 0 and inside is some(quote) {
+    quoted_characters_are_left_out(chars[1..], quote.after(chars[0]))
+  }
 }
 
 proof fn all_is_read(text: Str, at: Int, kept: [Letter], length: Int) {
