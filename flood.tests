@@ -1,4 +1,5 @@
 import unicode
+import ./tests/helpers { appeal, minute, unrelated }
 
 const paragraph = """
   The council's plan to close the Mill Street library is a disgrace. Hundreds of families rely on it
@@ -11,14 +12,6 @@ const other_paragraph = """
   that has ever made me feel safe there. Drivers lose perhaps a minute, and my children can finally
   ride to school beside me. Credit where it is due, for once, to the highways department.
   """
-
-// Its length is 71.
-const appeal =
-  "The plan to close the Mill Street library is a disgrace. Write to your councillor today."
-
-const unrelated = "I have lived by the harbour for thirty years and never seen the water so high in the month of May."
-
-fn minute(n: Int) -> Moment { Moment.epoch() + n * 1m }
 
 // The nth copy has another word changed, and its own signature.
 fn altered(text: Str, n: Int) -> Text {

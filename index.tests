@@ -1,11 +1,6 @@
 import random { Rng }
 import ./groups { Groups }
-
-fn with_noise(edit rng: Rng, fingerprint: u64, flips: Int) -> u64 {
-  var noisy = fingerprint
-  for _ in 0..flips { noisy ^= u64(1) << rng.below(64) }
-  noisy
-}
+import ./tests/helpers { with_noise }
 
 fn scan(members: [Member], wanted: u64, limit: Int) -> List<Member> {
   members.filter(member => (member.fingerprint ^ wanted).count_ones() <= limit)

@@ -1,13 +1,10 @@
 import unicode
+import ./tests/helpers { every_character, every_character_up_to, last_shortcut, text_of_letters }
 
 fn folded(text: Str) -> Text {
-  var letters = List<Letter>(), spelled = ""
+  var letters = List<Letter>()
   for c in text.chars { fold(c, letter => letters.push(letter)) }
-  for letter in letters {
-    spelled.push_char(Char.of(letter) else panic("not a character"))
-  }
-
-  spelled
+  text_of_letters(letters)
 }
 
 test folded {
@@ -24,12 +21,6 @@ test folded {
   "… 👍 $ \u{0}"               => ""
 }
 
-fn every_character(visit: fn(Char)) {
-  for code in 0..=0x10ffff {
-    if Char.of(u32(code)) is some(c) { visit(c) }
-  }
-}
-
 test "every character has the same letters in every case" {
   set_time_limit(120s)
   every_character(c => {
@@ -44,14 +35,12 @@ test "no kind of space has a letter" {
   every_character(c => if c.is_space() { expect folded("{c}") == "" })
 }
 
-// There are no shortcuts past U+1FFFF.
 test "the shortcuts agree with folding slowly" {
-  for code in 0..=0x1ffff {
-    c = Char.of(u32(code)) else continue
+  every_character_up_to(last_shortcut, c => {
     var letters = List<Letter>()
     fold(c, letter => letters.push(letter))
     expect letters == fold_slowly(c)
-  }
+  })
 }
 
 fn is_mark(c: Char) -> Bool { unicode.category(c).label[0] == 'M' }

@@ -2,6 +2,7 @@ import random { Rng }
 import sim
 import unicode
 import ./letters { fold_slowly }
+import ./tests/helpers { every_character, every_character_up_to, last_shortcut, text_of_letters }
 
 data Normalized { letters: List<Letter>, length: Size }
 
@@ -16,12 +17,7 @@ fn normalize(text: Str, quoting: Quoting) -> Normalized {
 }
 
 fn own_words(text: Str, quoting: Quoting = :marks) -> Text {
-  var spelled = ""
-  for letter in normalize(text, quoting).letters {
-    spelled.push_char(Char.of(letter) else panic("not a character"))
-  }
-
-  spelled
+  text_of_letters(normalize(text, quoting).letters)
 }
 
 test own_words {
@@ -111,12 +107,11 @@ fn is_unseen(c: Char) -> Bool {
 
 test "no character that a reader can't see adds a letter, or adds to a length" {
   quoting = each(Quoting.all)
-  for code in 0..=0x10ffff {
-    c = Char.of(u32(code)) else continue
+  every_character(c => {
     if is_unseen(c) {
       expect normalize("{c}Tha{c}{c}nks “a{c}” {c}", quoting) == normalize("Thanks", quoting)
     }
-  }
+  })
 }
 
 test "what's quoted has no effect" (quoted: List<Piece>, own: List<Piece>) {
@@ -257,14 +252,12 @@ test "where > quotes a line, only line breaks matter" (pieces: List<Piece>, spac
 }
 
 test "nor does a space matter beside any unseen character before the >" {
-  for code in 0..=0x10ffff {
-    c = Char.of(u32(code)) else continue
-    if not is_unseen(c) { continue }
+  every_character(c => if is_unseen(c) {
     unspaced = normalize("{c}>a\n{c}>b\nc", :marks_and_lines)
     for start in [" {c}", "{c} "] {
       expect normalize("{start}>a\n{start}>b\nc", :marks_and_lines) == unspaced
     }
-  }
+  })
 }
 
 test "just the author's lines are kept, however each line is indented" (seed: u64) {
@@ -324,14 +317,12 @@ fn plain_normalize(text: Str) -> Normalized {
   Normalized { letters: kept, length }
 }
 
-// There are no shortcuts past U+1FFFF. Each character has a block to itself, so that none of its
-// neighbors decides which way it's read.
+// Each character has a block to itself, so that none of its neighbors decides which way it's read.
 test "each character is read as a plain version reads it" {
   set_time_limit(120s)
-  for code in 0..=0x1ffff {
-    c = Char.of(u32(code)) else continue
+  every_character_up_to(last_shortcut, c => {
     expect normalize("{c}", :marks) == plain_normalize("{c}")
-  }
+  })
 }
 
 test "so is a character or a quote that crosses the end of a block" {

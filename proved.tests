@@ -1,4 +1,5 @@
 import unicode
+import ./tests/helpers { every_character }
 
 fn cases_of(c: Char) -> List<Text> {
   [
@@ -13,12 +14,11 @@ fn cases_of(c: Char) -> List<Text> {
 // This is all that `capitalization_changes_nothing` needs to know about Unicode.
 test "every character is spelled alike in every case" {
   set_time_limit(120s)
-  for code in 0..=0x10ffff {
-    c = Char.of(u32(code)) else continue
+  every_character(c => {
     for other in cases_of(c) {
       if other != "{c}" { expect are_spelled_alike("{c}", other) }
     }
-  }
+  })
 }
 
 test are_spelled_alike {

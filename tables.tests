@@ -1,4 +1,5 @@
 import random { Rng }
+import ./tests/helpers { with_noise }
 
 fn scan(fingerprints: [u64], wanted: u64, max_distance: Int) -> List<Size> {
   var found = List<Size>()
@@ -7,12 +8,6 @@ fn scan(fingerprints: [u64], wanted: u64, max_distance: Int) -> List<Size> {
   }
 
   found
-}
-
-fn with_noise(edit rng: Rng, fingerprint: u64, flips: Int) -> u64 {
-  var noisy = fingerprint
-  for _ in 0..flips { noisy ^= u64(1) << rng.below(64) }
-  noisy
 }
 
 fn Tables.add(edit self, fingerprint: u64) { @file(@push(fingerprint)) }

@@ -1,13 +1,7 @@
 // Changing a running detector's window, as a program that imports the package sees it.
 
 import flood { Detector, NewRuling, OutOfOrder, Settings }
-
-const appeal =
-  "The plan to close the Mill Street library is a disgrace. Write to your councillor today."
-
-const unrelated = "I have lived by the harbour for thirty years and never seen the water so high in the month of May."
-
-fn minute(n: Int) -> Moment { Moment.epoch() + n * 1m }
+import ./helpers { appeal, minute, unrelated }
 
 // Adds a copy at each of those minutes, with ids from 1.
 fn with_copies(text: Str, minutes: [Int], settings: Settings = Settings {}) -> Detector<Int> {

@@ -1,33 +1,27 @@
 // Emptying a detector, as a site does to recover from a wrong date.
 
 import flood { Detector, OutOfOrder, Settings }
-
-const appeal =
-  "The plan to close the Mill Street library is a disgrace. Write to your councillor today."
-
-const unrelated = "I have lived by the harbour for thirty years and never seen the water so high in the month of May."
-
-// These are in January 2027.
-fn minute(n: Int) -> Moment { Moment.from_seconds(1_800_000_000) + n * 1m }
+import ./helpers { appeal, minute, unrelated }
 
 fn longest() -> Duration { Duration.from_ms(Int.max_value()) }
 
 fn last_moment() -> Moment { Moment.epoch() + longest() }
 
 test "a site recovers from the last possible date, and keeps its rulings" {
+  now = Moment.from_seconds(1_800_000_000)  // This is in January 2027.
   wrong = last_moment() - each(0s, 1us)
   var detector = Detector<Int>.new(Settings { window: each(1h, longest()) })
-  _ = detector.make_ruling(minute(0), flood.fingerprint(unrelated), :block, minute(100))
-  expect detector.add(1, unrelated, minute(1)) == :blocked(1)
+  _ = detector.make_ruling(now, flood.fingerprint(unrelated), :block, now + 100m)
+  expect detector.add(1, unrelated, now + 1m) == :blocked(1)
   expect detector.add(2, appeal, wrong) == :no_flood
-  expect detector.add(3, appeal, minute(2)) fails OutOfOrder { at: minute(2), newest: wrong }
+  expect detector.add(3, appeal, now + 2m) fails OutOfOrder { at: now + 2m, newest: wrong }
 
   detector.clear()
   expect detector.size() == 0 and detector.evicted == 0
-  expect detector.add(3, appeal, minute(2)) == :no_flood
-  expect detector.add(4, unrelated, minute(3)) == :blocked(1)
-  expect detector.rulings(minute(3)).map(ruling => ruling.count) == [2]
-  expect detector.make_ruling(minute(4), 0, :block, minute(100)).number == 2
+  expect detector.add(3, appeal, now + 2m) == :no_flood
+  expect detector.add(4, unrelated, now + 3m) == :blocked(1)
+  expect detector.rulings(now + 3m).map(ruling => ruling.count) == [2]
+  expect detector.make_ruling(now + 4m, 0, :block, now + 100m).number == 2
 }
 
 test "it keeps a ruling that has ended too, and reuses no number" {

@@ -1,13 +1,7 @@
 // Moderators' rulings, as a program that imports the package sees them.
 
 import flood { Decided, Detector, NewRuling, OutOfOrder, Ruling, Settings }
-
-const appeal =
-  "The plan to close the Mill Street library is a disgrace. Write to your councillor today."
-
-const unrelated = "I have lived by the harbour for thirty years and never seen the water so high in the month of May."
-
-fn minute(n: Int) -> Moment { Moment.epoch() + n * 1m }
+import ./helpers { appeal, minute, unrelated }
 
 fn tomorrow() -> Moment { minute(1440) }
 
