@@ -3,7 +3,7 @@
 import flood { Detector, Settings }
 import random { Rng }
 import ./loads {
-  Wrong, add_all, any_paragraph, any_word, change_windows, check, start_again, with_one_edit,
+  Wrong, any_paragraph, any_word, change_windows, check, detector_with, start_again, with_one_edit,
 }
 
 // Every 200th comment is an altered copy, and the window turns over three times.
@@ -13,7 +13,7 @@ fn busy_site(edit rng: Rng) {
     if id % 200 == 0 { with_one_edit(edit rng, pasted) } else { any_paragraph(edit rng).join(" ") }
   })
 
-  detector = add_all("a busy site", texts)
+  detector = detector_with("a busy site", texts)
   check(detector.size() == 100_000 and detector.evicted == 200_000, "the window is bounded")
 
   now = Moment.from_ms(texts.size)
@@ -42,7 +42,7 @@ fn busy_site(edit rng: Rng) {
 fn nothing_but_copies(edit rng: Rng, count: Size) {
   pasted = any_paragraph(edit rng)
   texts = List.filled_by(count, _ => with_one_edit(edit rng, pasted))
-  detector = add_all("one flood", texts)
+  detector = detector_with("one flood", texts)
   sizes = detector.floods(Moment.from_ms(count)).map(found => found.ids.size)
   check(sizes == [count], "the copies make one flood")
   if count == detector.settings.capacity { change_windows(detector, texts) }
@@ -50,7 +50,7 @@ fn nothing_but_copies(edit rng: Rng, count: Size) {
 
 fn long_comments(edit rng: Rng) {
   text = List.filled_by(2_000_000, _ => any_word(edit rng)).join(" ")
-  detector = add_all("comments of {text.size} bytes", List.filled(5, text))
+  detector = detector_with("comments of {text.size} bytes", List.filled(5, text))
   examples = detector.floods(Moment.epoch()).map(found => found.example.excerpt.size)
   check(examples == [Settings {}.excerpt_bytes], "only an excerpt is kept")
 }
@@ -60,7 +60,7 @@ fn long_comments_full_of_marks() {
   for piece in [`„a"b`, `“a"b`, `“a“b"c`, `„a’«b`, `“a“b”c`, `“a„b”c`, `“a„b„c”d`] {
     text = piece.repeat(11_000_000 / piece.size)
     start = Clock.monotonic()
-    detector = add_all("{text.size} bytes of {piece}", [text])
+    detector = detector_with("{text.size} bytes of {piece}", [text])
     check(detector.size() == 1, "the words between the quotes count")
     check(Clock.monotonic() - start < 20s, "marks don't take quadratic time")
   }

@@ -2,7 +2,7 @@
 
 import flood
 import random { Rng }
-import ./loads { add_all, any_paragraph, any_word, change_windows, check, start_again }
+import ./loads { any_paragraph, any_word, change_windows, check, detector_with, start_again }
 
 // Many of these copies hang on to the flood by one other, so it keeps splitting as they expire.
 fn heavily_edited_copies(edit rng: Rng) {
@@ -13,7 +13,7 @@ fn heavily_edited_copies(edit rng: Rng) {
     words.join(" ")
   })
 
-  detector = add_all("heavily edited copies", texts)
+  detector = detector_with("heavily edited copies", texts)
   now = Moment.from_ms(texts.size)
   members = Set.of(detector.floods(now)[0].ids)
   for id in 20_000..texts.size by 20 {

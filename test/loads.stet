@@ -1,6 +1,6 @@
 // What the scripts that fill a detector have in common.
 
-import flood { Detector, Settings }
+import flood { Detector, Settings, Verdict }
 import random { Rng }
 
 pub data Wrong { what: Text }
@@ -22,16 +22,23 @@ pub fn with_one_edit(edit rng: Rng, take words: List<Text>) -> Text {
 }
 
 // The comments are a millisecond apart, so all of them fall within the window.
-pub fn add_all(title: Str, texts: [Text]) -> Detector<Int> {
-  var detector = Detector<Int>.new()
+pub fn add_all(title: Str, edit detector: Detector<Int>, texts: [Text]) -> List<Verdict> {
+  var verdicts = List<Verdict>()
   start = Clock.monotonic()
-  for id, text in texts { _ = detector.add(id, text, Moment.from_ms(id)) }
+  for id, text in texts { verdicts.push(detector.add(id, text, Moment.from_ms(id))) }
   elapsed = Clock.monotonic() - start
   Console.print("{title}: {texts.size} in {elapsed}, or {elapsed / texts.size} each")
+  verdicts
+}
+
+pub fn detector_with(title: Str, texts: [Text]) -> Detector<Int> {
+  var detector = Detector<Int>.new()
+  _ = add_all(title, edit detector, texts)
   detector
 }
 
-// Lengthens the window of a full detector from `add_all`, and then shortens it until it's empty.
+// Lengthens the window of a full detector from `detector_with`, and then shortens it until it's
+// empty.
 pub fn change_windows(take detector: Detector<Int>, texts: [Text]) {
   now = Moment.from_ms(texts.size)
   (floods, evicted) = (detector.floods(now), detector.evicted)
@@ -55,7 +62,7 @@ fn time_change(edit detector: Detector<Int>, now: Moment, length: flood.WindowLe
   Console.print("changing its window to {length}: {Clock.monotonic() - start}")
 }
 
-// Empties a full detector from `add_all`, and starts again from its first comments.
+// Empties a full detector from `detector_with`, and starts again from its first comments.
 pub fn start_again(take detector: Detector<Int>, texts: [Text]) {
   evicted = detector.evicted
   start = Clock.monotonic()

@@ -1,44 +1,24 @@
 // Runs a full window with as many rulings as the default allows, checks the answers, and prints how
 // long the calls take.
 
-import flood { Detector, Verdict }
-import random { Rng }
+import flood { Detector }
+import random
+import ./loads { add_all, any_paragraph, check }
 
 const ruling_count = 1000
 const comment_count = 200_000
 
-data Wrong { what: Text }
-
-fn check(is_right: Bool, what: Str) {
-  if not is_right { fail Wrong { what } }
-}
-
-// Sixty words, or about 330 bytes.
-fn any_comment(edit rng: Rng) -> Text {
-  List
-    .filled_by(60, _ => {
-      List.filled_by(2 + rng.below(6), _ => u8('a' + rng.below(26))).utf8_lossy()
-    })
-    .join(" ")
-}
-
-// The comments are a millisecond apart, so all of them fall within the window.
-fn add_all(title: Str, edit detector: Detector<Int>, texts: [Text]) -> List<Verdict> {
-  var verdicts = List<Verdict>()
-  start = Clock.monotonic()
-  for id, text in texts { verdicts.push(detector.add(id, text, Moment.from_ms(id))) }
-  elapsed = Clock.monotonic() - start
-  Console.print("{title}: {texts.size} in {elapsed}, or {elapsed / texts.size} each")
-  verdicts
-}
-
 fn main() {
   var rng = random.new(1)
-  banned = List.filled_by(ruling_count, _ => any_comment(edit rng))
+  banned = List.filled_by(ruling_count, _ => any_paragraph(edit rng).join(" "))
 
   // Every hundredth comment is a banned one with a word added, so each of those comes twice.
   texts = List.filled_by(comment_count, id => {
-    if id % 100 == 0 { "{banned[id / 100 % ruling_count]} Go!" } else { any_comment(edit rng) }
+    if id % 100 == 0 {
+      "{banned[id / 100 % ruling_count]} Go!"
+    } else {
+      any_paragraph(edit rng).join(" ")
+    }
   })
 
   var unruled = Detector<Int>.new()
