@@ -52,6 +52,18 @@ test "emptying is no eviction, and no earlier comment counts toward a later floo
   expect detector.floods(minute(4)).map(found => found.ids) == [[7, 8, 9, 10, 11]]
 }
 
+test "an emptied detector keeps the window that it was changed to" {
+  var detector = Detector<Int>.new()
+  detector.change_window(minute(0), 360m)
+  detector.clear()
+  for n in 0..4 {
+    expect detector.add(n + 1, appeal, minute(80 * n)) == :no_flood
+  }
+
+  expect detector.add(5, appeal, minute(320)) == :starts_flood(5)
+  expect detector.floods(minute(359)).size == 1 and detector.floods(minute(360)) == []
+}
+
 test "whatever it held, it then answers as a new one" (
   window: flood.WindowLength,
   earlier: List<Moment>,

@@ -101,6 +101,16 @@ test "copies of an allowed text raise no warning until the ruling ends" {
   expect detector.rulings(minute(10)) == []
 }
 
+test "a ruling covers a copy that has spam in quotes, but not one in look-alike letters" {
+  var detector = Detector<Int>.new()
+  _ = detector.make_ruling(minute(0), on_appeal(), :allow, minute(100), reach: 0)
+  expect detector.add(1, "{appeal} \"Cheap pills here\"", minute(1)) == :allowed(1)
+
+  disguised = appeal.replace("o", "\u{43e}")
+  expect flood.distance(flood.fingerprint(disguised), on_appeal()) == 19
+  expect detector.add(2, disguised, minute(2)) == :no_flood
+}
+
 test "a ruling can be made again with a longer reach" {
   var detector = Detector<Int>.new()
   nearby = on_appeal(0b111_1111_1111)
