@@ -61,12 +61,12 @@ test "crowds change no search and no group" (seed: u64, limit: u8) {
   _ = expect_crowds_hide_nothing(seed, limit % 14, 300)
 }
 
-test "nor do several crowds at once, at any distance" {
+test "several crowds at once change no search and no group, at any distance" {
   limit = each(0, 1, 3, 10, 11, 16)
   expect expect_crowds_hide_nothing(1, limit, 1500) >= if limit <= 1 { 1 } else { 2 }
 }
 
-test "nor does a crowd at a distance that makes nearly everything close" {
+test "a crowd changes no search and no group, even when nearly everything is close" {
   set_time_limit(120s)
   expect expect_crowds_hide_nothing(1, each(32, 64), 60) >= 1
 }

@@ -34,7 +34,7 @@ test "the vote agrees with counting each bit" (votes: List<u64>) {
   expect majority(votes) == plain_majority(votes)
 }
 
-test "so does a vote of many blocks" (seed: u64, size: u16) {
+test "a vote of many blocks agrees with counting each bit" (seed: u64, size: u16) {
   var rng = random.new(seed)
   votes = List.filled_by(Int(size) % 4500, _ => rng.next())
   expect majority(votes) == plain_majority(votes)
@@ -52,13 +52,13 @@ test "the fingerprint agrees with a plain version" (letters: List<Letter>) {
 }
 
 // A small alphabet makes phrases repeat.
-test "so does that of a long text" (seed: u64, size: u16, alphabet: u8) {
+test "a long text's fingerprint agrees with a plain version" (seed: u64, size: u16, alphabet: u8) {
   var rng = random.new(seed)
   letters = List.filled_by(Int(size) % 2000, _ => u32(97 + rng.below(1 + Int(alphabet) % 8)))
   expect simhash(letters) == plain_simhash(letters)
 }
 
-test "so does that of a text at the limit of the table of phrases" {
+test "a fingerprint agrees with a plain version at the limit of the table of phrases" {
   var rng = random.new(1)
   alphabet = each(8, 1000)
   letters = List.filled_by(each(65_538, 65_539, 65_540), _ => u32(rng.below(alphabet)))

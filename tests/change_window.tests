@@ -76,7 +76,7 @@ test "a change may be dated before the newest comment" {
   expect neighbor_ids(detector, unrelated, minute(40)) == []
 }
 
-test "such a change goes by its own time, and the next comment by its own" {
+test "a backdated change goes by its own time, and the next comment by its own" {
   var detector = with_copies(appeal, [0, 1, 2, 50])
   detector.change_window(minute(30), 30m)
   expect detector.size() == 3 and neighbor_ids(detector, appeal, minute(30)) == [2, 3, 4]
@@ -93,7 +93,7 @@ test "a longer window brings back no expired comment, whether or not it had been
   expect neighbor_ids(detector, appeal, minute(300)) == [3, 4, 5]
 }
 
-test "nor does it bring back what a shorter one let go" {
+test "a longer window doesn't bring back what a shorter one let go" {
   var detector = with_copies(appeal, [0, 10, 20, 30, 40])
   detector.change_window(minute(40), 15m)
   detector.change_window(minute(40), 1h)

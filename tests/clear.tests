@@ -24,7 +24,7 @@ test "a site recovers from the last possible date, and keeps its rulings" {
   expect detector.make_ruling(now + 4m, 0, :block, now + 100m).number == 2
 }
 
-test "it keeps a ruling that has ended too, and reuses no number" {
+test "emptying keeps even a ruling that has ended, and reuses no number" {
   var detector = Detector<Int>.new()
   for on in 0..2 {
     _ = detector.make_ruling(minute(0), u64(on), :allow, minute(1))
@@ -64,7 +64,7 @@ test "an emptied detector keeps the window that it was changed to" {
   expect detector.floods(minute(359)).size == 1 and detector.floods(minute(360)) == []
 }
 
-test "whatever it held, it then answers as a new one" (
+test "an emptied detector answers as a new one, whatever it held" (
   window: flood.WindowLength,
   earlier: List<Moment>,
   later: List<Moment>,
