@@ -189,39 +189,18 @@ pub fn Detector.size(self) -> Size {
 pub fn Detector.add(edit self, take id: Id, text: Str, at: Moment) -> Verdict fails OutOfOrder {
   spec is_short = own_characters(text, (old @settings).quoting).size < (old @settings).min_length
 
-  // A short comment leaves no trace, so it can't add to a later warning either.
   claim is_short == (succeeds and result is :too_short)
-  claim if is_short or fails { identical(self, old self) }
   claim fails == (not is_short and (old @held).last() is some(last) and at < last.at)
 
-  // A ruling decides the comment exactly when one covers it. That one counts it, and no more
-  // happens.
-  claim if succeeds and not is_short {
-    any hash: u64 {
-      is_fingerprint_of(hash, text, @settings.quoting)
-        and (decided_by(result) is not none) == (old @rulebook).covers(hash, at)
-        and if decided_by(result) is some(decided) {
-          @rulebook.is_after_counting(old @rulebook, hash, at, decided)
-            and identical(self, Detector { ..old self, rulebook: @rulebook, hasher: @hasher })
-        } else {
-          identical(@rulebook, old @rulebook)
-        }
-    }
-  }
-
-  // Any other comment is held.
-  claim if succeeds and not is_short and decided_by(result) is none {
-    @holds_nothing_expired(at)
-      and @held.last() is some(added)
-      and identical(added.id, id)
-      and added.at == at
-      and is_fingerprint_of(added.fingerprint, text, @settings.quoting)
-      and added.excerpt == text.first_bytes(@settings.excerpt_bytes)
-      and @is_after_adding(old self, added)
-  }
-
-  claim if succeeds and not is_short and decided_by(result) is none {
-    @is_verdict_on_newest(result)
+  // A short or late comment leaves no trace, so it can't add to a later warning. Any other is put
+  // to the rulings, and is held if none decides it.
+  claim if is_short or fails {
+    identical(self, old self)
+  } else {
+    @has_applied_rulings(old self, text, at, result)
+      and if decided_by(result) is none {
+        @has_admitted(old self, id, text, at) and @is_verdict_on_newest(result)
+      }
   }
 
   // Nobody is blocked, or let through unseen, by a ruling that has ended or been forgotten.
@@ -422,14 +401,15 @@ pub fn Detector.change_window(edit self, now: Moment, length: WindowLength) {
     (old self).unexpired(now).filter(comment => not @has_expired(comment, now)),
   )
 
-  // No comment that's inside both windows is lost.
+  // The claim above is only as right as `has_expired`. So these two state the harms without it, in
+  // plain arithmetic. First, no comment that's inside both windows is lost.
   claim every comment in old @held {
     if now.micros() - comment.at.micros() < min(old @settings.window.micros(), length.micros()) {
       any kept in @held { identical(kept, comment) }
     }
   }
 
-  // None that had expired is left to count toward a later warning.
+  // Second, none that had expired is left to count toward a later warning.
   claim every comment in @held {
     now.micros() - comment.at.micros() < old @settings.window.micros()
   }
@@ -581,6 +561,37 @@ spec fn Detector.holds_nothing_expired(self, now: Moment) -> Bool {
 
 spec fn Detector.unexpired(self, now: Moment) -> [Comment<Id>] {
   @held.filter(comment => not @has_expired(comment, now))
+}
+
+// A ruling decides a comment exactly when one covers it. That one counts it, and no more happens.
+spec fn Detector.has_applied_rulings(
+  self,
+  before: Detector<Id>,
+  text: Str,
+  at: Moment,
+  verdict: Verdict,
+) -> Bool {
+  any hash: u64 {
+    is_fingerprint_of(hash, text, @settings.quoting)
+      and (decided_by(verdict) is not none) == before.rulebook.covers(hash, at)
+      and if decided_by(verdict) is some(decided) {
+        @rulebook.is_after_counting(before.rulebook, hash, at, decided)
+          and identical(self, Detector { ..before, rulebook: @rulebook, hasher: @hasher })
+      } else {
+        identical(@rulebook, before.rulebook)
+      }
+  }
+}
+
+// Whether a comment is now the newest that's held, with its id, time, fingerprint and excerpt.
+spec fn Detector.has_admitted(self, before: Detector<Id>, id: Id, text: Str, at: Moment) -> Bool {
+  @holds_nothing_expired(at)
+    and @held.last() is some(added)
+    and identical(added.id, id)
+    and added.at == at
+    and is_fingerprint_of(added.fingerprint, text, @settings.quoting)
+    and added.excerpt == text.first_bytes(@settings.excerpt_bytes)
+    and @is_after_adding(before, added)
 }
 
 // Every unexpired comment is kept. Only if they fill the detector is one evicted, and that's the
