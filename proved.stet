@@ -8,6 +8,10 @@ import ./normalize { Normalizer, outside_marks, own_characters, spelled, spellin
 import ./quotes { Quote, closes, first_double_mark, opens, quote_begun_by }
 import ./simhash
 
+// How deep quotes are promised to be paired. It isn't taken from the code's `max_nesting`, so that
+// lowering that fails a proof.
+const promised_depth = 8
+
 // So `add` holds the fingerprint that `fingerprint` returns.
 pub proof fn a_text_has_one_fingerprint(text: Str, quoting: Quoting, a: u64, b: u64) {
   require is_fingerprint_of(a, text, quoting), is_fingerprint_of(b, text, quoting)
@@ -57,9 +61,7 @@ pub fn are_spelled_alike(a: Str, b: Str) -> Bool {
       and spelled(utf8_chars(a)) == spelled(utf8_chars(b))
   }
 
-  if a.char_list().any(c => is_mark(Int(c))) or b.char_list().any(c => is_mark(Int(c))) {
-    return false
-  }
+  if a.char_list().any(is_mark) or b.char_list().any(is_mark) { return false }
 
   var of_a = Normalizer.new(), of_b = Normalizer.new()
   _ = of_a.read(a, :marks)
@@ -72,10 +74,19 @@ pub fn are_spelled_alike(a: Str, b: Str) -> Bool {
   of_a.letters() == of_b.letters()
 }
 
+// The next three rules each cover some kinds of quote, and say that taking one out changes neither
+// a fingerprint nor a length.
+
 // `quote` runs from an opening mark to a closing one. Marks of the same kind inside it come in
 // pairs. Or else they only open, as at each paragraph of a long quote, and nothing later pairs up.
 // Where a „ has a say in where a “ ends, the next rule applies instead.
-pub proof fn quotes_change_nothing(quoting: Str, plain: Str, before: Str, quote: Str, after: Str) {
+pub proof fn matching_quotes_change_nothing(
+  quoting: Str,
+  plain: Str,
+  before: Str,
+  quote: Str,
+  after: Str,
+) {
   spec chars = utf8_chars(quote)
 
   require quoting == before + quote + after, plain == before + after
@@ -84,11 +95,11 @@ pub proof fn quotes_change_nothing(quoting: Str, plain: Str, before: Str, quote:
 
   spec inside = chars[1..chars.size - 1]
 
-  require opens_no_other_kind(inside, chars[0])
+  require has_no_inner_low_quote(inside, chars[0])
   require are_paired(inside, chars[0])
     or not is_closed_in(inside, chars[0])
       and has_no_stray_closer(utf8_chars(after), chars[0])
-      and opens_no_other_kind(utf8_chars(after), chars[0])
+      and has_no_inner_low_quote(utf8_chars(after), chars[0])
 
   claim if fingerprint(quoting) returns with_it and fingerprint(plain) returns without {
     with_it == without
@@ -172,8 +183,8 @@ spec fn is_space(code: Int) -> Bool {
 
 spec fn without_spaces(chars: [Int]) -> [Int] { chars.filter(c => not is_space(c)) }
 
-fn is_mark(code: Int) -> Bool {
-  code is 0x22 | 0xab | 0xbb | 0x201c..=0x201e | 0x300c..=0x300f
+fn is_mark(c: Char) -> Bool {
+  c is '"' | '“' | '”' | '„' | '«' | '»' | '「' | '」' | '『' | '』'
 }
 
 spec fn has_no_marks(chars: [Int]) -> Bool {
@@ -188,7 +199,8 @@ spec fn has_no_double_marks(chars: [Int]) -> Bool {
 
 spec fn is_closed_in(chars: [Int], opener: Int) -> Bool { chars.any(c => closes(opener, c)) }
 
-spec fn opens_no_other_kind(chars: [Int], opener: Int) -> Bool {
+// Whether there's no „ within a “. That's always so within any other mark.
+spec fn has_no_inner_low_quote(chars: [Int], opener: Int) -> Bool {
   every c in chars { opener != Int('“') or c != Int('„') }
 }
 
@@ -201,20 +213,20 @@ spec fn has_no_stray_closer(chars: [Int], opener: Int) -> Bool {
   every end in 0..=chars.size { still_open(chars[..end], opener) >= 0 }
 }
 
-// With the quote that they're in, the pairs go at most eight deep.
+// With the quote that they're in, the pairs go at most `promised_depth` deep.
 spec fn are_paired(chars: [Int], opener: Int) -> Bool {
   still_open(chars, opener) == 0
-    and every end in 0..=chars.size { 0 <= still_open(chars[..end], opener) < 8 }
+    and every end in 0..=chars.size { 0 <= still_open(chars[..end], opener) < promised_depth }
 }
 
 // How many characters are left once all the `open` quotes have closed, or none if they don't, or
-// first go over eight deep. `open` has their opening marks, innermost first, and a mark can only
-// close that one.
+// first go past `promised_depth`. `open` has their opening marks, innermost first, and a mark can
+// only close that one.
 spec fn left_after_closing(open: [Int], chars: [Int]) -> Int? {
   decreases chars.size
 
   if open.size == 0 { return chars.size }
-  if open.size > 8 or chars.size == 0 { return none }
+  if open.size > promised_depth or chars.size == 0 { return none }
   (c, rest) = (chars[0], chars[1..])
   if closes(open[0], c) { return left_after_closing(open[1..], rest) }
 
@@ -228,7 +240,7 @@ spec fn closes_all_quotes(chars: [Int], inside: Quote?) -> Bool {
   if chars.size == 0 { return inside is none }
   (c, rest) = (chars[0], chars[1..])
   if inside is some(quote) {
-    return quote.depth <= 8 and closes_all_quotes(rest, quote.after(c))
+    return quote.depth <= promised_depth and closes_all_quotes(rest, quote.after(c))
   }
 
   closes_all_quotes(rest, if opens(c) { Quote { opener: c, nests: true } } else { none })

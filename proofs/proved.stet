@@ -170,10 +170,10 @@ proof fn closed_quotes_end_there(chars: [Int], after: [Int], inside: Quote?) {
 
 proof fn pairs_are_passed_over(inside: [Int], closer: Int, after: [Int], quote: Quote) {
   require quote.nests, closes(quote.opener, closer)
-  require quote.inner_low_quotes == 0, opens_no_other_kind(inside, quote.opener)
+  require quote.inner_low_quotes == 0, has_no_inner_low_quote(inside, quote.opener)
   require quote.depth + still_open(inside, quote.opener) == 1
   require every end in 0..=inside.size {
-    1 <= quote.depth + still_open(inside[..end], quote.opener) <= 8
+    1 <= quote.depth + still_open(inside[..end], quote.opener) <= promised_depth
   }
 
   decreases inside.size
@@ -211,7 +211,7 @@ proof fn first_closer_ends_a_flat_quote(inside: [Int], closer: Int, after: [Int]
 }
 
 proof fn too_few_closers_end_no_quote(chars: [Int], quote: Quote) {
-  require quote.nests, quote.inner_low_quotes == 0, opens_no_other_kind(chars, quote.opener)
+  require quote.nests, quote.inner_low_quotes == 0, has_no_inner_low_quote(chars, quote.opener)
   require every end in 0..=chars.size { quote.depth + still_open(chars[..end], quote.opener) >= 1 }
   decreases chars.size
 
@@ -227,7 +227,7 @@ proof fn nothing_later_is_a_partner(inside: [Int], closer: Int, after: [Int], qu
   require quote.nests, quote.depth >= 1, closes(quote.opener, closer)
   require not is_closed_in(inside, quote.opener), has_no_stray_closer(after, quote.opener)
   require quote.inner_low_quotes == 0
-  require opens_no_other_kind(inside, quote.opener), opens_no_other_kind(after, quote.opener)
+  require has_no_inner_low_quote(inside, quote.opener), has_no_inner_low_quote(after, quote.opener)
   decreases inside.size
 
   spec all = inside + [closer] + after
@@ -242,11 +242,11 @@ proof fn nothing_later_is_a_partner(inside: [Int], closer: Int, after: [Int], qu
 
 proof fn quote_is_passed_over(opener: Int, inside: [Int], closer: Int, after: [Int]) {
   require closes(opener, closer)
-  require opens_no_other_kind(inside, opener)
+  require has_no_inner_low_quote(inside, opener)
   require are_paired(inside, opener)
     or not is_closed_in(inside, opener)
       and has_no_stray_closer(after, opener)
-      and opens_no_other_kind(after, opener)
+      and has_no_inner_low_quote(after, opener)
 
   spec all = [opener] + inside + [closer] + after
   claim outside_marks(all, none) == outside_marks(after, none)
