@@ -10,7 +10,7 @@ import ./roster { Member, Roster, are_distinct, are_in_order }
 import ./sieve { BitDistance }
 import ./simhash { distance, majority }
 import ./tables { Tables }
-import ./window { Split, Window, are_within }
+import ./window { Split, Window, are_within, max_window_end }
 
 // A fingerprint with this many neighbors in the tables starts a crowd.
 const crowd_size = 32
@@ -55,7 +55,7 @@ pub spec fn Index.is_valid(self) -> Bool {
 // The fingerprints from `end` on have yet to be placed.
 spec fn Index.is_valid_up_to(self, end: Int) -> Bool {
   @window.max_distance == @tables.max_distance == @max_distance
-    and @window.first == @tables.first_serial <= end <= @window.end() <= (1 << 56) + 1
+    and @window.first == @tables.first_serial <= end <= @window.end() <= max_window_end
     and @tables.fingerprints == @window.history[@window.first..]
     and (every number, crowd in @crowds { is_crowd(crowd.items, @centers[number], @max_distance) })
     and are_apart(@crowds)

@@ -13,7 +13,7 @@ part proofs/links
 
 import ./ring { Ring }
 import ./roster { Member }
-import ./window { Split, Window, links_are_an_equivalence, neighbors_stand_for_all }
+import ./window { Split, Window, links_are_an_equivalence, max_window_end, neighbors_stand_for_all }
 
 // The `support_gap` of a comment with no link. It reaches back past the oldest comment, as that of
 // a link that has expired does.
@@ -35,7 +35,7 @@ pub type Links {
   pub readonly window: ProofOnly<Window>,
 }
   claim @window.first == @first_serial and @window.end() == @first_serial + @nodes.size
-  claim @window.end() <= (1 << 56) + 1
+  claim @window.end() <= max_window_end
   claim @nodes.size <= unlinked and are_well_formed(@nodes.items(), @first_serial)
   claim obey_the_rule(@nodes.items(), @window)
 

@@ -68,8 +68,7 @@ inline fn tag_mask(part: Part, steps: Steps) -> u32 {
   (u32(1) << bits) - 1
 }
 
-// A fingerprint has two clues, each made of 16 of its bits. The first three tables know the bits of
-// one, and the other three those of the other.
+// A fingerprint has two clues, each made of 16 of its bits.
 pub const clue_count = 2 << 16
 pub type Clue = Int where 0 <= it < clue_count
 pub type Side = Int where 0 <= it < 2
@@ -79,6 +78,11 @@ pub inline fn clue(fingerprint: u64, side: Side) -> Clue {
 }
 
 pub inline fn side_of(of: Clue) -> Side { of >> 16 }
+
+// A table knows the bits of its own part and the next three. Clue 0 is bits 24 to 39, which lie in
+// parts 2 and 3, so the first three tables know it. Clue 1 lies in parts 5 and 0, for the other
+// three.
+inline fn side_known_to(part: Part) -> Side { part / (part_count / 2) }
 
 const bucket_count = ((part_count - 1) << part_size) + (1 << width(part_count - 1))
 
@@ -202,7 +206,7 @@ spec fn has_flips(flips: [u16], bits: Int, radius: Int) -> Bool {
 pub fn Sieve.add(edit self, member: Member) {
   claim @members == old @members + [member] and @max_distance == old @max_distance
 
-  for part in [0, 1, 2, 3, 4, 5] { add_tag(edit @buckets, part, member, @members) }
+  for part in 0..part_count { add_tag(edit @buckets, part, member, @members) }
   @members = proof_only(@members + [member])
 }
 
@@ -212,7 +216,7 @@ pub simd fn Sieve.remove(edit self, member: Member) {
   claim every other in old @members { other == member or @members.has(other) }
   claim @max_distance == old @max_distance
 
-  for part in [0, 1, 2, 3, 4, 5] { remove_tag(edit @buckets, part, member, @members) }
+  for part in 0..part_count { remove_tag(edit @buckets, part, member, @members) }
   @members = proof_only(without(@members, member))
 }
 
@@ -268,7 +272,7 @@ inline fn remove_tag(
 
 // Starts to load the lines that removing a fingerprint will need.
 pub fn Sieve.prefetch(self, fingerprint: u64) {
-  for part in [0, 1, 2, 3, 4, 5] {
+  for part in 0..part_count {
     @buckets.prefetch(bucket_number(part, key(fingerprint, part)))
   }
 }
@@ -313,6 +317,9 @@ spec fn Sieve.probed(self, part: Part, own_key: u16, probe: Probe) -> Bucket {
   @buckets.all.get(bucket_number(part, own_key ^ probe.flip)) else Bucket {}
 }
 
+// A bucket's size is a u32, so this count takes in all the lines of any bucket.
+const all_lines = 1 << 32
+
 // Whether `hits` has each matching line among the first `count` of a probe's bucket.
 spec fn Sieve.has_hits(
   self,
@@ -332,7 +339,7 @@ spec fn Sieve.has_hits(
 }
 
 spec fn Sieve.has_all_hits(self, hits: [Hit], part: Part, fingerprint: u64, probe: Probe) -> Bool {
-  @has_hits(hits, part, key(fingerprint, part), tag(fingerprint, part), probe, 1 << 32)
+  @has_hits(hits, part, key(fingerprint, part), tag(fingerprint, part), probe, all_lines)
 }
 
 // Returns a clue of each fingerprint within `max_distance` bits. It may repeat some, and may add a
@@ -356,7 +363,7 @@ pub simd fn Sieve.clues(self, fingerprint: u64) -> List<Clue> {
     close_fingerprints_meet(fingerprint, member.fingerprint, @max_distance)
     prove every part in 0..part_count {
       if meet_in(part, fingerprint, member.fingerprint, @max_distance) {
-        found.has(clue(member.fingerprint, part / 3))
+        found.has(clue(member.fingerprint, side_known_to(part)))
       }
     } by {
       member_gives_clue(self, fingerprint, member, part, hits, found)
@@ -480,7 +487,7 @@ inline fn Sieve.search_long(
   }
 
   claim every hit in old hits { hits.has(hit) }
-  claim every probe in probes { @has_hits(hits, part, own_key, own_tag, probe, 1 << 32) }
+  claim every probe in probes { @has_hits(hits, part, own_key, own_tag, probe, all_lines) }
 
   for probe in probes {
     bucket = @buckets.all[bucket_number(part, own_key ^ probe.flip)]
@@ -517,7 +524,7 @@ spec fn Sieve.clue_owed(self, fingerprint: u64, hit: Hit, k: Int) -> Clue? {
     return none
   }
 
-  clue(in_place(hit.part, number % (1 << part_size), other), hit.part / 3)
+  clue(in_place(hit.part, number % (1 << part_size), other), side_known_to(hit.part))
 }
 
 spec fn Sieve.has_clues(self, found: [Clue], fingerprint: u64, hit: Hit) -> Bool {
@@ -543,7 +550,9 @@ inline fn Sieve.add_clues(self, fingerprint: u64, hit: Hit, edit found: List<Clu
     number = @buckets.owners[hit.line]
     bucket = @buckets.all[number]
     if Int(hit.line - bucket.first_line) * line_size + k < bucket.size {
-      found.push(clue(in_place(hit.part, number % (1 << part_size), line[k]), hit.part / 3))
+      found.push(
+        clue(in_place(hit.part, number % (1 << part_size), line[k]), side_known_to(hit.part))
+      )
     }
   }
 }

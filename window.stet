@@ -9,6 +9,10 @@ import ./roster { Member, are_in_order }
 // from `first` on are in the window.
 pub spec data Window { history: List<u64>, first: Int, max_distance: Int }
 
+// A Member's serial number is a Size, which is at most 2^56, and a window ends one past its newest
+// comment. Proofs need this bound to know that every comment in a window can be a Member.
+pub const max_window_end = (1 << 56) + 1
+
 pub spec fn Window.end(self) -> Int { @history.size }
 
 pub spec fn Window.since(self, first: Int) -> Window { Window { ..self, first } }

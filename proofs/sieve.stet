@@ -37,7 +37,7 @@ proof fn member_gives_clue(
 
   require every hit in hits { sieve.has_clues(found, fingerprint, hit) }
 
-  claim found.has(clue(member.fingerprint, part / 3))
+  claim found.has(clue(member.fingerprint, side_known_to(part)))
 
   table = sieve.tables[part]
   own_tag = tag(fingerprint, part)
@@ -66,7 +66,8 @@ proof fn member_gives_clue(
   clues_are_right(member.fingerprint, part)
   prove every hit in hits {
     if hit.part == part and hit.limit == limit and hit.line == line {
-      sieve.clue_owed(fingerprint, hit, at % line_size) == clue(member.fingerprint, part / 3)
+      sieve.clue_owed(fingerprint, hit, at % line_size)
+        == clue(member.fingerprint, side_known_to(part))
     }
   } by {
     unfold sieve.clue_owed(fingerprint, hit, at % line_size)
@@ -139,6 +140,6 @@ proof fn tags_follow_parts(part: Part, a: u64, b: u64) {
 
 // A table knows all the bits of the clue that it gives.
 proof fn clues_are_right(fingerprint: u64, part: Part) {
-  claim clue(in_place(part, key(fingerprint, part), tag(fingerprint, part)), part / 3)
-    == clue(fingerprint, part / 3) by bits
+  claim clue(in_place(part, key(fingerprint, part), tag(fingerprint, part)), side_known_to(part))
+    == clue(fingerprint, side_known_to(part)) by bits
 }
