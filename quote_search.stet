@@ -76,7 +76,7 @@ fn end_at_partner(text: Str, from: Size, opener: Char, edit dead_ends: Trail) ->
   spec quote = Quote { opener: Int(opener), nests: true }
   claim is_end_of(quote, result, text, from)
 
-  marks = closers(opener) else panic("the mark opens a quote")
+  marks = closing_marks(opener)
   var at = from, depth = 1, inner_low_quotes = 0
   while at < text.size and depth <= max_nesting {
     invariant from <= at
@@ -116,7 +116,7 @@ fn end_at_first_closer(text: Str, from: Size, opener: Char) -> Size? {
   claim is_end_of(quote, result, text, from)
   claim if result is none { is_never_closed(text, from, Int(opener)) }
 
-  marks = closers(opener) else panic("the mark opens a quote")
+  marks = closing_marks(opener)
   var at = from
   while at < text.size {
     invariant from <= at and goes_on(text, from, quote, at, quote)
@@ -168,6 +168,10 @@ fn end_of_mismatched_quote(text: Str, from: Size, opener: Char) -> Size? {
 
   proof first_double_mark_is_found(text, from, max(from, text.size))
   none
+}
+
+inline fn closing_marks(opener: Char) -> Str {
+  closers(opener) else panic("the mark opens a quote")
 }
 
 // Skips to the next byte that could begin a mark, or to the end of the text. All the marks that
