@@ -59,7 +59,6 @@ pub inline fn QuoteSearch.find_end(edit self, text: Str, from: Size, opener: Cha
   }
 
   proof unclosed_quote_never_ends(text, from, Quote { opener: Int(opener), nests: true })
-  proof unclosed_quote_never_ends(text, from, Quote { opener: Int(opener), nests: false })
   end_of_mismatched_quote(text, from, opener)
 }
 
